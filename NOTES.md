@@ -1,0 +1,26 @@
+# Notes
+
+## Open questions
+SPEC.md is a brief, so these were decided here. The owner may want other answers.
+
+- **Does a review stop fraud?** Yes: the reviewer is assumed to get it right. Fraud sent to review
+  counts as caught, and an honest purchase sent to review counts as work, not as blocked. So turning
+  a review into a decline earns no credit for fraud.
+- **What makes results fresh?** They are the proposal's latest replay, under 24 hours old, against
+  the list that is live now, and no outcome has come in since for a purchase that the change decides
+  differently. For promotion they cover only purchases made during the trial.
+- **How good must results be?** That is left to the approvers. The service asks only that the replay
+  covers at least one known outcome. A trial has no minimum length.
+- **Who is a peer?** An analyst other than the author. A manager can't stand in for one.
+- **How long does an emergency rule last?** 24 hours. Nothing stops a manager from declaring the
+  same rule again, and it may have any action, including `allow`.
+
+## What must always hold
+1. A replayed decision never uses anything that happened, or became known, after the purchase.
+2. A rule gets no credit for fraud that the existing list already stops.
+3. A purchase whose outcome is unknown never counts as honest or as fraud.
+4. No ordinary change goes on trial, or goes live, unless a peer and a risk manager approved that
+   step: two different people, neither of them its author.
+5. A change is promoted only on fresh results from its own trial.
+6. A rule that is only proposed or on trial never affects a real purchase.
+7. An emergency rule applies at once, and stops at its deadline unless a second manager ratified it.
