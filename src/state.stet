@@ -1,0 +1,23 @@
+// The stored data, and the rules that every change to it has to follow.
+import server/saved_state { Tx }
+import server/store
+import ./transaction { Transaction }
+
+pub type State { pub transactions: store.Table<Text, Transaction> = store.Table() }
+pub State is store.Tables
+
+pub const database = saved_state.Database<State>.new()
+
+pub State is saved_state.Stored {
+  keeps_members = true
+
+  // This runs after every change, whichever route or job made it. If a rule is broken, nothing is
+  // saved. state.tests breaks each one on purpose.
+  fn rules(before: State, after: State, edit tx: Tx) {
+    // A new table won't compile until it's listed here.
+    State { transactions } = after
+
+    past_is_fixed = transactions.all_old_rows(before.transactions, _ => false)
+    tx.guard_rule("a transaction is never rewritten", past_is_fixed)
+  }
+}

@@ -1,0 +1,37 @@
+import tasks
+import server/scenarios { kill, start, wait }
+import ./samples { purchase }
+import ./scenes { buy, sign_up, with_server }
+
+with scenarios
+
+test "a repeated purchase gets its first answer, even after a crash" {
+  with_server(() => {
+    feed = sign_up("feed")
+    first = buy(feed, "t1", purchase())
+    expect first.status() == 201
+
+    kill()
+    start([])
+    wait(1m)
+    again = buy(feed, "t1", purchase())
+    expect again.status() == 200 and again.body == first.body
+    expect buy(feed, "t1", purchase(cents: 5)).text_at("error") == "id_taken"
+  })
+}
+
+test "a purchase that is sent twice at once is recorded once" {
+  with_server(() => {
+    feed = sign_up("feed")
+    replies = simulate(only: [], () => tasks.map_index(2, _ => buy(feed, "t1", purchase())))
+    expect replies.map(reply => reply.status()).sorted() == [200, 201]
+  })
+}
+
+test "a purchase with a bad field is refused" {
+  with_server(() => {
+    (good, bad) = each(("1000", "-1"), ("US", "us"), ("5411", "food"), ("grocer", "a/b"))
+    body = json.encode(NewTransaction { id: "t1", purchase: purchase() })
+    expect sign_up("feed").post("/transactions", body.replace(good, bad)).status() == 400
+  })
+}

@@ -1,0 +1,35 @@
+// A check of the built server, on real sockets and files. It runs in an empty folder, with the
+// program's path in PROGRAM, a free port in PORT, and its address in URL.
+import exec
+import json { Json }
+import settings
+import web
+
+data Login is Json { name: Text, password: Text }
+data Joined is Json { token: Text }
+data Receipt is Json { id: Text, at: Moment }
+
+const sale = `{"id":"t1","purchase":{"card":"c","shop":"s","category":"5411","country":"US","channel":"online","cents":5}}`
+
+// Starts the server, and waits until it says that it's ready.
+fn start() -> exec.Child {
+  program = settings.program("PROGRAM") else panic("PROGRAM isn't set")
+  options = exec.Start { output: :pipe, error: :inherit, overrides: exec.any_environment() }
+  :started(server) = exec.start(program, options) else panic("the server didn't start")
+  if Exec.stream(server, :output)?.next() is none { panic("the server didn't start") }
+  server
+}
+
+fn main() {
+  url = settings.url("URL") else panic("URL isn't set")
+  var api = web.Client { site: web.site(url) }, server = start()
+  login = Login { name: "ann", password: "a long password" }
+  token = api.post_json<Joined>("/join", json.encode(login)).token
+  api.auth = web.bearer_from_secret(copy token, url)
+  receipt = api.post_json<Receipt>("/transactions", sale)
+
+  _ = exec.stop(server, :kill, 0s)
+  server = start()
+  if api.post_json<Receipt>("/transactions", sale) != receipt { panic("the purchase is lost") }
+  if exec.stop(server, :term, 10s) is not :exited(0) { panic("the server didn't stop cleanly") }
+}
