@@ -1,11 +1,19 @@
-// Signing up and logging in. Nobody can delete an account, since approvals refer to it.
-import server/http { Anyone, NoLimit, Request, Response, SignedIn }
+// Accounts and their roles. Anyone may join, but can do nothing until the admin gives them a role,
+// so the admin never knows their password. An account is never deleted, since approvals refer to
+// it.
+import error
+import json { Json }
+import server/http { Anyone, NoLimit, Request, Response, SignedIn, Staff }
 import server/members
 import server/verbs { Verbs }
+import ./paging
+import ./role { Role }
 import ./state { database }
 
 pub fn add_routes(edit router: http.Router<Text>) {
   router.write("POST /logout", log_out)
+  router.read("GET /members", list)
+  router.write("PUT /members/:id/role", set_role)
 
   // These hash a password, so they get a longer time limit.
   router.with(members.slow, group => {
@@ -25,4 +33,25 @@ fn log_in(_: Anyone<NoLimit>, request: Request) -> Response {
 
 fn log_out(caller: SignedIn<Text>, request: Request) -> Response {
   members.log_out(request, caller, database)
+}
+
+data MemberView is Json { id: Text, name: Text, role: Role }
+
+fn view(member: members.Member) -> MemberView {
+  MemberView { id: member.id, name: member.name, role: role.from_number(member.role) }
+}
+
+fn list(_: Staff<Text>, wanted: paging.Wanted) -> paging.Page<MemberView> {
+  page = database.members().list(wanted.cursor, wanted.limit)
+  paging.Page { items: page.items.map(view), next: page.next }
+}
+
+data NewRole is Json { role: Role }
+
+fn set_role(admin: Staff<Text>, request: Request, id: Str, new: NewRole) -> Response {
+  error.check(new.role is not :admin, "An admin can only be added as the server starts.")
+  database.write(request, admin, (_, tx) => {
+    members.set_role(edit tx, id, new.role.number, members.as_staff(admin), database)
+    http.json_of(200, view(error.found(tx.members.get(id))))
+  })
 }

@@ -3,14 +3,31 @@ import server/access_test { Customer }
 import server/request_search
 import server/scenarios
 import ./samples { purchase }
-import ./scenes { buy, sign_up, with_server }
+import ./scenes { admin, buy, hire, join, with_server }
 
 with scenarios
 
 fn set_up(name: Str) -> Customer {
-  feed = sign_up(name)
+  feed = hire("{name}-feed", :feed)
+  (analyst, manager) = (hire("{name}-analyst", :analyst), hire("{name}-manager", :manager))
+  newcomer = join("{name}-newcomer").client
   _ = buy(feed, "{name}-1", purchase())
-  Customer { people: [feed] }
+  Customer {
+    people: [manager, analyst, feed, newcomer],
+    staff: [admin()],
+    staff_only: ["/members/*"],
+    refused: [
+      (newcomer, "/* except /join /login /logout /healthz"),
+      (analyst, "POST PUT /transactions/*"),
+      (manager, "POST PUT /transactions/*"),
+    ],
+  }
+}
+
+// Everyone works for one issuer, so all the data is shared, and only roles keep people out.
+test "each route refuses the roles that it isn't for" {
+  set_time_limit(5m)
+  access_test.run(with_server, set_up, [:shared("/*")])
 }
 
 // This sends thousands of generated requests, and fails if one breaks a rule in state.stet, causes

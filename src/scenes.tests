@@ -3,11 +3,31 @@ import json
 import server/scenarios { Reply, TestClient, anonymous, as_user }
 import ./main
 import ./purchase { Purchase }
+import ./role { Role }
 
-pub fn with_server(scene: fn()) { scenarios.run(main.main, scene) }
+pub fn with_server(scene: fn()) {
+  scenarios.run(main.main, settings: ["ADMIN_NAME=root", "ADMIN_PASSWORD=root password"], scene)
+}
 
-pub fn sign_up(name: Str) -> TestClient {
-  as_user(name).with_login(anonymous().post("/join", "name={name}&password={name}+password", :form))
+pub fn admin() -> TestClient {
+  as_user("root").with_login(anonymous().post("/login", "name=root&password=root+password", :form))
+}
+
+pub data Person { id: Text, client: TestClient }
+
+pub fn join(name: Str) -> Person {
+  reply = anonymous().post("/join", "name={name}&password={name}+password", :form)
+  Person { id: reply.text_at("id"), client: as_user(name).with_login(reply) }
+}
+
+pub fn set_role(by: TestClient, id: Str, role: Role) -> Reply {
+  by.put("/members/{id}/role", json.object().put("role", role.name).finish())
+}
+
+pub fn hire(name: Str, role: Role) -> TestClient {
+  person = join(name)
+  expect set_role(admin(), person.id, role).status() == 200
+  person.client
 }
 
 pub fn buy(feed: TestClient, id: Str, purchase: Purchase) -> Reply {

@@ -1,6 +1,7 @@
 // The stored data, and the rules that every change to it has to follow.
 import server/saved_state { Tx }
 import server/store
+import ./role { Role }
 import ./transaction { Transaction }
 
 pub type State { pub transactions: store.Table<Text, Transaction> = store.Table() }
@@ -19,5 +20,9 @@ pub State is saved_state.Stored {
 
     past_is_fixed = transactions.all_old_rows(before.transactions, _ => false)
     tx.guard_rule("a transaction is never rewritten", past_is_fixed)
+
+    from_feed =
+      transactions.all_changes(before.transactions, (_, _, _) => tx.role == Role.feed.number)
+    tx.guard_rule("only the feed changes transactions", from_feed)
   }
 }

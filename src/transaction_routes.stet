@@ -1,8 +1,9 @@
 // The routes through which transactions come in.
 import error
 import json { Json }
-import server/http { Created, Reply, Request, Response, SignedIn }
+import server/http { Created, Reply, Request, Response }
 import server/verbs { Verbs }
+import ./access { Feed }
 import ./purchase { Code, Purchase }
 import ./state { database }
 import ./transaction { Transaction }
@@ -14,8 +15,8 @@ data Receipt is Json { id: Text, at: Moment }
 
 // Takes a purchase that is happening now. Networks repeat their messages, so a repeat gets the
 // first answer, and isn't counted again.
-fn submit(caller: SignedIn<Text>, request: Request, new: NewTransaction) -> Response {
-  database.write(request, caller, (state, tx) => {
+fn submit(feed: Feed, request: Request, new: NewTransaction) -> Response {
+  database.write(request, feed.caller, (state, tx) => {
     if state.transactions.get(new.id) is some(first) {
       if first.purchase != new.purchase { fail id_taken() }
       return http.json_of(200, Receipt { id: new.id, at: first.at })

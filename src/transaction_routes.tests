@@ -1,13 +1,13 @@
 import tasks
 import server/scenarios { kill, start, wait }
 import ./samples { purchase }
-import ./scenes { buy, sign_up, with_server }
+import ./scenes { buy, hire, with_server }
 
 with scenarios
 
 test "a repeated purchase gets its first answer, even after a crash" {
   with_server(() => {
-    feed = sign_up("feed")
+    feed = hire("feed", :feed)
     first = buy(feed, "t1", purchase())
     expect first.status() == 201
 
@@ -22,7 +22,7 @@ test "a repeated purchase gets its first answer, even after a crash" {
 
 test "a purchase that is sent twice at once is recorded once" {
   with_server(() => {
-    feed = sign_up("feed")
+    feed = hire("feed", :feed)
     replies = simulate(only: [], () => tasks.map_index(2, _ => buy(feed, "t1", purchase())))
     expect replies.map(reply => reply.status()).sorted() == [200, 201]
   })
@@ -32,6 +32,6 @@ test "a purchase with a bad field is refused" {
   with_server(() => {
     (good, bad) = each(("1000", "-1"), ("US", "us"), ("5411", "food"), ("grocer", "a/b"))
     body = json.encode(NewTransaction { id: "t1", purchase: purchase() })
-    expect sign_up("feed").post("/transactions", body.replace(good, bad)).status() == 400
+    expect hire("feed", :feed).post("/transactions", body.replace(good, bad)).status() == 400
   })
 }

@@ -1,0 +1,23 @@
+// Who may call what. A handler takes one of these as its first parameter, or `http.Staff` if it's
+// for the admin.
+import error
+import server/http { SignedIn }
+import server/verbs { NoDatabase }
+import ./role { Role }
+
+pub check Feed { pub caller: SignedIn<Text> }
+
+pub Feed is verbs.Caller<Text> {
+  checks = ["feed"]
+
+  fn admit(take by: SignedIn<Text>, _given: (), edit _tx: NoDatabase) -> Feed {
+    require_role(by, [:feed])
+    Feed { caller: by }
+  }
+}
+
+fn require_role(caller: SignedIn<Text>, allowed: [Role]) {
+  if not allowed.has(role.from_number(caller.role)) {
+    fail error.forbidden("Your role doesn't allow that.", code: "wrong_role")
+  }
+}
