@@ -16,6 +16,18 @@ pub Feed is verbs.Caller<Text> {
   }
 }
 
+// Someone who proposes and judges rules.
+pub check Reviewer { pub caller: SignedIn<Text> }
+
+pub Reviewer is verbs.Caller<Text> {
+  checks = ["analyst or manager"]
+
+  fn admit(take by: SignedIn<Text>, _given: (), edit _tx: NoDatabase) -> Reviewer {
+    require_role(by, [:analyst, :manager])
+    Reviewer { caller: by }
+  }
+}
+
 fn require_role(caller: SignedIn<Text>, allowed: [Role]) {
   if not allowed.has(role.from_number(caller.role)) {
     fail error.forbidden("Your role doesn't allow that.", code: "wrong_role")

@@ -18,6 +18,7 @@ fn set_up(name: Str) -> Customer {
     staff_only: ["/members/*"],
     refused: [
       (newcomer, "/* except /join /login /logout /healthz"),
+      (feed, "GET /* except /healthz"),
       (analyst, "POST PUT /transactions/*"),
       (manager, "POST PUT /transactions/*"),
     ],

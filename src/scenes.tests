@@ -4,6 +4,7 @@ import server/scenarios { Reply, TestClient, anonymous, as_user }
 import ./main
 import ./purchase { Purchase }
 import ./role { Role }
+import ./transaction { Outcome }
 
 pub fn with_server(scene: fn()) {
   scenarios.run(main.main, settings: ["ADMIN_NAME=root", "ADMIN_PASSWORD=root password"], scene)
@@ -32,4 +33,8 @@ pub fn hire(name: Str, role: Role) -> TestClient {
 
 pub fn buy(feed: TestClient, id: Str, purchase: Purchase) -> Reply {
   feed.post("/transactions", json.object().put("id", id).put("purchase", purchase).finish())
+}
+
+pub fn report(feed: TestClient, id: Str, outcome: Outcome) -> Reply {
+  feed.put("/transactions/{id}/outcome", json.object().put("outcome", outcome).finish())
 }

@@ -18,11 +18,22 @@ pub State is saved_state.Stored {
     // A new table won't compile until it's listed here.
     State { transactions } = after
 
-    past_is_fixed = transactions.all_old_rows(before.transactions, _ => false)
+    past_is_fixed = transactions.all_changes(before.transactions, (_, was, now) => {
+      was is none or (was is some(earlier) and now is some(later) and later.only_adds_to(earlier))
+    })
+
     tx.guard_rule("a transaction is never rewritten", past_is_fixed)
 
     from_feed =
       transactions.all_changes(before.transactions, (_, _, _) => tx.role == Role.feed.number)
     tx.guard_rule("only the feed changes transactions", from_feed)
+
+    few_reports =
+      transactions.all_new_values(before.transactions, row => row.reports.size, size => size <= 100)
+    tx.guard_rule(
+      "a transaction has at most 100 reports",
+      few_reports,
+      message: "That outcome has been changed too many times.",
+    )
   }
 }

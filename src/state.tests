@@ -1,6 +1,7 @@
 // These tests break each rule in `State.rules` on purpose. The routes never do, so nothing else
 // would notice if a rule were weakened or removed.
 import ./samples
+import ./transaction { Report }
 
 // Returns the name of the rule that this edit breaks, if any.
 fn broken_rule(before: State, role: Role, make_edit: fn(edit State)) -> Text? {
@@ -10,8 +11,10 @@ fn broken_rule(before: State, role: Role, make_edit: fn(edit State)) -> Text? {
   tx.broken_rule.map(broken => "{broken.text()}")
 }
 
+const report = Report { outcome: :fraud, known_at: Moment.epoch() }
+
 fn sample_transaction() -> Transaction {
-  Transaction { purchase: samples.purchase(), at: Moment.epoch() }
+  Transaction { purchase: samples.purchase(), at: Moment.epoch(), reports: [report] }
 }
 
 fn with_transaction() -> State {
@@ -20,12 +23,24 @@ fn with_transaction() -> State {
   state
 }
 
+fn broken_by_feed(make_edit: fn(edit Transaction)) -> Text? {
+  broken_rule(with_transaction(), :feed, state => {
+    _ = state.transactions.update("t1", make_edit)
+  })
+}
+
 test "a transaction is never rewritten" {
   rule = "a transaction is never rewritten"
   expect broken_rule(with_transaction(), :feed, state => state.transactions.remove("t1")) == rule
-  expect broken_rule(with_transaction(), :feed, state => {
-    _ = state.transactions.update("t1", row => { row.at += 1s })
-  }) == rule
+  expect broken_by_feed(row => { row.at += 1s }) == rule
+  expect broken_by_feed(row => { row.reports[0].outcome = :honest }) == rule
+  expect broken_by_feed(row => row.reports.clear()) == rule
+  expect broken_by_feed(row => row.reports.push(report)) is none
+}
+
+test "a transaction has at most 100 reports" {
+  expect broken_by_feed(row => row.reports.grow_to(100, report)) is none
+  expect broken_by_feed(row => row.reports.grow_to(101, report)) is not none
 }
 
 test "only the feed changes transactions" {

@@ -1,4 +1,28 @@
-// A purchase as the service keeps it.
+// A purchase as the service keeps it, with all that has been reported about how it turned out.
+import json { Json }
 import ./purchase { Purchase }
 
-pub data Transaction { purchase: Purchase, at: Moment }
+pub type Outcome = unknown | honest | fraud
+pub Outcome is Json
+
+pub data Report is Json { outcome: Outcome, known_at: Moment }
+
+// A correction is added to `reports` and replaces nothing, so what was believed at any earlier time
+// can still be told.
+pub data Transaction { purchase: Purchase, at: Moment, reports: List<Report> = [] }
+
+// What's believed today. However long nobody complains, a purchase isn't taken to be honest.
+pub fn Transaction.outcome(self) -> Outcome {
+  claim if @reports.is_empty() {
+    result is :unknown
+  } else {
+    result == @reports[@reports.size - 1].outcome
+  }
+
+  @reports.last()?.outcome else :unknown
+}
+
+// Whether this is `earlier` with nothing changed, apart from reports that came after.
+pub fn Transaction.only_adds_to(self, earlier: Transaction) -> Bool {
+  Transaction { ..self, reports: @reports.first_items(earlier.reports.size) } == earlier
+}

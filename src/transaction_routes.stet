@@ -3,12 +3,16 @@ import error
 import json { Json }
 import server/http { Created, Reply, Request, Response }
 import server/verbs { Verbs }
-import ./access { Feed }
+import ./access { Feed, Reviewer }
 import ./purchase { Code, Purchase }
 import ./state { database }
-import ./transaction { Transaction }
+import ./transaction { Outcome, Report, Transaction }
 
-pub fn add_routes(edit router: http.Router<Text>) { router.write("POST /transactions", submit) }
+pub fn add_routes(edit router: http.Router<Text>) {
+  router.write("POST /transactions", submit)
+  router.write("PUT /transactions/:id/outcome", report_outcome)
+  router.read("GET /transactions/:id", show)
+}
 
 data NewTransaction is Json { id: Code, purchase: Purchase }
 data Receipt is Json { id: Text, at: Moment }
@@ -29,4 +33,32 @@ fn submit(feed: Feed, request: Request, new: NewTransaction) -> Response {
 
 fn id_taken() -> error.Error {
   error.conflict("Another transaction has that id.", code: "id_taken")
+}
+
+data NewOutcome is Json { outcome: Outcome }
+
+fn report_outcome(feed: Feed, request: Request, id: Str, new: NewOutcome) -> Response {
+  database.write(request, feed.caller, (state, tx) => {
+    var transaction = error.found(state.transactions.get(id))
+    if transaction.outcome() != new.outcome {
+      transaction.reports.push(Report { outcome: new.outcome, known_at: tx.now })
+      state.transactions.put(id, transaction)
+    }
+
+    http.empty(204)
+  })
+}
+
+data TransactionView is Json {
+  id: Text,
+  at: Moment,
+  purchase: Purchase,
+  outcome: Outcome,
+  reports: List<Report>,
+}
+
+fn show(_: Reviewer, id: Str) -> TransactionView {
+  transaction = error.found(database.state().transactions.get(id))
+  Transaction { purchase, at, reports } = transaction
+  TransactionView { id, at, purchase, outcome: transaction.outcome(), reports }
 }

@@ -1,7 +1,7 @@
 import tasks
 import server/scenarios { kill, start, wait }
 import ./samples { purchase }
-import ./scenes { buy, hire, with_server }
+import ./scenes { buy, hire, report, with_server }
 
 with scenarios
 
@@ -33,5 +33,23 @@ test "a purchase with a bad field is refused" {
     (good, bad) = each(("1000", "-1"), ("US", "us"), ("5411", "food"), ("grocer", "a/b"))
     body = json.encode(NewTransaction { id: "t1", purchase: purchase() })
     expect hire("feed", :feed).post("/transactions", body.replace(good, bad)).status() == 400
+  })
+}
+
+test "an outcome is unknown until it's reported, and a correction keeps the first report" {
+  with_server(() => {
+    (feed, ann) = (hire("feed", :feed), hire("ann", :analyst))
+    expect report(feed, "t1", :fraud).status() == 404
+    _ = buy(feed, "t1", purchase())
+    wait(480h)
+    expect ann.get("/transactions/t1").text_at("outcome") == "unknown"
+
+    for outcome in [Outcome.honest, :honest, :fraud] {
+      expect report(feed, "t1", outcome).status() == 204
+    }
+
+    shown = ann.get("/transactions/t1")
+    expect shown.text_at("outcome") == "fraud"
+    expect shown.int_at("reports.size") == 2 and shown.text_at("reports.0.outcome") == "honest"
   })
 }
