@@ -24,3 +24,10 @@ SPEC.md is a brief, so these were decided here. The owner may want other answers
 5. A change is promoted only on fresh results from its own trial.
 6. A rule that is only proposed or on trial never affects a real purchase.
 7. An emergency rule applies at once, and stops at its deadline unless a second manager ratified it.
+
+## Other rules
+- A window includes the purchase being decided and declined attempts, but not a purchase that is
+  exactly the window's length old. A declined attempt also counts as a visit to its shop.
+- Purchases at the same instant see those that were recorded before them. An outcome that became
+  known at the very instant of a purchase isn't seen by it.
+- A purchase that is sent again with the same id and details gets its first answer.

@@ -4,10 +4,26 @@ import server/store
 import ./role { Role }
 import ./transaction { Transaction }
 
-pub type State { pub transactions: store.Table<Text, Transaction> = store.Table() }
+pub data TransactionIndexes { card: store.Index<Text> }
+
+pub TransactionIndexes is store.Indexes<Text, Transaction> {
+  fn add_keys(edit self, _id: Text, transaction: Transaction) {
+    @card.add(transaction.purchase.card)
+  }
+}
+
+pub type State {
+  pub transactions: store.Table<Text, Transaction, store.InMemory, TransactionIndexes> =
+    store.Table(),
+}
+
 pub State is store.Tables
 
 pub const database = saved_state.Database<State>.new()
+
+pub fn State.card_history(self, card: Str) -> List<Transaction> {
+  @transactions.all_with_key(it => it.card, card).values()
+}
 
 pub State is saved_state.Stored {
   keeps_members = true
@@ -27,6 +43,18 @@ pub State is saved_state.Stored {
     from_feed =
       transactions.all_changes(before.transactions, (_, _, _) => tx.role == Role.feed.number)
     tx.guard_rule("only the feed changes transactions", from_feed)
+
+    // Recording a purchase reads all of its card's history, so this bounds how long that takes.
+    few_per_card = transactions.all_new_values(
+      before.transactions,
+      row => row.purchase.card,
+      card => transactions.count_by(it => it.card, card) <= 10_000,
+    )
+    tx.guard_rule(
+      "a card has at most 10,000 transactions",
+      few_per_card,
+      message: "That card has too many transactions.",
+    )
 
     few_reports =
       transactions.all_new_values(before.transactions, row => row.reports.size, size => size <= 100)

@@ -14,7 +14,7 @@ fn broken_rule(before: State, role: Role, make_edit: fn(edit State)) -> Text? {
 const report = Report { outcome: :fraud, known_at: Moment.epoch() }
 
 fn sample_transaction() -> Transaction {
-  Transaction { purchase: samples.purchase(), at: Moment.epoch(), reports: [report] }
+  Transaction { ..samples.transaction(), reports: [report] }
 }
 
 fn with_transaction() -> State {
@@ -34,6 +34,7 @@ test "a transaction is never rewritten" {
   expect broken_rule(with_transaction(), :feed, state => state.transactions.remove("t1")) == rule
   expect broken_by_feed(row => { row.at += 1s }) == rule
   expect broken_by_feed(row => { row.reports[0].outcome = :honest }) == rule
+  expect broken_by_feed(row => { row.facts.has_known_fraud = true }) == rule
   expect broken_by_feed(row => row.reports.clear()) == rule
   expect broken_by_feed(row => row.reports.push(report)) is none
 }
@@ -47,4 +48,13 @@ test "only the feed changes transactions" {
   role = each(Role.all)
   broken = broken_rule(State {}, role, state => state.transactions.put("t1", sample_transaction()))
   expect broken == if role is :feed { none } else { some("only the feed changes transactions") }
+}
+
+test "a card has at most 10,000 transactions" {
+  count = each(10_000, 10_001)
+  broken = broken_rule(State {}, :feed, state => {
+    for id in 0..count { state.transactions.insert("{id}", samples.transaction()) }
+  })
+
+  expect (broken is none) == (count == 10_000)
 }

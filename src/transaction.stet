@@ -1,5 +1,6 @@
 // A purchase as the service keeps it, with all that has been reported about how it turned out.
 import json { Json }
+import ./facts { Facts }
 import ./purchase { Purchase }
 
 pub type Outcome = unknown | honest | fraud
@@ -9,7 +10,7 @@ pub data Report is Json { outcome: Outcome, known_at: Moment }
 
 // A correction is added to `reports` and replaces nothing, so what was believed at any earlier time
 // can still be told.
-pub data Transaction { purchase: Purchase, at: Moment, reports: List<Report> = [] }
+pub data Transaction { purchase: Purchase, at: Moment, facts: Facts, reports: List<Report> = [] }
 
 // What's believed today. However long nobody complains, a purchase isn't taken to be honest.
 pub fn Transaction.outcome(self) -> Outcome {
@@ -20,6 +21,11 @@ pub fn Transaction.outcome(self) -> Outcome {
   }
 
   @reports.last()?.outcome else :unknown
+}
+
+// What was believed just before `time`.
+pub fn Transaction.outcome_before(self, time: Moment) -> Outcome {
+  @reports.last_where(report => report.known_at < time)?.outcome else :unknown
 }
 
 // Whether this is `earlier` with nothing changed, apart from reports that came after.

@@ -4,6 +4,7 @@ import json { Json }
 import server/http { Created, Reply, Request, Response }
 import server/verbs { Verbs }
 import ./access { Feed, Reviewer }
+import ./facts { Facts }
 import ./purchase { Code, Purchase }
 import ./state { database }
 import ./transaction { Outcome, Report, Transaction }
@@ -26,7 +27,13 @@ fn submit(feed: Feed, request: Request, new: NewTransaction) -> Response {
       return http.json_of(200, Receipt { id: new.id, at: first.at })
     }
 
-    state.transactions.insert(new.id, Transaction { purchase: new.purchase, at: tx.now })
+    known = facts.known_at(tx.now, new.purchase, state.card_history(new.purchase.card))
+    state.transactions.insert(new.id, Transaction {
+      purchase: new.purchase,
+      at: tx.now,
+      facts: known,
+    })
+
     Created(Receipt { id: new.id, at: tx.now }).respond()
   })
 }
@@ -53,12 +60,19 @@ data TransactionView is Json {
   id: Text,
   at: Moment,
   purchase: Purchase,
+  facts: Facts,
   outcome: Outcome,
   reports: List<Report>,
 }
 
 fn show(_: Reviewer, id: Str) -> TransactionView {
   transaction = error.found(database.state().transactions.get(id))
-  Transaction { purchase, at, reports } = transaction
-  TransactionView { id, at, purchase, outcome: transaction.outcome(), reports }
+  TransactionView {
+    id,
+    at: transaction.at,
+    purchase: transaction.purchase,
+    facts: transaction.facts,
+    outcome: transaction.outcome(),
+    reports: transaction.reports,
+  }
 }

@@ -53,3 +53,22 @@ test "an outcome is unknown until it's reported, and a correction keeps the firs
     expect shown.int_at("reports.size") == 2 and shown.text_at("reports.0.outcome") == "honest"
   })
 }
+
+test "a purchase keeps the facts that its own card had at the time" {
+  with_server(() => {
+    (feed, ann) = (hire("feed", :feed), hire("ann", :analyst))
+    _ = buy(feed, "t1", purchase())
+    _ = buy(feed, "other", purchase(card: "card-2"))
+    wait(11m)
+    _ = buy(feed, "t2", purchase())
+    _ = report(feed, "t1", :fraud)
+    wait(1s)
+    _ = buy(feed, "t3", purchase())
+
+    second = ann.get("/transactions/t2")
+    expect second.int_at("facts.ten_minutes.purchases") == 1
+    expect second.int_at("facts.hour.purchases") == 2
+    expect second.json_at("facts.has_known_fraud") == "false"
+    expect ann.get("/transactions/t3").json_at("facts.has_known_fraud") == "true"
+  })
+}

@@ -1,0 +1,104 @@
+// What was known about a card at the moment of a purchase. Facts are worked out once, as the
+// purchase is recorded, and are all that a rule ever sees of the card, whether live or in a replay.
+import json { Json }
+import ./purchase { Purchase }
+import ./transaction { Report, Transaction }
+
+// A stretch of time that ends at the purchase.
+pub table Window | length: Duration {
+  ten_minutes    | 10m
+  hour           | 1h
+  day            | 24h
+  week           | 168h
+}
+
+pub Window is Json
+
+// A card's purchases in one window, including the one being decided and any that were declined.
+pub data Activity is Json { purchases: Int, unfamiliar_purchases: Int, cents: Int }
+
+pub data Facts is Json {
+  is_unfamiliar_shop: Bool,
+  has_known_fraud: Bool,
+  ten_minutes: Activity,
+  hour: Activity,
+  day: Activity,
+  week: Activity,
+}
+
+pub fn Facts.activity(self, window: Window) -> Activity {
+  match window {
+    :ten_minutes => @ten_minutes
+    :hour => @hour
+    :day => @day
+    :week => @week
+  }
+}
+
+// If one visit made a shop familiar at once, a burst at a single new shop would count only once.
+const familiar_after = 24h
+
+// `history` is the card's other transactions, in any order. It may go on past `at`.
+pub fn known_at(at: Moment, purchase: Purchase, history: [Transaction]) -> Facts {
+  is_unfamiliar_shop = not history.any(
+    other => at - other.at >= familiar_after and other.purchase.shop == purchase.shop
+  )
+  own = Activity {
+    purchases: 1,
+    unfamiliar_purchases: if is_unfamiliar_shop { 1 } else { 0 },
+    cents: purchase.cents,
+  }
+
+  Facts {
+    is_unfamiliar_shop,
+    has_known_fraud: history.any(other => other.at <= at and other.outcome_before(at) is :fraud),
+    ten_minutes: own.plus_recent(history, at, :ten_minutes),
+    hour: own.plus_recent(history, at, :hour),
+    day: own.plus_recent(history, at, :day),
+    week: own.plus_recent(history, at, :week),
+  }
+}
+
+fn Activity.plus_recent(self, history: [Transaction], at: Moment, window: Window) -> Activity {
+  Activity {
+    purchases: @purchases + history.count(other => window.holds(other.at, at)),
+    unfamiliar_purchases: @unfamiliar_purchases
+      + history.count(other => window.holds(other.at, at) and other.facts.is_unfamiliar_shop),
+    cents: @cents
+      + history.sum(other => if window.holds(other.at, at) { other.purchase.cents } else { 0 }),
+  }
+}
+
+fn Window.holds(self, time: Moment, end: Moment) -> Bool { time <= end and end - time < @length }
+
+// A purchase that is made later changes nothing, wherever it comes in the history.
+pub proof fn later_purchase_is_unseen(
+  at: Moment,
+  purchase: Purchase,
+  front: [Transaction],
+  later: Transaction,
+  back: [Transaction],
+) {
+  require front.size + back.size < Size.max_items()
+  require later.at > at
+  claim known_at(at, purchase, front + [later] + back) == known_at(at, purchase, front + back)
+}
+
+// Nor does an outcome that comes out later, even if it corrects one that was known.
+pub proof fn later_outcome_is_unseen(
+  at: Moment,
+  purchase: Purchase,
+  front: [Transaction],
+  earlier: Transaction,
+  reported: Transaction,
+  report: Report,
+  back: [Transaction],
+) {
+  require front.size + back.size < Size.max_items()
+  require report.known_at >= at and reported.reports == earlier.reports + [report]
+  require reported.at == earlier.at
+    and reported.purchase == earlier.purchase
+    and reported.facts == earlier.facts
+  claim known_at(at, purchase, front + [reported] + back)
+    == known_at(at, purchase, front + [earlier] + back)
+}
