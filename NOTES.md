@@ -31,3 +31,6 @@ SPEC.md is a brief, so these were decided here. The owner may want other answers
 - Purchases at the same instant see those that were recorded before them. An outcome that became
   known at the very instant of a purchase isn't seen by it.
 - A purchase that is sent again with the same id and details gets its first answer.
+- A batch of history is saved whole or not at all. Within a batch, order doesn't matter, but across
+  batches each card's history has to come oldest first.
+- History that is loaded after a live purchase doesn't change that purchase's facts.

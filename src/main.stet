@@ -10,6 +10,7 @@ import server/http
 import server/members
 import server/saved_state
 import ./accounts
+import ./history_routes
 import ./role { Role }
 import ./state { database }
 import ./transaction_routes
@@ -17,6 +18,7 @@ import ./transaction_routes
 fn add_routes(edit router: http.Router<Text>) {
   accounts.add_routes(edit router)
   transaction_routes.add_routes(edit router)
+  history_routes.add_routes(edit router)
   router.health("/healthz", () => true)
 }
 

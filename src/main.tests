@@ -12,6 +12,7 @@ fn set_up(name: Str) -> Customer {
   (analyst, manager) = (hire("{name}-analyst", :analyst), hire("{name}-manager", :manager))
   newcomer = join("{name}-newcomer").client
   _ = buy(feed, "{name}-1", purchase())
+  _ = scenes.load(feed, [samples.past("{name}-0", 0s, :fraud)])
   Customer {
     people: [manager, analyst, feed, newcomer],
     staff: [admin()],
@@ -19,8 +20,8 @@ fn set_up(name: Str) -> Customer {
     refused: [
       (newcomer, "/* except /join /login /logout /healthz"),
       (feed, "GET /* except /healthz"),
-      (analyst, "POST PUT /transactions/*"),
-      (manager, "POST PUT /transactions/*"),
+      (analyst, "POST PUT /transactions/* /history"),
+      (manager, "POST PUT /transactions/* /history"),
     ],
   }
 }

@@ -1,8 +1,10 @@
 // Made-up values for the tests.
 import ./facts
+import ./history_routes { PastTransaction }
 import ./purchase { Cents, Code, Purchase }
-import ./transaction { Transaction }
+import ./transaction { Outcome, Report, Transaction }
 
+// Some weeks before a scene begins.
 pub const start = Moment.from_seconds(1_800_000_000)
 
 pub fn purchase(shop: Code = "grocer", cents: Cents = 1000, card: Code = "card-1") -> Purchase {
@@ -11,5 +13,23 @@ pub fn purchase(shop: Code = "grocer", cents: Cents = 1000, card: Code = "card-1
 
 // A card's first transaction.
 pub fn transaction(take bought: Purchase = purchase(), at: Moment = start) -> Transaction {
-  Transaction { at, facts: facts.known_at(at, bought, []), purchase: bought }
+  Transaction { at, facts: facts.known_at(at, bought, []), purchase: bought, source: :live }
+}
+
+// A transaction to load, made `after` the start.
+pub fn past(
+  id: Code,
+  after: Duration,
+  outcome: Outcome = :unknown,
+  known_after: Duration = 48h,
+  take bought: Purchase = purchase(),
+) -> PastTransaction {
+  at = start + after
+  report = if outcome is :unknown {
+    none
+  } else {
+    some(Report { outcome, known_at: at + known_after })
+  }
+
+  PastTransaction { id, at, purchase: bought, report }
 }

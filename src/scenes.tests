@@ -1,6 +1,7 @@
 // Steps that the scenes share. A scene runs the real server on a simulated network, disk and clock.
 import json
 import server/scenarios { Reply, TestClient, anonymous, as_user }
+import ./history_routes { PastTransaction }
 import ./main
 import ./purchase { Purchase }
 import ./role { Role }
@@ -37,4 +38,8 @@ pub fn buy(feed: TestClient, id: Str, purchase: Purchase) -> Reply {
 
 pub fn report(feed: TestClient, id: Str, outcome: Outcome) -> Reply {
   feed.put("/transactions/{id}/outcome", json.object().put("outcome", outcome).finish())
+}
+
+pub fn load(feed: TestClient, batch: List<PastTransaction>) -> Reply {
+  feed.post("/history", json.object().put("transactions", batch).finish())
 }

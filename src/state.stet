@@ -1,4 +1,5 @@
 // The stored data, and the rules that every change to it has to follow.
+import error
 import server/saved_state { Tx }
 import server/store
 import ./role { Role }
@@ -23,6 +24,12 @@ pub const database = saved_state.Database<State>.new()
 
 pub fn State.card_history(self, card: Str) -> List<Transaction> {
   @transactions.all_with_key(it => it.card, card).values()
+}
+
+pub fn State.check_id_is_free(self, transaction_id: Str) {
+  if @transactions.has(transaction_id) {
+    fail error.conflict("Another transaction has that id.", code: "id_taken")
+  }
 }
 
 pub State is saved_state.Stored {

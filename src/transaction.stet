@@ -8,9 +8,18 @@ pub Outcome is Json
 
 pub data Report is Json { outcome: Outcome, known_at: Moment }
 
+// A live purchase came in as it happened, and a loaded one came in later as history.
+pub type Source = live | loaded
+
 // A correction is added to `reports` and replaces nothing, so what was believed at any earlier time
 // can still be told.
-pub data Transaction { purchase: Purchase, at: Moment, facts: Facts, reports: List<Report> = [] }
+pub data Transaction {
+  purchase: Purchase,
+  at: Moment,
+  facts: Facts,
+  source: Source,
+  reports: List<Report> = [],
+}
 
 // What's believed today. However long nobody complains, a purchase isn't taken to be honest.
 pub fn Transaction.outcome(self) -> Outcome {

@@ -22,24 +22,23 @@ data Receipt is Json { id: Text, at: Moment }
 // first answer, and isn't counted again.
 fn submit(feed: Feed, request: Request, new: NewTransaction) -> Response {
   database.write(request, feed.caller, (state, tx) => {
-    if state.transactions.get(new.id) is some(first) {
-      if first.purchase != new.purchase { fail id_taken() }
+    if state.transactions.get(new.id) is some(first)
+        and first.source is :live
+        and first.purchase == new.purchase {
       return http.json_of(200, Receipt { id: new.id, at: first.at })
     }
 
+    state.check_id_is_free(new.id)
     known = facts.known_at(tx.now, new.purchase, state.card_history(new.purchase.card))
     state.transactions.insert(new.id, Transaction {
       purchase: new.purchase,
       at: tx.now,
       facts: known,
+      source: :live,
     })
 
     Created(Receipt { id: new.id, at: tx.now }).respond()
   })
-}
-
-fn id_taken() -> error.Error {
-  error.conflict("Another transaction has that id.", code: "id_taken")
 }
 
 data NewOutcome is Json { outcome: Outcome }

@@ -1,0 +1,72 @@
+// Loading made-up past transactions, for replays to run on.
+import error
+import json { Json }
+import server/http { Created, Reply, Request, Response }
+import server/verbs { Verbs }
+import ./access { Feed }
+import ./facts
+import ./purchase { Code, Purchase }
+import ./state { database, State }
+import ./transaction { Report, Transaction }
+
+pub fn add_routes(edit router: http.Router<Text>) {
+  router.with(http.Options { max_body: 1 << 20 }, group => group.write("POST /history", load))
+}
+
+// Without a report, its outcome is unknown.
+pub data PastTransaction is Json {
+  id: Code,
+  at: Moment,
+  purchase: Purchase,
+  report: Report? = none,
+}
+
+type Batch = List<PastTransaction> where 1 <= it.size <= 1000, "must have 1 to 1,000 items"
+data History is Json { transactions: Batch }
+data Loaded is Json { loaded: Int }
+
+// Saves the whole batch, or none of it.
+fn load(feed: Feed, request: Request, history: History) -> Response {
+  by_card = history.transactions.sorted_by(past => past.at).group_by(past => past.purchase.card)
+  database.write(request, feed.caller, (state, tx) => {
+    for past in history.transactions { past.check_times(tx.now) }
+    for card, batch in by_card { load_card(edit state, card, batch) }
+    Created(Loaded { loaded: history.transactions.size }).respond()
+  })
+}
+
+fn PastTransaction.check_times(self, now: Moment) {
+  error.check(@at <= now, "A past transaction can't be in the future.", code: "bad_time")
+  if @report is some(report) {
+    error.check(
+      @at <= report.known_at <= now,
+      "An outcome has to become known between its purchase and now.",
+      code: "bad_time",
+    )
+  }
+}
+
+// `batch` is one card's transactions, oldest first.
+fn load_card(edit state: State, card: Str, batch: [PastTransaction]) {
+  var history = state.card_history(card)
+
+  // Facts are never rewritten, so the later transaction's would silently lack this batch. That's
+  // right for a live one, since the service didn't know of the batch when it decided.
+  if history.any(other => other.source is :loaded and other.at > batch[0].at) {
+    fail error.conflict("Load each card's history oldest first.", code: "out_of_order")
+  }
+
+  for past in batch {
+    state.check_id_is_free(past.id)
+    transaction = Transaction {
+      purchase: past.purchase,
+      at: past.at,
+      facts: facts.known_at(past.at, past.purchase, history),
+      source: :loaded,
+      reports: if past.report is some(report) { [report] } else { [] },
+    }
+
+    state.transactions.insert(past.id, transaction)
+    history.push(transaction)
+  }
+}
