@@ -2,6 +2,7 @@
 import ./facts
 import ./history_routes { PastTransaction }
 import ./purchase { Cents, Code, Purchase }
+import ./rule { Action, Amount, Rule }
 import ./transaction { Outcome, Report, Transaction }
 
 // Some weeks before a scene begins.
@@ -32,4 +33,8 @@ pub fn past(
   }
 
   PastTransaction { id, at, purchase: bought, report }
+}
+
+pub fn rule(action: Action, from_cents: Cents = 5000) -> Rule {
+  Rule { name: "large", when: [:amount_at_least(Amount { cents: from_cents })], action }
 }

@@ -1,0 +1,58 @@
+// The ordered list of rules, and the changes that can be proposed to it.
+import json { Json }
+import ./facts { Facts }
+import ./purchase { Code, Purchase }
+import ./rule { Action, Rule }
+
+// A rule's id is that of the proposal that brought it, so an id always means the same rule.
+pub data Entry is Json { id: Text, rule: Rule }
+
+pub data Decision is Json { action: Action, rule_id: Text? }
+
+// The first rule that matches decides. If none does, the purchase is allowed.
+pub fn decide(list: [Entry], purchase: Purchase, facts: Facts) -> Decision {
+  claim if list.all(entry => not entry.rule.matches(purchase, facts)) {
+    result == Decision { action: :allow, rule_id: none }
+  }
+
+  claim every i, entry in list {
+    if entry.rule.matches(purchase, facts)
+        and every j in 0..i { not list[j].rule.matches(purchase, facts) } {
+      result.action == entry.rule.action and result.rule_id == some(entry.id)
+    }
+  }
+
+  match list.find_where(entry => entry.rule.matches(purchase, facts)) {
+    some(at) => Decision { action: list[at].rule.action, rule_id: list[at].id }
+    none => Decision { action: :allow, rule_id: none }
+  }
+}
+
+pub type Change = add(Addition) | replace(Replacement) | remove(Removal)
+pub Change is Json { tag = :member("type") }
+
+// The rule goes just ahead of the one that `before` names, or else at the end.
+pub data Addition { rule: Rule, before: Code? = none }
+pub data Replacement { rule_id: Code, rule: Rule }
+pub data Removal { rule_id: Code }
+
+// Returns the list as the proposal `id` would leave it, or none if the change names a rule that
+// isn't in the list.
+pub fn Change.applied_to(self, list: [Entry], id: Str) -> List<Entry>? {
+  var changed = copy list
+  match self {
+    :add(Addition { rule, before }) => {
+      at = if before is some(next) { try position(list, next) } else { list.size }
+      changed.insert(at, Entry { id, rule })
+    }
+    :replace(Replacement { rule_id, rule }) => changed[try position(list, rule_id)] = Entry {
+      id,
+      rule,
+    }
+    :remove(Removal { rule_id }) => _ = changed.remove(try position(list, rule_id))
+  }
+
+  changed
+}
+
+fn position(list: [Entry], id: Str) -> Int? { list.find_where(entry => entry.id == id) }
