@@ -2,7 +2,9 @@
 // for the admin.
 import error
 import server/http { SignedIn }
+import server/saved_state { Tx }
 import server/verbs { NoDatabase }
+import ./proposal { Actor }
 import ./role { Role }
 
 pub check Feed { pub caller: SignedIn<Text> }
@@ -26,6 +28,11 @@ pub Reviewer is verbs.Caller<Text> {
     require_role(by, [:analyst, :manager])
     Reviewer { caller: by }
   }
+}
+
+// Who a change is for, which a handler can't set.
+pub fn actor(tx: Tx) -> Actor {
+  Actor { id: tx.user_id, role: role.from_number(tx.role), now: tx.now }
 }
 
 fn require_role(caller: SignedIn<Text>, allowed: [Role]) {

@@ -11,6 +11,7 @@ import server/members
 import server/saved_state
 import ./accounts
 import ./history_routes
+import ./proposal_routes
 import ./role { Role }
 import ./state { database }
 import ./transaction_routes
@@ -19,6 +20,7 @@ fn add_routes(edit router: http.Router<Text>) {
   accounts.add_routes(edit router)
   transaction_routes.add_routes(edit router)
   history_routes.add_routes(edit router)
+  proposal_routes.add_routes(edit router)
   router.health("/healthz", () => true)
 }
 

@@ -13,6 +13,7 @@ fn set_up(name: Str) -> Customer {
   newcomer = join("{name}-newcomer").client
   _ = buy(feed, "{name}-1", purchase())
   _ = scenes.load(feed, [samples.past("{name}-0", 0s, :fraud)])
+  _ = scenes.propose(analyst, samples.adding(:decline))
   Customer {
     people: [manager, analyst, feed, newcomer],
     staff: [admin()],
@@ -20,6 +21,7 @@ fn set_up(name: Str) -> Customer {
     refused: [
       (newcomer, "/* except /join /login /logout /healthz"),
       (feed, "GET /* except /healthz"),
+      (feed, "/proposals/*"),
       (analyst, "POST PUT /transactions/* /history"),
       (manager, "POST PUT /transactions/* /history"),
     ],

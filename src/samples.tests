@@ -1,8 +1,10 @@
 // Made-up values for the tests.
 import ./facts
 import ./history_routes { PastTransaction }
+import ./proposal { Actor, Proposal }
 import ./purchase { Cents, Code, Purchase }
 import ./rule { Action, Amount, Rule }
+import ./rule_list { Addition, Change }
 import ./transaction { Outcome, Report, Transaction }
 
 // Some weeks before a scene begins.
@@ -37,4 +39,13 @@ pub fn past(
 
 pub fn rule(action: Action, from_cents: Cents = 5000) -> Rule {
   Rule { name: "large", when: [:amount_at_least(Amount { cents: from_cents })], action }
+}
+
+pub fn adding(action: Action, from_cents: Cents = 5000) -> Change {
+  :add(Addition { rule: rule(action, from_cents) })
+}
+
+// A new proposal of Ann's.
+pub fn proposal(action: Action = :decline) -> Proposal {
+  Proposal(Actor { id: "ann", role: :analyst, now: start }, adding(action), "a test")
 }

@@ -5,6 +5,7 @@ import ./history_routes { PastTransaction }
 import ./main
 import ./purchase { Purchase }
 import ./role { Role }
+import ./rule_list { Change }
 import ./transaction { Outcome }
 
 pub fn with_server(scene: fn()) {
@@ -42,4 +43,10 @@ pub fn report(feed: TestClient, id: Str, outcome: Outcome) -> Reply {
 
 pub fn load(feed: TestClient, batch: List<PastTransaction>) -> Reply {
   feed.post("/history", json.object().put("transactions", batch).finish())
+}
+
+// Returns the new proposal's id.
+pub fn propose(author: TestClient, change: Change) -> Text {
+  body = json.object().put("change", change).put("reason", "a test").finish()
+  author.post("/proposals", body).text_at("id")
 }

@@ -2,6 +2,7 @@
 import error
 import server/saved_state { Tx }
 import server/store
+import ./proposal { Proposal }
 import ./role { Role }
 import ./transaction { Transaction }
 
@@ -13,7 +14,14 @@ pub TransactionIndexes is store.Indexes<Text, Transaction> {
   }
 }
 
+pub data ProposalIndexes { stage: store.Index<Text> }
+
+pub ProposalIndexes is store.Indexes<Text, Proposal> {
+  fn add_keys(edit self, _id: Text, proposal: Proposal) { @stage.add(proposal.stage.name) }
+}
+
 pub type State {
+  pub proposals: store.Table<Text, Proposal, store.InMemory, ProposalIndexes> = store.Table(),
   pub transactions: store.Table<Text, Transaction, store.InMemory, TransactionIndexes> =
     store.Table(),
 }
@@ -21,6 +29,8 @@ pub type State {
 pub State is store.Tables
 
 pub const database = saved_state.Database<State>.new()
+
+pub fn State.proposal(self, id: Str) -> Proposal { error.found(@proposals.get(id)) }
 
 pub fn State.card_history(self, card: Str) -> List<Transaction> {
   @transactions.all_with_key(it => it.card, card).values()
@@ -38,37 +48,50 @@ pub State is saved_state.Stored {
   // This runs after every change, whichever route or job made it. If a rule is broken, nothing is
   // saved. state.tests breaks each one on purpose.
   fn rules(before: State, after: State, edit tx: Tx) {
-    // A new table won't compile until it's listed here.
-    State { transactions } = after
-
-    past_is_fixed = transactions.all_changes(before.transactions, (_, was, now) => {
-      was is none or (was is some(earlier) and now is some(later) and later.only_adds_to(earlier))
-    })
-
-    tx.guard_rule("a transaction is never rewritten", past_is_fixed)
-
-    from_feed =
-      transactions.all_changes(before.transactions, (_, _, _) => tx.role == Role.feed.number)
-    tx.guard_rule("only the feed changes transactions", from_feed)
-
-    // Recording a purchase reads all of its card's history, so this bounds how long that takes.
-    few_per_card = transactions.all_new_values(
-      before.transactions,
-      row => row.purchase.card,
-      card => transactions.count_by(it => it.card, card) <= 10_000,
-    )
-    tx.guard_rule(
-      "a card has at most 10,000 transactions",
-      few_per_card,
-      message: "That card has too many transactions.",
-    )
-
-    few_reports =
-      transactions.all_new_values(before.transactions, row => row.reports.size, size => size <= 100)
-    tx.guard_rule(
-      "a transaction has at most 100 reports",
-      few_reports,
-      message: "That outcome has been changed too many times.",
-    )
+    State { proposals: _, transactions: _ } = after  // A new table has to be listed here.
+    guard_transactions(before, after, edit tx)
+    guard_proposals(before, after, edit tx)
   }
+}
+
+fn guard_transactions(before: State, after: State, edit tx: Tx) {
+  transactions = after.transactions
+  past_is_fixed = transactions.all_changes(before.transactions, (_, was, now) => {
+    was is none or (was is some(earlier) and now is some(later) and later.only_adds_to(earlier))
+  })
+
+  tx.guard_rule("a transaction is never rewritten", past_is_fixed)
+
+  from_feed =
+    transactions.all_changes(before.transactions, (_, _, _) => tx.role == Role.feed.number)
+  tx.guard_rule("only the feed changes transactions", from_feed)
+
+  // Recording a purchase reads all of its card's history, so this bounds how long that takes.
+  few_per_card = transactions.all_new_values(
+    before.transactions,
+    row => row.purchase.card,
+    card => transactions.count_by(it => it.card, card) <= 10_000,
+  )
+  tx.guard_rule(
+    "a card has at most 10,000 transactions",
+    few_per_card,
+    message: "That card has too many transactions.",
+  )
+
+  few_reports =
+    transactions.all_new_values(before.transactions, row => row.reports.size, size => size <= 100)
+  tx.guard_rule(
+    "a transaction has at most 100 reports",
+    few_reports,
+    message: "That outcome has been changed too many times.",
+  )
+}
+
+fn guard_proposals(before: State, after: State, edit tx: Tx) {
+  proposals = after.proposals
+  text_is_fixed = proposals.all_changes(before.proposals, (_, was, now) => {
+    was is none or (was?.change, was?.proposed) == (now?.change, now?.proposed)
+  })
+
+  tx.guard_rule("a proposal keeps its change and its author", text_is_fixed)
 }

@@ -58,3 +58,12 @@ test "a card has at most 10,000 transactions" {
 
   expect (broken is none) == (count == 10_000)
 }
+
+test "a proposal keeps its change and its author" {
+  rule = "a proposal keeps its change and its author"
+  var before = State {}
+  before.proposals.insert("p", samples.proposal())
+  expect broken_rule(before, :analyst, state => state.proposals.remove("p")) == rule
+  expect broken_rule(before, :analyst, state => state.proposals.put("p", samples.proposal(:allow)))
+    == rule
+}

@@ -1,0 +1,86 @@
+// The routes that take a proposal through its life.
+import json { Json }
+import server/http { Created, Reply, Request, Response, SignedIn }
+import server/verbs { Verbs }
+import ./access { Reviewer }
+import ./paging { Page, PageSize }
+import ./proposal { Actor, Proposal, Reason, Signature, Stage }
+import ./refusal { Refusal }
+import ./rule_list { Change }
+import ./state { database, State }
+
+pub fn add_routes(edit router: http.Router<Text>) {
+  router.read("GET /proposals", list)
+  router.read("GET /proposals/:id", show)
+  router.write("POST /proposals", propose)
+  router.write("POST /proposals/:id/withdraw", withdraw)
+  router.write("POST /proposals/:id/reject", reject)
+}
+
+data ProposalView is Json {
+  id: Text,
+  stage: Stage,
+  change: Change,
+  reason: Text,
+  proposed: Signature,
+  ended: Signature?,
+}
+
+fn view(id: Str, proposal: Proposal) -> ProposalView {
+  Proposal { stage, change, reason, proposed, ended } = proposal
+  ProposalView { id, stage, change, reason, proposed, ended }
+}
+
+data Search is http.Query { stage: Stage? = none, cursor: Text = "", limit: PageSize = 50 }
+
+// The newest come first.
+fn list(_: Reviewer, request: Request, search: Search) -> Page<ProposalView> {
+  database.read(request, state => {
+    page = if search.stage is some(stage) {
+      state.proposals
+        .all_with_key(it => it.stage, stage.name)
+        .reversed()
+        .page(search.cursor, search.limit, (id, row) => view(id, row))
+    } else {
+      state.proposals.all().reversed().page(search.cursor, search.limit, (id, row) => view(id, row))
+    }
+
+    Page { items: page.items, next: page.next }
+  })
+}
+
+fn show(_: Reviewer, id: Str) -> ProposalView { view(id, database.state().proposal(id)) }
+
+data NewProposal is Json { change: Change, reason: Reason }
+
+fn propose(reviewer: Reviewer, request: Request, new: NewProposal) -> Response {
+  database.write(request, reviewer.caller, (state, tx) => {
+    id = tx.new_id()
+    proposal = Proposal(access.actor(tx), new.change, new.reason)
+    state.proposals.insert(id, proposal)
+    Created(view(id, proposal)).respond()
+  })
+}
+
+fn withdraw(reviewer: Reviewer, request: Request, id: Str) -> Response {
+  take_step(request, reviewer.caller, id, (_, proposal, actor) => proposal.withdraw(actor))
+}
+
+fn reject(reviewer: Reviewer, request: Request, id: Str) -> Response {
+  take_step(request, reviewer.caller, id, (_, proposal, actor) => proposal.reject(actor))
+}
+
+// Checks, takes and saves a step in one change, and responds with the proposal.
+inline fn take_step(
+  request: Request,
+  caller: SignedIn<Text>,
+  id: Str,
+  step: pure fn(State, edit Proposal, Actor) fails Refusal,
+) -> Response {
+  database.write(request, caller, (state, tx) => {
+    var proposal = state.proposal(id)
+    step(state, edit proposal, access.actor(tx)) catch refused { fail refused.to_error() }
+    state.proposals.put(id, proposal)
+    http.json_of(200, view(id, proposal))
+  })
+}
