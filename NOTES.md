@@ -34,3 +34,5 @@ SPEC.md is a brief, so these were decided here. The owner may want other answers
 - A batch of history is saved whole or not at all. Within a batch, order doesn't matter, but across
   batches each card's history has to come oldest first.
 - History that is loaded after a live purchase doesn't change that purchase's facts.
+- An emergency rule goes to the top of the list, and stays there if it's ratified. Until then its
+  author can withdraw it, and any other manager can reject it.

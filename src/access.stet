@@ -30,6 +30,17 @@ pub Reviewer is verbs.Caller<Text> {
   }
 }
 
+pub check Manager { pub caller: SignedIn<Text> }
+
+pub Manager is verbs.Caller<Text> {
+  checks = ["manager"]
+
+  fn admit(take by: SignedIn<Text>, _given: (), edit _tx: NoDatabase) -> Manager {
+    require_role(by, [:manager])
+    Manager { caller: by }
+  }
+}
+
 // Who a change is for, which a handler can't set.
 pub fn actor(tx: Tx) -> Actor {
   Actor { id: tx.user_id, role: role.from_number(tx.role), now: tx.now }

@@ -14,16 +14,30 @@ fn set_up(name: Str) -> Customer {
   _ = buy(feed, "{name}-1", purchase())
   _ = scenes.load(feed, [samples.past("{name}-0", 0s, :fraud)])
   _ = scenes.propose(analyst, samples.adding(:decline))
+  second_manager = hire("{name}-second", :manager)
+  for step in ["ratify", "reject"] {
+    _ = manager.post(
+      "/proposals/{scenes.declare(second_manager, samples.rule(:review))}/{step}",
+      "",
+    )
+  }
+
+  _ = scenes.declare(second_manager, samples.rule(:decline))
   Customer {
-    people: [manager, analyst, feed, newcomer],
+    people: [manager, second_manager, analyst, feed, newcomer],
     staff: [admin()],
     staff_only: ["/members/*"],
     refused: [
       (newcomer, "/* except /join /login /logout /healthz"),
       (feed, "GET /* except /healthz"),
       (feed, "/proposals/*"),
-      (analyst, "POST PUT /transactions/* /history"),
-      (manager, "POST PUT /transactions/* /history"),
+      (feed, "/emergencies"),
+      (analyst, "/emergencies"),
+      (analyst, "/proposals/:id/ratify"),
+      (analyst, "POST PUT /transactions/*"),
+      (analyst, "/history"),
+      (manager, "POST PUT /transactions/*"),
+      (manager, "/history"),
     ],
   }
 }

@@ -4,9 +4,11 @@ import json { Json }
 import server/store
 import ./refusal { Refusal }
 import ./role { Role }
-import ./rule_list { Change }
+import ./rule { Rule }
+import ./rule_list { Addition, Change }
 
-pub type Stage = proposed | withdrawn | rejected
+// A manager's emergency rule goes from `emergency` to `live`, or else to `expired`.
+pub type Stage = proposed | emergency | live | withdrawn | rejected | expired
 pub Stage is Json
 
 pub data Signature is Json { by: Text, at: Moment }
@@ -19,13 +21,29 @@ fn Actor.signature(self) -> Signature { Signature { by: @id, at: @now } }
 pub type Reason = Text
   where not it.is_blank() and it.char_count() <= 2000, "must be 1 to 2,000 characters"
 
+const emergency_lasts = 24h
+
+pub data Emergency is Json { expires_at: Moment, ratified: Signature? = none }
+
 // The change can't be edited, so whatever is approved is what goes live.
 pub type Proposal {
   pub readonly change: Change,
   pub readonly reason: Reason,
   pub readonly proposed: Signature,
   pub readonly stage: Stage = :proposed,
+  pub readonly emergency: Emergency? = none,
   pub readonly ended: Signature? = none,
+}
+  claim if @stage is :emergency { @emergency is not none }
+  claim if @emergency is some(emergency) { emergency.expires_at <= @proposed.at + 24h }
+  // Nothing stays live on one person's word.
+  claim if @stage is :live { @was_ratified() }
+
+spec fn Proposal.was_ratified(self) -> Bool {
+  @emergency is some(emergency)
+    and emergency.ratified is some(second)
+    and second.by != @proposed.by
+    and second.at < emergency.expires_at
 }
 
 pub Proposal is store.Row
@@ -34,7 +52,70 @@ pub fn Proposal.new(author: Actor, take change: Change, take reason: Reason) -> 
   Proposal { change, reason, proposed: author.signature() }
 }
 
-fn Proposal.is_open(self) -> Bool { @stage is :proposed }
+pub fn declare_emergency(manager: Actor, take rule: Rule, take reason: Reason) -> Proposal {
+  claim succeeds == (manager.role is :manager)
+  claim if succeeds {
+    result.stage is :emergency
+      and result.proposed.by == manager.id
+      and result.is_listed()
+      and result.deadline() == some(manager.now + 24h)
+  }
+
+  if manager.role is not :manager { fail Refusal.not_manager }
+  Proposal {
+    change: :add(Addition { rule }),
+    reason,
+    proposed: manager.signature(),
+    stage: :emergency,
+    emergency: Emergency { expires_at: manager.now + emergency_lasts },
+  }
+}
+
+// Whether its rule has a place in the list.
+pub fn Proposal.is_listed(self) -> Bool {
+  @stage is :emergency | :live and @change is not :remove(_)
+}
+
+// Whether its rule decides real purchases. This doesn't wait for `expire`, which may run late.
+pub fn Proposal.is_in_force(self, now: Moment) -> Bool {
+  claim if result {
+    @stage is :live or (@stage is :emergency and now < @proposed.at + 24h)
+  }
+
+  claim if @is_listed() and @deadline() is some(deadline) { result == (now < deadline) }
+
+  @is_listed() and not (@deadline() is some(deadline) and now >= deadline)
+}
+
+// When it will expire, if it's an emergency rule that is still waiting to be ratified.
+pub fn Proposal.deadline(self) -> Moment? {
+  if @stage is :emergency { @emergency?.expires_at } else { none }
+}
+
+pub fn Proposal.ratify(edit self, actor: Actor) {
+  claim succeeds
+    == (actor.role is :manager
+      and actor.id != @proposed.by
+      and (old self).deadline() is some(deadline)
+      and actor.now < deadline)
+  claim if succeeds { @stage is :live } else { identical(self, old self) }
+
+  if actor.role is not :manager { fail Refusal.not_manager }
+  if actor.id == @proposed.by { fail Refusal.own_proposal }
+  if @stage is :expired { fail Refusal.too_late }
+  expires_at = @deadline() else fail Refusal.wrong_stage
+  if actor.now >= expires_at { fail Refusal.too_late }
+  @emergency = Emergency { expires_at, ratified: actor.signature() }
+  @stage = :live
+}
+
+pub fn Proposal.expire(edit self) {
+  require @stage is :emergency
+
+  @stage = :expired
+}
+
+fn Proposal.is_open(self) -> Bool { @stage is :proposed | :emergency }
 
 pub fn Proposal.withdraw(edit self, actor: Actor) {
   if actor.id != @proposed.by { fail Refusal.not_author }
@@ -46,6 +127,7 @@ pub fn Proposal.withdraw(edit self, actor: Actor) {
 pub fn Proposal.reject(edit self, actor: Actor) {
   if actor.id == @proposed.by { fail Refusal.own_proposal }
   if not @is_open() { fail Refusal.wrong_stage }
+  if @stage is :emergency and actor.role is not :manager { fail Refusal.not_manager }
   @stage = :rejected
   @ended = actor.signature()
 }

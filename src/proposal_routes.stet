@@ -1,12 +1,15 @@
 // The routes that take a proposal through its life.
 import json { Json }
 import server/http { Created, Reply, Request, Response, SignedIn }
+import server/jobs
+import server/saved_state { Tx }
 import server/verbs { Verbs }
-import ./access { Reviewer }
+import ./access { Manager, Reviewer }
 import ./paging { Page, PageSize }
-import ./proposal { Actor, Proposal, Reason, Signature, Stage }
+import ./proposal { Actor, Emergency, Proposal, Reason, Signature, Stage }
 import ./refusal { Refusal }
-import ./rule_list { Change }
+import ./rule { Rule }
+import ./rule_list { Change, Entry }
 import ./state { database, State }
 
 pub fn add_routes(edit router: http.Router<Text>) {
@@ -15,6 +18,12 @@ pub fn add_routes(edit router: http.Router<Text>) {
   router.write("POST /proposals", propose)
   router.write("POST /proposals/:id/withdraw", withdraw)
   router.write("POST /proposals/:id/reject", reject)
+  router.read("GET /rules", list_rules)
+  router.write("POST /emergencies", declare_emergency)
+  router.write("POST /proposals/:id/ratify", ratify)
+  router.background(
+    () => jobs.when_due(database, state => state.proposals.times(it => it.deadline), expire)
+  )
 }
 
 data ProposalView is Json {
@@ -23,12 +32,13 @@ data ProposalView is Json {
   change: Change,
   reason: Text,
   proposed: Signature,
+  emergency: Emergency?,
   ended: Signature?,
 }
 
 fn view(id: Str, proposal: Proposal) -> ProposalView {
-  Proposal { stage, change, reason, proposed, ended } = proposal
-  ProposalView { id, stage, change, reason, proposed, ended }
+  Proposal { stage, change, reason, proposed, emergency, ended } = proposal
+  ProposalView { id, stage, change, reason, proposed, emergency, ended }
 }
 
 data Search is http.Query { stage: Stage? = none, cursor: Text = "", limit: PageSize = 50 }
@@ -57,7 +67,7 @@ fn propose(reviewer: Reviewer, request: Request, new: NewProposal) -> Response {
   database.write(request, reviewer.caller, (state, tx) => {
     id = tx.new_id()
     proposal = Proposal(access.actor(tx), new.change, new.reason)
-    state.proposals.insert(id, proposal)
+    state.save_proposal(id, proposal)
     Created(view(id, proposal)).respond()
   })
 }
@@ -70,6 +80,37 @@ fn reject(reviewer: Reviewer, request: Request, id: Str) -> Response {
   take_step(request, reviewer.caller, id, (_, proposal, actor) => proposal.reject(actor))
 }
 
+data RuleList is Json { rules: List<Entry> }
+
+fn list_rules(_: Reviewer) -> RuleList {
+  RuleList { rules: database.state().live_rules(Clock.now()) }
+}
+
+data NewEmergency is Json { rule: Rule, reason: Reason }
+
+fn declare_emergency(manager: Manager, request: Request, new: NewEmergency) -> Response {
+  database.write(request, manager.caller, (state, tx) => {
+    id = tx.new_id()
+    declared = proposal.declare_emergency(access.actor(tx), new.rule, new.reason) catch refused {
+      fail refused.to_error()
+    }
+
+    state.save_proposal(id, declared)
+    Created(view(id, declared)).respond()
+  })
+}
+
+fn ratify(manager: Manager, request: Request, id: Str) -> Response {
+  take_step(request, manager.caller, id, (_, proposal, actor) => proposal.ratify(actor))
+}
+
+// The rule has already stopped applying. Saving that makes it final, even if the clock is set back.
+fn expire(edit state: State, edit _tx: Tx, id: Str) {
+  var proposal = state.proposal(id)
+  proposal.expire()
+  state.save_proposal(id, proposal)
+}
+
 // Checks, takes and saves a step in one change, and responds with the proposal.
 inline fn take_step(
   request: Request,
@@ -80,7 +121,7 @@ inline fn take_step(
   database.write(request, caller, (state, tx) => {
     var proposal = state.proposal(id)
     step(state, edit proposal, access.actor(tx)) catch refused { fail refused.to_error() }
-    state.proposals.put(id, proposal)
+    state.save_proposal(id, proposal)
     http.json_of(200, view(id, proposal))
   })
 }

@@ -36,6 +36,15 @@ pub data Addition { rule: Rule, before: Code? = none }
 pub data Replacement { rule_id: Code, rule: Rule }
 pub data Removal { rule_id: Code }
 
+// The rule that the change brings, if any.
+pub fn Change.new_rule(self) -> Rule? {
+  match self {
+    :add(addition) => addition.rule
+    :replace(replacement) => replacement.rule
+    :remove(_) => none
+  }
+}
+
 // Returns the list as the proposal `id` would leave it, or none if the change names a rule that
 // isn't in the list.
 pub fn Change.applied_to(self, list: [Entry], id: Str) -> List<Entry>? {

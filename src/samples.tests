@@ -1,10 +1,10 @@
 // Made-up values for the tests.
 import ./facts
 import ./history_routes { PastTransaction }
-import ./proposal { Actor, Proposal }
+import ./proposal { Actor, declare_emergency, Proposal }
 import ./purchase { Cents, Code, Purchase }
 import ./rule { Action, Amount, Rule }
-import ./rule_list { Addition, Change }
+import ./rule_list { Addition, Change, Decision }
 import ./transaction { Outcome, Report, Transaction }
 
 // Some weeks before a scene begins.
@@ -16,7 +16,12 @@ pub fn purchase(shop: Code = "grocer", cents: Cents = 1000, card: Code = "card-1
 
 // A card's first transaction.
 pub fn transaction(take bought: Purchase = purchase(), at: Moment = start) -> Transaction {
-  Transaction { at, facts: facts.known_at(at, bought, []), purchase: bought, source: :live }
+  Transaction {
+    at,
+    facts: facts.known_at(at, bought, []),
+    purchase: bought,
+    source: :live(Decision { action: :allow, rule_id: none }),
+  }
 }
 
 // A transaction to load, made `after` the start.
@@ -48,4 +53,9 @@ pub fn adding(action: Action, from_cents: Cents = 5000) -> Change {
 // A new proposal of Ann's.
 pub fn proposal(action: Action = :decline) -> Proposal {
   Proposal(Actor { id: "ann", role: :analyst, now: start }, adding(action), "a test")
+}
+
+// A new emergency rule of Mia's.
+pub fn emergency() -> Proposal {
+  declare_emergency(Actor { id: "mia", role: :manager, now: start }, rule(:decline), "a test")
 }

@@ -5,7 +5,9 @@ import ./history_routes { PastTransaction }
 import ./main
 import ./purchase { Purchase }
 import ./role { Role }
+import ./rule { Rule }
 import ./rule_list { Change }
+import ./samples
 import ./transaction { Outcome }
 
 pub fn with_server(scene: fn()) {
@@ -50,3 +52,35 @@ pub fn propose(author: TestClient, change: Change) -> Text {
   body = json.object().put("change", change).put("reason", "a test").finish()
   author.post("/proposals", body).text_at("id")
 }
+
+// Returns the new emergency rule's id.
+pub fn declare(manager: TestClient, rule: Rule) -> Text {
+  body = json.object().put("rule", rule).put("reason", "a test").finish()
+  manager.post("/emergencies", body).text_at("id")
+}
+
+// One person in each role, and a second analyst and manager.
+pub data Team {
+  feed: TestClient,
+  ann: TestClient,
+  pat: TestClient,
+  mia: TestClient,
+  max: TestClient,
+}
+
+pub fn with_team(scene: fn(Team)) {
+  with_server(() => scene(Team {
+    feed: hire("feed", :feed),
+    ann: hire("ann", :analyst),
+    pat: hire("pat", :analyst),
+    mia: hire("mia", :manager),
+    max: hire("max", :manager),
+  }))
+}
+
+// Makes a live purchase of $90, which `samples.rule` matches, and returns the action taken.
+pub fn Team.large_purchase(self, id: Str) -> Text {
+  buy(@feed, id, samples.purchase(cents: 9000)).text_at("decision.action")
+}
+
+pub fn Team.stage_of(self, id: Str) -> Text { @ann.get("/proposals/{id}").text_at("stage") }

@@ -4,6 +4,7 @@ import server/saved_state { Tx }
 import server/store
 import ./proposal { Proposal }
 import ./role { Role }
+import ./rule_list { Entry }
 import ./transaction { Transaction }
 
 pub data TransactionIndexes { card: store.Index<Text> }
@@ -14,13 +15,18 @@ pub TransactionIndexes is store.Indexes<Text, Transaction> {
   }
 }
 
-pub data ProposalIndexes { stage: store.Index<Text> }
+pub data ProposalIndexes { stage: store.Index<Text>, deadline: store.Due }
 
 pub ProposalIndexes is store.Indexes<Text, Proposal> {
-  fn add_keys(edit self, _id: Text, proposal: Proposal) { @stage.add(proposal.stage.name) }
+  fn add_keys(edit self, _id: Text, proposal: Proposal) {
+    @stage.add(proposal.stage.name)
+    @deadline.add(proposal.deadline())
+  }
 }
 
 pub type State {
+  // The rule list, as the ids of the proposals that brought its rules.
+  pub order: List<Text> = [],
   pub proposals: store.Table<Text, Proposal, store.InMemory, ProposalIndexes> = store.Table(),
   pub transactions: store.Table<Text, Transaction, store.InMemory, TransactionIndexes> =
     store.Table(),
@@ -31,6 +37,30 @@ pub State is store.Tables
 pub const database = saved_state.Database<State>.new()
 
 pub fn State.proposal(self, id: Str) -> Proposal { error.found(@proposals.get(id)) }
+
+// The rules that decide real purchases, in order.
+pub fn State.live_rules(self, now: Moment) -> List<Entry> {
+  claim every entry in result {
+    @proposals.row(entry.id) is some(proposal) and proposal.is_in_force(now)
+  }
+
+  @order.filter_map(id => {
+    proposal = @proposals.get(id) else panic("every listed rule has a proposal")
+    if not proposal.is_in_force(now) { return none }
+    Entry { id, rule: proposal.change.new_rule() else panic("a removal is never in force") }
+  })
+}
+
+// Saves a proposal that has taken a step, and brings the rule list into line with it.
+pub fn State.save_proposal(edit self, id: Str, take proposal: Proposal) {
+  if not proposal.is_listed() {
+    @order.retain(listed => listed != id)
+  } else if proposal.stage is :emergency and not @order.has(id) {
+    @order.insert(0, id)  // At the top, no other rule can keep it from applying.
+  }
+
+  @proposals.put(id, proposal)
+}
 
 pub fn State.card_history(self, card: Str) -> List<Transaction> {
   @transactions.all_with_key(it => it.card, card).values()
@@ -48,9 +78,10 @@ pub State is saved_state.Stored {
   // This runs after every change, whichever route or job made it. If a rule is broken, nothing is
   // saved. state.tests breaks each one on purpose.
   fn rules(before: State, after: State, edit tx: Tx) {
-    State { proposals: _, transactions: _ } = after  // A new table has to be listed here.
+    State { order: _, proposals: _, transactions: _ } = after  // A new table has to be listed here.
     guard_transactions(before, after, edit tx)
     guard_proposals(before, after, edit tx)
+    guard_order(before, after, edit tx)
   }
 }
 
@@ -94,4 +125,30 @@ fn guard_proposals(before: State, after: State, edit tx: Tx) {
   })
 
   tx.guard_rule("a proposal keeps its change and its author", text_is_fixed)
+}
+
+fn guard_order(before: State, after: State, edit tx: Tx) {
+  has_changed_rules =
+    after.proposals.all_changes(before.proposals, (id, _, _) => after.lists_rightly(id))
+  has_others =
+    after.order == before.order or (before.order + after.order).all(id => after.lists_rightly(id))
+  tx.guard_rule(
+    "the list has each live and emergency rule once, and no other",
+    has_changed_rules and has_others,
+  )
+
+  keeps_order = after.order == before.order
+    or after.order.filter(id => before.order.has(id))
+      == before.order.filter(id => after.order.has(id))
+  tx.guard_rule("rules that stay in the list keep their order", keeps_order)
+  tx.guard_rule(
+    "the list has at most 200 rules",
+    after.order.size <= 200,
+    message: "The rule list is full.",
+  )
+}
+
+fn State.lists_rightly(self, id: Str) -> Bool {
+  is_listed = @proposals.read(id, proposal => proposal.is_listed()) == true
+  @order.count(listed => listed == id) == if is_listed { 1 } else { 0 }
 }

@@ -67,3 +67,40 @@ test "a proposal keeps its change and its author" {
   expect broken_rule(before, :analyst, state => state.proposals.put("p", samples.proposal(:allow)))
     == rule
 }
+
+fn with_emergencies(count: Int) -> State {
+  var state = State {}
+  for id in 0..count { state.save_proposal("{id}", samples.emergency()) }
+  state
+}
+
+test "the list has each live and emergency rule once, and no other" {
+  rule = "the list has each live and emergency rule once, and no other"
+  var before = with_emergencies(2)
+  before.save_proposal("p", samples.proposal())
+  expect broken_rule(before, :manager, state => state.order.push("p")) == rule
+  expect broken_rule(before, :manager, state => state.order.push("0")) == rule
+  expect broken_rule(before, :manager, state => state.order.clear()) == rule
+  expect broken_rule(before, :manager, state => state.proposals.put("e", samples.emergency()))
+    == rule
+}
+
+test "rules that stay in the list keep their order" {
+  expect broken_rule(with_emergencies(2), :manager, state => state.order.reverse())
+    == "rules that stay in the list keep their order"
+}
+
+test "the list has at most 200 rules" {
+  count = each(199, 200)
+  broken = broken_rule(
+    with_emergencies(count),
+    :manager,
+    state => state.save_proposal("e", samples.emergency()),
+  )
+  expect (broken is none) == (count == 199)
+}
+
+test "an emergency rule stops at its deadline, even before it's marked as expired" {
+  expect with_emergencies(1).live_rules(samples.start + 24h - 1ms).size == 1
+  expect with_emergencies(1).live_rules(samples.start + 24h).is_empty()
+}

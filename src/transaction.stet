@@ -2,14 +2,15 @@
 import json { Json }
 import ./facts { Facts }
 import ./purchase { Purchase }
+import ./rule_list { Decision }
 
 pub type Outcome = unknown | honest | fraud
 pub Outcome is Json
 
 pub data Report is Json { outcome: Outcome, known_at: Moment }
 
-// A live purchase came in as it happened, and a loaded one came in later as history.
-pub type Source = live | loaded
+// A live purchase was decided as it happened, and a loaded one came in later as history.
+pub type Source = live(Decision) | loaded
 
 // A correction is added to `reports` and replaces nothing, so what was believed at any earlier time
 // can still be told.

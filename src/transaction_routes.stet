@@ -6,6 +6,7 @@ import server/verbs { Verbs }
 import ./access { Feed, Reviewer }
 import ./facts { Facts }
 import ./purchase { Code, Purchase }
+import ./rule_list { Decision }
 import ./state { database }
 import ./transaction { Outcome, Report, Transaction }
 
@@ -16,28 +17,29 @@ pub fn add_routes(edit router: http.Router<Text>) {
 }
 
 data NewTransaction is Json { id: Code, purchase: Purchase }
-data Receipt is Json { id: Text, at: Moment }
+data Receipt is Json { id: Text, at: Moment, decision: Decision }
 
-// Takes a purchase that is happening now. Networks repeat their messages, so a repeat gets the
+// Decides a purchase that is happening now. Networks repeat their messages, so a repeat gets the
 // first answer, and isn't counted again.
 fn submit(feed: Feed, request: Request, new: NewTransaction) -> Response {
   database.write(request, feed.caller, (state, tx) => {
     if state.transactions.get(new.id) is some(first)
-        and first.source is :live
+        and first.source is :live(decision)
         and first.purchase == new.purchase {
-      return http.json_of(200, Receipt { id: new.id, at: first.at })
+      return http.json_of(200, Receipt { id: new.id, at: first.at, decision })
     }
 
     state.check_id_is_free(new.id)
     known = facts.known_at(tx.now, new.purchase, state.card_history(new.purchase.card))
+    decision = rule_list.decide(state.live_rules(tx.now), new.purchase, known)
     state.transactions.insert(new.id, Transaction {
       purchase: new.purchase,
       at: tx.now,
       facts: known,
-      source: :live,
+      source: :live(decision),
     })
 
-    Created(Receipt { id: new.id, at: tx.now }).respond()
+    Created(Receipt { id: new.id, at: tx.now, decision }).respond()
   })
 }
 
@@ -60,6 +62,7 @@ data TransactionView is Json {
   at: Moment,
   purchase: Purchase,
   facts: Facts,
+  decision: Decision?,
   outcome: Outcome,
   reports: List<Report>,
 }
@@ -71,6 +74,7 @@ fn show(_: Reviewer, id: Str) -> TransactionView {
     at: transaction.at,
     purchase: transaction.purchase,
     facts: transaction.facts,
+    decision: if transaction.source is :live(decision) { decision } else { none },
     outcome: transaction.outcome(),
     reports: transaction.reports,
   }
