@@ -1,0 +1,141 @@
+// What a change adds to the rules that are already running: the purchases that the list decides
+// differently with it than without it.
+import json { Json }
+import ./purchase { Cents }
+import ./rule { Action }
+import ./rule_list { decide, Entry }
+import ./transaction { Transaction }
+
+// The two lists that a replay compares.
+pub data Comparison { without_change: List<Entry>, with_change: List<Entry> }
+
+// What each of them does with one purchase.
+pub data Actions is Json { without_change: Action, with_change: Action }
+
+pub fn Comparison.actions(self, transaction: Transaction) -> Actions {
+  Actions {
+    without_change: decide(@without_change, transaction.purchase, transaction.facts).action,
+    with_change: decide(@with_change, transaction.purchase, transaction.facts).action,
+  }
+}
+
+pub fn Actions.differ(self) -> Bool { @without_change != @with_change }
+
+// Hindsight never changes a replayed decision.
+pub proof fn outcome_is_unseen(comparison: Comparison, one: Transaction, other: Transaction) {
+  require one.purchase == other.purchase and one.facts == other.facts
+  claim comparison.actions(one) == comparison.actions(other)
+}
+
+pub data Tally is Json { count: Int = 0, cents: Int = 0 }
+
+fn Tally.add(edit self, cents: Cents) {
+  @count += 1
+  @cents += cents
+}
+
+// Gains and losses are kept apart, so that one can't hide the other.
+pub data Impact is Json {
+  // Every replayed purchase is one of these three.
+  fraud: Int = 0,
+  honest: Int = 0,
+  unknown: Int = 0,
+
+  extra_fraud_caught: Tally = Tally {},
+  fraud_let_through: Tally = Tally {},
+  honest_blocked: Tally = Tally {},
+  honest_unblocked: Tally = Tally {},
+
+  // A review is work however the purchase turns out.
+  reviews_added: Int = 0,
+  reviews_saved: Int = 0,
+
+  // The purchases that are decided differently, but can't be judged yet.
+  unknown_changed: Int = 0,
+}
+
+// Counts one purchase, and returns what each list did with it. A decline or a review stops fraud,
+// but only a decline blocks an honest purchase.
+pub fn Impact.add(edit self, comparison: Comparison, transaction: Transaction) -> Actions {
+  spec was = decide(comparison.without_change, transaction.purchase, transaction.facts).action
+  spec now = decide(comparison.with_change, transaction.purchase, transaction.facts).action
+  spec is_fraud = transaction.outcome() is :fraud
+  spec is_honest = transaction.outcome() is :honest
+  spec cents = transaction.purchase.cents
+
+  claim grew(
+    old @extra_fraud_caught,
+    @extra_fraud_caught,
+    cents,
+    is_fraud and was is :allow and now is not :allow,
+  )
+  claim grew(
+    old @fraud_let_through,
+    @fraud_let_through,
+    cents,
+    is_fraud and was is not :allow and now is :allow,
+  )
+  claim grew(
+    old @honest_blocked,
+    @honest_blocked,
+    cents,
+    is_honest and was is not :decline and now is :decline,
+  )
+  claim grew(
+    old @honest_unblocked,
+    @honest_unblocked,
+    cents,
+    is_honest and was is :decline and now is not :decline,
+  )
+  claim @reviews_added == old @reviews_added + one_if(was is not :review and now is :review)
+  claim @reviews_saved == old @reviews_saved + one_if(was is :review and now is not :review)
+  claim @fraud == old @fraud + one_if(is_fraud) and @honest == old @honest + one_if(is_honest)
+  claim @fraud + @honest + @unknown == old @fraud + old @honest + old @unknown + 1
+
+  // There's no credit for fraud that the existing list already stops.
+  claim if was is :decline | :review { @extra_fraud_caught == old @extra_fraud_caught }
+
+  // An unknown outcome moves no count of fraud or of honest purchases.
+  claim if transaction.outcome() is :unknown {
+    self == Impact {
+      ..old self,
+      unknown: @unknown,
+      unknown_changed: @unknown_changed,
+      reviews_added: @reviews_added,
+      reviews_saved: @reviews_saved,
+    }
+  }
+
+  actions = comparison.actions(transaction)
+  Actions { without_change, with_change } = actions
+  amount = transaction.purchase.cents
+  match transaction.outcome() {
+    :fraud => {
+      @fraud += 1
+      if actions.differ() and without_change is :allow { @extra_fraud_caught.add(amount) }
+      if actions.differ() and with_change is :allow { @fraud_let_through.add(amount) }
+    }
+    :honest => {
+      @honest += 1
+      if actions.differ() and with_change is :decline { @honest_blocked.add(amount) }
+      if actions.differ() and without_change is :decline { @honest_unblocked.add(amount) }
+    }
+    :unknown => {
+      @unknown += 1
+      if actions.differ() { @unknown_changed += 1 }
+    }
+  }
+
+  if actions.differ() and with_change is :review { @reviews_added += 1 }
+  if actions.differ() and without_change is :review { @reviews_saved += 1 }
+  actions
+}
+
+spec fn one_if(counts: Bool) -> Int {
+  if counts { 1 } else { 0 }
+}
+
+spec fn grew(before: Tally, after: Tally, cents: Int, counts: Bool) -> Bool {
+  after.count == before.count + one_if(counts)
+    and after.cents == before.cents + one_if(counts) * cents
+}
