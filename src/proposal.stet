@@ -3,6 +3,7 @@
 import json { Json }
 import server/store
 import ./refusal { Refusal }
+import ./replay { Replay }
 import ./role { Role }
 import ./rule { Rule }
 import ./rule_list { Addition, Change }
@@ -21,6 +22,9 @@ fn Actor.signature(self) -> Signature { Signature { by: @id, at: @now } }
 pub type Reason = Text
   where not it.is_blank() and it.char_count() <= 2000, "must be 1 to 2,000 characters"
 
+// The latest results at one stage.
+pub data Review { replay_id: Text, replay: Replay }
+
 const emergency_lasts = 24h
 
 pub data Emergency is Json { expires_at: Moment, ratified: Signature? = none }
@@ -31,6 +35,7 @@ pub type Proposal {
   pub readonly reason: Reason,
   pub readonly proposed: Signature,
   pub readonly stage: Stage = :proposed,
+  pub readonly backtest: Review? = none,
   pub readonly emergency: Emergency? = none,
   pub readonly ended: Signature? = none,
 }
@@ -115,7 +120,12 @@ pub fn Proposal.expire(edit self) {
   @stage = :expired
 }
 
-fn Proposal.is_open(self) -> Bool { @stage is :proposed | :emergency }
+pub fn Proposal.is_open(self) -> Bool { @stage is :proposed | :emergency }
+
+pub fn Proposal.record_replay(edit self, replay_id: Str, take replay: Replay) {
+  if not @is_open() { fail Refusal.wrong_stage }
+  @backtest = Review { replay_id, replay }
+}
 
 pub fn Proposal.withdraw(edit self, actor: Actor) {
   if actor.id != @proposed.by { fail Refusal.not_author }

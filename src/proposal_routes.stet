@@ -6,8 +6,10 @@ import server/saved_state { Tx }
 import server/verbs { Verbs }
 import ./access { Manager, Reviewer }
 import ./paging { Page, PageSize }
-import ./proposal { Actor, Emergency, Proposal, Reason, Signature, Stage }
+import ./proposal { Proposal, Reason, Stage }
+import ./proposal_view { ProposalView, view }
 import ./refusal { Refusal }
+import ./replay
 import ./rule { Rule }
 import ./rule_list { Change, Entry }
 import ./state { database, State }
@@ -18,27 +20,16 @@ pub fn add_routes(edit router: http.Router<Text>) {
   router.write("POST /proposals", propose)
   router.write("POST /proposals/:id/withdraw", withdraw)
   router.write("POST /proposals/:id/reject", reject)
+  router.with(
+    http.Options { time_limit: 120s },
+    group => group.write("POST /proposals/:id/replay", run_replay),
+  )
   router.read("GET /rules", list_rules)
   router.write("POST /emergencies", declare_emergency)
   router.write("POST /proposals/:id/ratify", ratify)
   router.background(
     () => jobs.when_due(database, state => state.proposals.times(it => it.deadline), expire)
   )
-}
-
-data ProposalView is Json {
-  id: Text,
-  stage: Stage,
-  change: Change,
-  reason: Text,
-  proposed: Signature,
-  emergency: Emergency?,
-  ended: Signature?,
-}
-
-fn view(id: Str, proposal: Proposal) -> ProposalView {
-  Proposal { stage, change, reason, proposed, emergency, ended } = proposal
-  ProposalView { id, stage, change, reason, proposed, emergency, ended }
 }
 
 data Search is http.Query { stage: Stage? = none, cursor: Text = "", limit: PageSize = 50 }
@@ -66,18 +57,41 @@ data NewProposal is Json { change: Change, reason: Reason }
 fn propose(reviewer: Reviewer, request: Request, new: NewProposal) -> Response {
   database.write(request, reviewer.caller, (state, tx) => {
     id = tx.new_id()
+    if new.change.applied_to(state.live_rules(tx.now), id) is none {
+      fail Refusal.no_such_rule.to_error()
+    }
+
     proposal = Proposal(access.actor(tx), new.change, new.reason)
     state.save_proposal(id, proposal)
     Created(view(id, proposal)).respond()
   })
 }
 
+// A replay is too long for a change, so it runs on a snapshot and is saved afterward. It records
+// what it ran against, so nothing that happens in between can make it pass for fresh.
+fn run_replay(reviewer: Reviewer, request: Request, id: Str) -> Response {
+  now = Clock.now()
+  results = database.read(
+    request,
+    state => replay.run(state, id, state.proposal(id), now),
+  ) catch Refusal(refused) {
+    fail refused.to_error()
+  }
+
+  take_step(
+    request,
+    reviewer.caller,
+    id,
+    (_, tx, proposal) => proposal.record_replay(tx.new_id(), results),
+  )
+}
+
 fn withdraw(reviewer: Reviewer, request: Request, id: Str) -> Response {
-  take_step(request, reviewer.caller, id, (_, proposal, actor) => proposal.withdraw(actor))
+  take_step(request, reviewer.caller, id, (_, tx, proposal) => proposal.withdraw(access.actor(tx)))
 }
 
 fn reject(reviewer: Reviewer, request: Request, id: Str) -> Response {
-  take_step(request, reviewer.caller, id, (_, proposal, actor) => proposal.reject(actor))
+  take_step(request, reviewer.caller, id, (_, tx, proposal) => proposal.reject(access.actor(tx)))
 }
 
 data RuleList is Json { rules: List<Entry> }
@@ -101,7 +115,7 @@ fn declare_emergency(manager: Manager, request: Request, new: NewEmergency) -> R
 }
 
 fn ratify(manager: Manager, request: Request, id: Str) -> Response {
-  take_step(request, manager.caller, id, (_, proposal, actor) => proposal.ratify(actor))
+  take_step(request, manager.caller, id, (_, tx, proposal) => proposal.ratify(access.actor(tx)))
 }
 
 // The rule has already stopped applying. Saving that makes it final, even if the clock is set back.
@@ -116,11 +130,11 @@ inline fn take_step(
   request: Request,
   caller: SignedIn<Text>,
   id: Str,
-  step: pure fn(State, edit Proposal, Actor) fails Refusal,
+  step: pure fn(edit State, edit Tx, edit Proposal) fails Refusal,
 ) -> Response {
   database.write(request, caller, (state, tx) => {
     var proposal = state.proposal(id)
-    step(state, edit proposal, access.actor(tx)) catch refused { fail refused.to_error() }
+    step(edit state, edit tx, edit proposal) catch refused { fail refused.to_error() }
     state.save_proposal(id, proposal)
     http.json_of(200, view(id, proposal))
   })

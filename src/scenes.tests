@@ -84,3 +84,5 @@ pub fn Team.large_purchase(self, id: Str) -> Text {
 }
 
 pub fn Team.stage_of(self, id: Str) -> Text { @ann.get("/proposals/{id}").text_at("stage") }
+
+pub fn Team.replay(self, id: Str) -> Reply { @ann.post("/proposals/{id}/replay", "") }

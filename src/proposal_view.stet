@@ -1,0 +1,48 @@
+// A proposal as clients see it.
+import json { Json }
+import ./impact { Impact }
+import ./proposal { Emergency, Proposal, Review, Signature, Stage }
+import ./replay { Example }
+import ./rule_list { Change }
+
+pub data ProposalView is Json {
+  id: Text,
+  stage: Stage,
+  change: Change,
+  reason: Text,
+  proposed: Signature,
+  backtest: ReviewView?,
+  emergency: Emergency?,
+  ended: Signature?,
+}
+
+pub data ReviewView is Json {
+  replay_id: Text,
+  replayed_at: Moment,
+  live_rule_ids: List<Text>,
+  impact: Impact,
+  examples: List<Example>,
+}
+
+pub fn view(id: Str, proposal: Proposal) -> ProposalView {
+  ProposalView {
+    id,
+    stage: proposal.stage,
+    change: proposal.change,
+    reason: proposal.reason,
+    proposed: proposal.proposed,
+    backtest: proposal.backtest.map(view_review),
+    emergency: proposal.emergency,
+    ended: proposal.ended,
+  }
+}
+
+fn view_review(review: Review) -> ReviewView {
+  ReviewView {
+    replay_id: review.replay_id,
+    replayed_at: review.replay.at,
+    live_rule_ids: review.replay.live_rule_ids,
+    impact: review.replay.impact,
+    examples: review.replay.examples,
+  }
+}

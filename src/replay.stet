@@ -1,0 +1,42 @@
+// Replaying stored transactions through the live list, with and without a proposed change.
+import json { Json }
+import ./impact { Actions, Comparison, Impact }
+import ./proposal { Proposal }
+import ./refusal { Refusal }
+import ./state { State }
+import ./transaction { Outcome }
+
+// A purchase that the change decides differently.
+pub data Example is Json { transaction_id: Text, outcome: Outcome, actions: Actions }
+
+const max_examples = 20
+
+pub data Replay { at: Moment, live_rule_ids: List<Text>, impact: Impact, examples: List<Example> }
+
+pub fn run(state: State, id: Str, proposal: Proposal, now: Moment) -> Replay {
+  if not proposal.is_open() { fail Refusal.wrong_stage }
+  comparison = comparison_for(state, id, proposal, now)
+  var impact = Impact {}, examples = List<Example>()
+  for row in state.transactions.all() {
+    transaction = row.value()
+    actions = impact.add(comparison, transaction)
+    if actions.differ() and examples.size < max_examples {
+      examples.push(Example { transaction_id: row.key(), outcome: transaction.outcome(), actions })
+    }
+  }
+
+  Replay { at: now, live_rule_ids: state.live_rules(now).map(entry => entry.id), impact, examples }
+}
+
+// An emergency rule is in the list already, so it's judged against the list without it.
+fn comparison_for(state: State, id: Str, proposal: Proposal, now: Moment) -> Comparison {
+  without_change = state.live_rules(now).filter(entry => entry.id != id)
+  with_change = if proposal.stage is :emergency {
+    if not proposal.is_in_force(now) { fail Refusal.too_late }
+    state.live_rules(now)
+  } else {
+    proposal.change.applied_to(without_change, id) else fail Refusal.no_such_rule
+  }
+
+  Comparison { without_change, with_change }
+}
