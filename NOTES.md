@@ -36,3 +36,5 @@ SPEC.md is a brief, so these were decided here. The owner may want other answers
 - History that is loaded after a live purchase doesn't change that purchase's facts.
 - An emergency rule goes to the top of the list, and stays there if it's ratified. Until then its
   author can withdraw it, and any other manager can reject it.
+- The peer and the manager may approve in either order. A new replay discards an approval that was
+  waiting for its partner, so both always approve the same results.

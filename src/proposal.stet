@@ -4,12 +4,13 @@ import json { Json }
 import server/store
 import ./refusal { Refusal }
 import ./replay { Replay }
+import ./review { Present, Review }
 import ./role { Role }
 import ./rule { Rule }
 import ./rule_list { Addition, Change }
 
 // A manager's emergency rule goes from `emergency` to `live`, or else to `expired`.
-pub type Stage = proposed | emergency | live | withdrawn | rejected | expired
+pub type Stage = proposed | trial | emergency | live | withdrawn | rejected | expired
 pub Stage is Json
 
 pub data Signature is Json { by: Text, at: Moment }
@@ -17,13 +18,10 @@ pub data Signature is Json { by: Text, at: Moment }
 // Who is taking a step, and when.
 pub data Actor { id: Text, role: Role, now: Moment }
 
-fn Actor.signature(self) -> Signature { Signature { by: @id, at: @now } }
+pub fn Actor.signature(self) -> Signature { Signature { by: @id, at: @now } }
 
 pub type Reason = Text
   where not it.is_blank() and it.char_count() <= 2000, "must be 1 to 2,000 characters"
-
-// The latest results at one stage.
-pub data Review { replay_id: Text, replay: Replay }
 
 const emergency_lasts = 24h
 
@@ -41,6 +39,8 @@ pub type Proposal {
 }
   claim if @stage is :emergency { @emergency is not none }
   claim if @emergency is some(emergency) { emergency.expires_at <= @proposed.at + 24h }
+  claim if @backtest is some(review) { review.is_independent_of(@proposed.by) }
+  claim if @stage is :trial { @backtest is some(review) and review.is_complete() }
   // Nothing stays live on one person's word.
   claim if @stage is :live { @was_ratified() }
 
@@ -120,11 +120,21 @@ pub fn Proposal.expire(edit self) {
   @stage = :expired
 }
 
-pub fn Proposal.is_open(self) -> Bool { @stage is :proposed | :emergency }
+pub fn Proposal.is_open(self) -> Bool { @stage is :proposed | :trial | :emergency }
 
 pub fn Proposal.record_replay(edit self, replay_id: Str, take replay: Replay) {
-  if not @is_open() { fail Refusal.wrong_stage }
+  if @stage is not :proposed | :emergency { fail Refusal.wrong_stage }
   @backtest = Review { replay_id, replay }
+}
+
+// The second approval starts the trial.
+pub fn Proposal.approve(edit self, actor: Actor, replay_id: Str, present: Present) {
+  if actor.id == @proposed.by { fail Refusal.own_proposal }
+  if @stage is not :proposed { fail Refusal.wrong_stage }
+  var review = @backtest else fail Refusal.not_replayed
+  review.approve(actor, replay_id, present)
+  @backtest = review
+  if review.is_complete() { @stage = :trial }
 }
 
 pub fn Proposal.withdraw(edit self, actor: Actor) {

@@ -8,8 +8,10 @@ import ./access { Manager, Reviewer }
 import ./paging { Page, PageSize }
 import ./proposal { Proposal, Reason, Stage }
 import ./proposal_view { ProposalView, view }
+import ./purchase { Code }
 import ./refusal { Refusal }
 import ./replay
+import ./review { Present }
 import ./rule { Rule }
 import ./rule_list { Change, Entry }
 import ./state { database, State }
@@ -18,6 +20,7 @@ pub fn add_routes(edit router: http.Router<Text>) {
   router.read("GET /proposals", list)
   router.read("GET /proposals/:id", show)
   router.write("POST /proposals", propose)
+  router.write("POST /proposals/:id/approve", approve)
   router.write("POST /proposals/:id/withdraw", withdraw)
   router.write("POST /proposals/:id/reject", reject)
   router.with(
@@ -84,6 +87,15 @@ fn run_replay(reviewer: Reviewer, request: Request, id: Str) -> Response {
     id,
     (_, tx, proposal) => proposal.record_replay(tx.new_id(), results),
   )
+}
+
+data Approval is Json { replay_id: Code }
+
+fn approve(reviewer: Reviewer, request: Request, id: Str, approval: Approval) -> Response {
+  take_step(request, reviewer.caller, id, (state, tx, proposal) => {
+    present = Present { live_rule_ids: state.live_rule_ids(tx.now) }
+    proposal.approve(access.actor(tx), approval.replay_id, present)
+  })
 }
 
 fn withdraw(reviewer: Reviewer, request: Request, id: Str) -> Response {

@@ -1,8 +1,9 @@
 // A proposal as clients see it.
 import json { Json }
 import ./impact { Impact }
-import ./proposal { Emergency, Proposal, Review, Signature, Stage }
+import ./proposal { Emergency, Proposal, Signature, Stage }
 import ./replay { Example }
+import ./review { Review }
 import ./rule_list { Change }
 
 pub data ProposalView is Json {
@@ -22,6 +23,8 @@ pub data ReviewView is Json {
   live_rule_ids: List<Text>,
   impact: Impact,
   examples: List<Example>,
+  peer_approval: Signature?,
+  manager_approval: Signature?,
 }
 
 pub fn view(id: Str, proposal: Proposal) -> ProposalView {
@@ -44,5 +47,7 @@ fn view_review(review: Review) -> ReviewView {
     live_rule_ids: review.replay.live_rule_ids,
     impact: review.replay.impact,
     examples: review.replay.examples,
+    peer_approval: review.peer,
+    manager_approval: review.manager,
   }
 }

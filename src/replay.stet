@@ -25,7 +25,7 @@ pub fn run(state: State, id: Str, proposal: Proposal, now: Moment) -> Replay {
     }
   }
 
-  Replay { at: now, live_rule_ids: state.live_rules(now).map(entry => entry.id), impact, examples }
+  Replay { at: now, live_rule_ids: state.live_rule_ids(now), impact, examples }
 }
 
 // An emergency rule is in the list already, so it's judged against the list without it.

@@ -86,3 +86,7 @@ pub fn Team.large_purchase(self, id: Str) -> Text {
 pub fn Team.stage_of(self, id: Str) -> Text { @ann.get("/proposals/{id}").text_at("stage") }
 
 pub fn Team.replay(self, id: Str) -> Reply { @ann.post("/proposals/{id}/replay", "") }
+
+pub fn approve(by: TestClient, id: Str, replay_id: Str) -> Reply {
+  by.post("/proposals/{id}/approve", json.object().put("replay_id", replay_id).finish())
+}

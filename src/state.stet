@@ -51,6 +51,10 @@ pub fn State.live_rules(self, now: Moment) -> List<Entry> {
   })
 }
 
+pub fn State.live_rule_ids(self, now: Moment) -> List<Text> {
+  @live_rules(now).map(entry => entry.id)
+}
+
 // Saves a proposal that has taken a step, and brings the rule list into line with it.
 pub fn State.save_proposal(edit self, id: Str, take proposal: Proposal) {
   if not proposal.is_listed() {

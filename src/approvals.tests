@@ -1,0 +1,79 @@
+import tasks
+import server/scenarios { move_clock }
+import ./samples { adding, past }
+import ./scenes { approve, declare, load, propose, Team, with_team }
+
+with scenarios
+
+// Has Ann propose a rule, and returns its id and that of its backtest.
+fn backtested(team: Team) -> (Text, Text) {
+  _ = load(team.feed, [past("old", 0s, :fraud)])
+  id = propose(team.ann, adding(:decline))
+  (id, team.replay(id).text_at("backtest.replay_id"))
+}
+
+test "a peer and a manager start a trial, in either order, and the trial is silent" {
+  with_team(team => {
+    (id, replay) = backtested(team)
+    (first, second) = each((team.pat, team.mia), (team.mia, team.pat))
+    expect approve(first, id, replay).text_at("stage") == "proposed"
+    expect approve(second, id, replay).text_at("stage") == "trial"
+    expect team.large_purchase("t1") == "allow"
+    expect team.ann.get("/rules").int_at("rules.size") == 0
+  })
+}
+
+test "neither the author nor a second manager can stand in for the peer" {
+  with_team(team => {
+    (id, replay) = backtested(team)
+    expect approve(team.mia, id, replay).status() == 200
+    expect approve(team.ann, id, replay).text_at("error") == "own_proposal"
+    expect approve(team.mia, id, replay).text_at("error") == "already_approved"
+    expect approve(team.max, id, replay).text_at("error") == "already_approved"
+    expect team.stage_of(id) == "proposed"
+  })
+}
+
+test "an approval is for one replay, and a new replay needs new ones" {
+  with_team(team => {
+    (id, first) = backtested(team)
+    _ = approve(team.pat, id, first)
+    second = team.replay(id).text_at("backtest.replay_id")
+    expect approve(team.mia, id, first).text_at("error") == "not_latest_replay"
+    expect approve(team.mia, id, second).text_at("stage") == "proposed"
+  })
+}
+
+test "results can't be approved once they're a day old, or the list has changed" {
+  with_team(team => {
+    (id, replay) = backtested(team)
+    emergency = declare(team.mia, samples.rule(:decline))
+    expect approve(team.pat, id, replay).text_at("error") == "rules_changed"
+    _ = team.mia.post("/proposals/{emergency}/withdraw", "")
+    move_clock(24h - 1m)
+    expect approve(team.pat, id, replay).status() == 200
+    move_clock(1m)
+    expect approve(team.mia, id, replay).text_at("error") == "results_too_old"
+  })
+}
+
+test "nothing is approved without a replay that has a known outcome" {
+  with_team(team => {
+    _ = load(team.feed, [past("pending", 0s)])
+    id = propose(team.ann, adding(:decline))
+    expect approve(team.pat, id, "made-up").text_at("error") == "not_replayed"
+    replay = team.replay(id).text_at("backtest.replay_id")
+    expect approve(team.pat, id, replay).text_at("error") == "no_known_outcomes"
+  })
+}
+
+test "when three people approve at once, one peer and one manager count" {
+  with_team(team => {
+    (id, replay) = backtested(team)
+    people = [team.pat, team.mia, team.max]
+    statuses =
+      simulate(only: [], () => tasks.map_index(3, i => approve(people[i], id, replay).status()))
+    expect statuses[0] == 200 and statuses.sorted() == [200, 200, 409]
+    expect team.stage_of(id) == "trial"
+  })
+}

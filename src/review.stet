@@ -1,0 +1,65 @@
+// A replay's results, and who has approved the next step on the strength of them.
+import ./proposal { Actor, Signature }
+import ./refusal { Refusal }
+import ./replay { Replay }
+
+// Approvals are kept with the replay that they were given for, so a new replay starts with none.
+pub data Review {
+  replay_id: Text,
+  replay: Replay,
+  peer: Signature? = none,
+  manager: Signature? = none,
+}
+
+// How things stand as someone approves.
+pub data Present { live_rule_ids: List<Text> }
+
+const fresh_for = 24h
+
+pub fn Review.is_complete(self) -> Bool { @peer is not none and @manager is not none }
+
+// `replay_id` names the results that the approver looked at.
+pub fn Review.approve(edit self, actor: Actor, replay_id: Str, present: Present) {
+  spec is_free = match actor.role {
+    :analyst => old @peer is none and (old @manager)?.by != some(actor.id)
+    :manager => old @manager is none and (old @peer)?.by != some(actor.id)
+    else => false
+  }
+
+  claim succeeds == (is_free and (old self).is_fresh(replay_id, actor.now, present))
+  claim if fails {
+    self == old self
+  } else if actor.role is :analyst {
+    self == Review { ..old self, peer: actor.signature() }
+  } else {
+    self == Review { ..old self, manager: actor.signature() }
+  }
+
+  if actor.role is not :analyst | :manager { fail Refusal.not_reviewer }
+  if @reason_not_to_trust(replay_id, actor.now, present) is some(refusal) { fail refusal }
+  if @peer?.by == actor.id or @manager?.by == actor.id { fail Refusal.already_approved }
+  edit place = if actor.role is :analyst { @peer } else { @manager }
+  if place is not none { fail Refusal.already_approved }
+  place = actor.signature()
+}
+
+fn Review.reason_not_to_trust(self, replay_id: Str, now: Moment, present: Present) -> Refusal? {
+  if replay_id != @replay_id { return :not_latest_replay }
+  if now - @replay.at >= fresh_for { return :results_too_old }
+  if present.live_rule_ids != @replay.live_rule_ids { return :rules_changed }
+  if @replay.impact.fraud <= 0 and @replay.impact.honest <= 0 { return :no_known_outcomes }
+  none
+}
+
+pub spec fn Review.is_fresh(self, replay_id: Str, now: Moment, present: Present) -> Bool {
+  replay_id == @replay_id
+    and now - @replay.at < 24h
+    and present.live_rule_ids == @replay.live_rule_ids
+    and (@replay.impact.fraud > 0 or @replay.impact.honest > 0)
+}
+
+pub spec fn Review.is_independent_of(self, author: Str) -> Bool {
+  (if @peer is some(peer) { peer.by != author })
+    and (if @manager is some(manager) { manager.by != author })
+    and (if @peer is some(peer) and @manager is some(manager) { peer.by != manager.by })
+}
