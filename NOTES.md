@@ -38,3 +38,6 @@ SPEC.md is a brief, so these were decided here. The owner may want other answers
   author can withdraw it, and any other manager can reject it.
 - The peer and the manager may approve in either order. A new replay discards an approval that was
   waiting for its partner, so both always approve the same results.
+- A trial's results come from replaying its live purchases against the list as it is now, so a trial
+  needn't start again when the list changes. History that is loaded meanwhile is no part of it.
+- A proposal can't be edited. If the rule that it names leaves the list, it has to be proposed anew.

@@ -63,6 +63,7 @@ fn load_card(edit state: State, card: Str, batch: [PastTransaction]) {
       at: past.at,
       facts: facts.known_at(past.at, past.purchase, history),
       source: :loaded,
+      arrived: state.new_event(),
       reports: if past.report is some(report) { [report] } else { [] },
     }
 

@@ -9,8 +9,9 @@ import ./role { Role }
 import ./rule { Rule }
 import ./rule_list { Addition, Change }
 
-// A manager's emergency rule goes from `emergency` to `live`, or else to `expired`.
-pub type Stage = proposed | trial | emergency | live | withdrawn | rejected | expired
+// A change goes from `proposed` to `trial` to `live`. A manager's emergency rule goes from
+// `emergency` to `live`, or else to `expired`. A rule that a later change takes out is `retired`.
+pub type Stage = proposed | trial | emergency | live | withdrawn | rejected | expired | retired
 pub Stage is Json
 
 pub data Signature is Json { by: Text, at: Moment }
@@ -34,15 +35,29 @@ pub type Proposal {
   pub readonly proposed: Signature,
   pub readonly stage: Stage = :proposed,
   pub readonly backtest: Review? = none,
+  pub readonly trial_start: Int? = none,  // the number of the first event in its trial
+  pub readonly trial: Review? = none,
   pub readonly emergency: Emergency? = none,
-  pub readonly ended: Signature? = none,
+  pub readonly ended: Signature? = none,  // who withdrew or rejected it
+  pub readonly retired_by: Text? = none,
 }
   claim if @stage is :emergency { @emergency is not none }
   claim if @emergency is some(emergency) { emergency.expires_at <= @proposed.at + 24h }
   claim if @backtest is some(review) { review.is_independent_of(@proposed.by) }
-  claim if @stage is :trial { @backtest is some(review) and review.is_complete() }
-  // Nothing stays live on one person's word.
-  claim if @stage is :live { @was_ratified() }
+  claim if @trial is some(review) { review.is_independent_of(@proposed.by) }
+  claim if @trial is some(review) {
+    @trial_start is not none and review.replay.trial_start == @trial_start
+  }
+  claim if @stage is :proposed { @trial_start is none }
+  // Nothing goes on trial, or stays live, on one person's word.
+  claim if @stage is :trial { is_approved(@backtest) and @trial_start is not none }
+  claim if @stage is :live {
+    @was_ratified() or (is_approved(@backtest) and is_approved(@trial))
+  }
+
+spec fn is_approved(review: Review?) -> Bool {
+  review?.peer is not none and review?.manager is not none
+}
 
 spec fn Proposal.was_ratified(self) -> Bool {
   @emergency is some(emergency)
@@ -122,19 +137,56 @@ pub fn Proposal.expire(edit self) {
 
 pub fn Proposal.is_open(self) -> Bool { @stage is :proposed | :trial | :emergency }
 
+// This is refused if the trial began while the replay was running.
 pub fn Proposal.record_replay(edit self, replay_id: Str, take replay: Replay) {
-  if @stage is not :proposed | :emergency { fail Refusal.wrong_stage }
-  @backtest = Review { replay_id, replay }
+  if not @is_open() or replay.trial_start != @trial_start { fail Refusal.wrong_stage }
+  edit latest = if @stage is :trial { @trial } else { @backtest }
+  latest = Review { replay_id, replay }
 }
 
-// The second approval starts the trial.
+// The second approval of the backtest starts the trial, and the second of the trial promotes it.
 pub fn Proposal.approve(edit self, actor: Actor, replay_id: Str, present: Present) {
+  claim if fails { identical(self, old self) }
+  claim if succeeds and old @stage is :proposed {
+    @stage is :proposed | :trial
+      and old @backtest is some(review)
+      and review.is_fresh(replay_id, actor.now, present)
+  }
+
+  claim if succeeds and old @stage is not :proposed {
+    old @stage is :trial
+      and old @trial is some(review)
+      and review.is_fresh(replay_id, actor.now, present)
+  }
+
+  claim if @stage is :trial and old @stage is not :trial {
+    @trial_start == some(present.next_event) and @trial is none
+  }
+
   if actor.id == @proposed.by { fail Refusal.own_proposal }
-  if @stage is not :proposed { fail Refusal.wrong_stage }
-  var review = @backtest else fail Refusal.not_replayed
-  review.approve(actor, replay_id, present)
-  @backtest = review
-  if review.is_complete() { @stage = :trial }
+  if @stage is :proposed {
+    var review = @backtest else fail Refusal.not_replayed
+    review.approve(actor, replay_id, present)
+    @backtest = review
+    if review.is_complete() {
+      @stage = :trial
+      @trial_start = present.next_event
+    }
+  } else if @stage is :trial {
+    var review = @trial else fail Refusal.not_replayed
+    review.approve(actor, replay_id, present)
+    @trial = review
+    if review.is_complete() { @stage = :live }
+  } else {
+    fail Refusal.wrong_stage
+  }
+}
+
+pub fn Proposal.retire(edit self, by_proposal: Str) {
+  require @is_listed()
+
+  @stage = :retired
+  @retired_by = by_proposal
 }
 
 pub fn Proposal.withdraw(edit self, actor: Actor) {

@@ -93,7 +93,7 @@ data Approval is Json { replay_id: Code }
 
 fn approve(reviewer: Reviewer, request: Request, id: Str, approval: Approval) -> Response {
   take_step(request, reviewer.caller, id, (state, tx, proposal) => {
-    present = Present { live_rule_ids: state.live_rule_ids(tx.now) }
+    present = Present { live_rule_ids: state.live_rule_ids(tx.now), next_event: state.next_event }
     proposal.approve(access.actor(tx), approval.replay_id, present)
   })
 }

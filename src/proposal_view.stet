@@ -13,8 +13,10 @@ pub data ProposalView is Json {
   reason: Text,
   proposed: Signature,
   backtest: ReviewView?,
+  trial: ReviewView?,
   emergency: Emergency?,
   ended: Signature?,
+  retired_by: Text?,
 }
 
 pub data ReviewView is Json {
@@ -35,8 +37,10 @@ pub fn view(id: Str, proposal: Proposal) -> ProposalView {
     reason: proposal.reason,
     proposed: proposal.proposed,
     backtest: proposal.backtest.map(view_review),
+    trial: proposal.trial.map(view_review),
     emergency: proposal.emergency,
     ended: proposal.ended,
+    retired_by: proposal.retired_by,
   }
 }
 

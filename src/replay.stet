@@ -11,21 +11,33 @@ pub data Example is Json { transaction_id: Text, outcome: Outcome, actions: Acti
 
 const max_examples = 20
 
-pub data Replay { at: Moment, live_rule_ids: List<Text>, impact: Impact, examples: List<Example> }
+// With a `trial_start` it covered that trial's purchases, and without one it covered them all.
+pub data Replay {
+  at: Moment,
+  trial_start: Int?,
+  live_rule_ids: List<Text>,
+  impact: Impact,
+  examples: List<Example>,
+}
 
 pub fn run(state: State, id: Str, proposal: Proposal, now: Moment) -> Replay {
   if not proposal.is_open() { fail Refusal.wrong_stage }
   comparison = comparison_for(state, id, proposal, now)
   var impact = Impact {}, examples = List<Example>()
-  for row in state.transactions.all() {
-    transaction = row.value()
+  state.visit_transactions(proposal.trial_start, (transaction_id, transaction) => {
     actions = impact.add(comparison, transaction)
     if actions.differ() and examples.size < max_examples {
-      examples.push(Example { transaction_id: row.key(), outcome: transaction.outcome(), actions })
+      examples.push(Example { transaction_id, outcome: transaction.outcome(), actions })
     }
-  }
+  })
 
-  Replay { at: now, live_rule_ids: state.live_rule_ids(now), impact, examples }
+  Replay {
+    at: now,
+    trial_start: proposal.trial_start,
+    live_rule_ids: state.live_rule_ids(now),
+    impact,
+    examples,
+  }
 }
 
 // An emergency rule is in the list already, so it's judged against the list without it.

@@ -12,7 +12,7 @@ pub data Review {
 }
 
 // How things stand as someone approves.
-pub data Present { live_rule_ids: List<Text> }
+pub data Present { live_rule_ids: List<Text>, next_event: Int }
 
 const fresh_for = 24h
 

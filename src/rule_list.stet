@@ -45,6 +45,15 @@ pub fn Change.new_rule(self) -> Rule? {
   }
 }
 
+// The rule that the change takes out, if any.
+pub fn Change.old_rule_id(self) -> Text? {
+  match self {
+    :add(_) => none
+    :replace(replacement) => replacement.rule_id
+    :remove(removal) => removal.rule_id
+  }
+}
+
 // Returns the list as the proposal `id` would leave it, or none if the change names a rule that
 // isn't in the list.
 pub fn Change.applied_to(self, list: [Entry], id: Str) -> List<Entry>? {

@@ -20,6 +20,7 @@ pub fn transaction(take bought: Purchase = purchase(), at: Moment = start) -> Tr
     at,
     facts: facts.known_at(at, bought, []),
     purchase: bought,
+    arrived: 0,
     source: :live(Decision { action: :allow, rule_id: none }),
   }
 }

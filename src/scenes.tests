@@ -6,7 +6,7 @@ import ./main
 import ./purchase { Purchase }
 import ./role { Role }
 import ./rule { Rule }
-import ./rule_list { Change }
+import ./rule_list { Change, Entry }
 import ./samples
 import ./transaction { Outcome }
 
@@ -89,4 +89,34 @@ pub fn Team.replay(self, id: Str) -> Reply { @ann.post("/proposals/{id}/replay",
 
 pub fn approve(by: TestClient, id: Str, replay_id: Str) -> Reply {
   by.post("/proposals/{id}/approve", json.object().put("replay_id", replay_id).finish())
+}
+
+pub fn Team.rule_ids(self) -> List<Text> {
+  json.decode<List<Entry>>(@ann.get("/rules").json_at("rules")).map(entry => entry.id)
+}
+
+fn Team.approve_both(self, id: Str, replay_id: Str) {
+  for approver in [@pat, @mia] { expect approve(approver, id, replay_id).status() == 200 }
+}
+
+// Has Ann propose a change, and takes it as far as its trial. Returns its id.
+pub fn Team.start_trial(self, change: Change) -> Text {
+  id = propose(@ann, change)
+  _ = load(@feed, [samples.past("past-{id}", 0s, :honest)])
+  @approve_both(id, @replay(id).text_at("backtest.replay_id"))
+  id
+}
+
+// Gives a trial one large purchase that turns out to be fraud, and returns the id of its replay.
+pub fn Team.try_on_fraud(self, id: Str) -> Text {
+  _ = @large_purchase("fraud-{id}")
+  _ = report(@feed, "fraud-{id}", :fraud)
+  @replay(id).text_at("trial.replay_id")
+}
+
+// Takes a change all the way to live use. Returns its id.
+pub fn Team.promote(self, change: Change) -> Text {
+  id = @start_trial(change)
+  @approve_both(id, @try_on_fraud(id))
+  id
 }

@@ -4,14 +4,15 @@ import server/saved_state { Tx }
 import server/store
 import ./proposal { Proposal }
 import ./role { Role }
-import ./rule_list { Entry }
+import ./rule_list { Change, Entry }
 import ./transaction { Transaction }
 
-pub data TransactionIndexes { card: store.Index<Text> }
+pub data TransactionIndexes { card: store.Index<Text>, live_arrival: store.Index<Int> }
 
 pub TransactionIndexes is store.Indexes<Text, Transaction> {
   fn add_keys(edit self, _id: Text, transaction: Transaction) {
     @card.add(transaction.purchase.card)
+    if transaction.source is :live(_) { @live_arrival.add(transaction.arrived) }
   }
 }
 
@@ -25,6 +26,8 @@ pub ProposalIndexes is store.Indexes<Text, Proposal> {
 }
 
 pub type State {
+  // What the feed sends is numbered, since times can tie and the clock can be set back.
+  pub readonly next_event: Int = 0,
   // The rule list, as the ids of the proposals that brought its rules.
   pub order: List<Text> = [],
   pub proposals: store.Table<Text, Proposal, store.InMemory, ProposalIndexes> = store.Table(),
@@ -45,9 +48,8 @@ pub fn State.live_rules(self, now: Moment) -> List<Entry> {
   }
 
   @order.filter_map(id => {
-    proposal = @proposals.get(id) else panic("every listed rule has a proposal")
-    if not proposal.is_in_force(now) { return none }
-    Entry { id, rule: proposal.change.new_rule() else panic("a removal is never in force") }
+    proposal = @listed_proposal(id)
+    if proposal.is_in_force(now) { entry_for(id, proposal) } else { none }
   })
 }
 
@@ -57,13 +59,48 @@ pub fn State.live_rule_ids(self, now: Moment) -> List<Text> {
 
 // Saves a proposal that has taken a step, and brings the rule list into line with it.
 pub fn State.save_proposal(edit self, id: Str, take proposal: Proposal) {
-  if not proposal.is_listed() {
-    @order.retain(listed => listed != id)
-  } else if proposal.stage is :emergency and not @order.has(id) {
-    @order.insert(0, id)  // At the top, no other rule can keep it from applying.
+  match (@proposals.get(id)?.stage, proposal.stage) {
+    (none, :emergency) => @order.insert(0, id)  // At the top, no other rule can get in its way.
+    (some(:trial), :live) => @promote(id, proposal.change)
+    else => if not proposal.is_listed() { @order.retain(listed => listed != id) }
   }
 
   @proposals.put(id, proposal)
+}
+
+fn State.promote(edit self, id: Str, change: Change) {
+  listed = @order.map(rule_id => entry_for(rule_id, @listed_proposal(rule_id)))
+  changed = change.applied_to(listed, id) else panic("it was just replayed against these rules")
+  @order = changed.map(entry => entry.id)
+  if change.old_rule_id() is some(old_id) {
+    var retiring = @listed_proposal(old_id)
+    retiring.retire(id)
+    @proposals.put(old_id, retiring)
+  }
+}
+
+fn State.listed_proposal(self, id: Str) -> Proposal {
+  @proposals.get(id) else panic("every listed rule has a proposal")
+}
+
+fn entry_for(id: Str, proposal: Proposal) -> Entry {
+  Entry { id, rule: proposal.change.new_rule() else panic("a removal is never listed") }
+}
+
+pub fn State.new_event(edit self) -> Int {
+  @next_event += 1
+  @next_event - 1
+}
+
+// Visits the live purchases since a trial's start, or with none, every transaction.
+pub fn State.visit_transactions(self, trial_start: Int?, visit: fn(Str, Transaction)) {
+  if trial_start is some(start) {
+    for row in @transactions.all_by(it => it.live_arrival).from(start) {
+      visit(row.key(), row.value())
+    }
+  } else {
+    for row in @transactions.all() { visit(row.key(), row.value()) }
+  }
 }
 
 pub fn State.card_history(self, card: Str) -> List<Transaction> {
@@ -82,7 +119,8 @@ pub State is saved_state.Stored {
   // This runs after every change, whichever route or job made it. If a rule is broken, nothing is
   // saved. state.tests breaks each one on purpose.
   fn rules(before: State, after: State, edit tx: Tx) {
-    State { order: _, proposals: _, transactions: _ } = after  // A new table has to be listed here.
+    // A new table has to be listed here.
+    State { next_event: _, order: _, proposals: _, transactions: _ } = after
     guard_transactions(before, after, edit tx)
     guard_proposals(before, after, edit tx)
     guard_order(before, after, edit tx)

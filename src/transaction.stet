@@ -19,6 +19,7 @@ pub data Transaction {
   at: Moment,
   facts: Facts,
   source: Source,
+  arrived: Int,  // the number of the event that recorded it
   reports: List<Report> = [],
 }
 

@@ -32,11 +32,13 @@ fn submit(feed: Feed, request: Request, new: NewTransaction) -> Response {
     state.check_id_is_free(new.id)
     known = facts.known_at(tx.now, new.purchase, state.card_history(new.purchase.card))
     decision = rule_list.decide(state.live_rules(tx.now), new.purchase, known)
+    arrived = state.new_event()
     state.transactions.insert(new.id, Transaction {
       purchase: new.purchase,
       at: tx.now,
       facts: known,
       source: :live(decision),
+      arrived,
     })
 
     Created(Receipt { id: new.id, at: tx.now, decision }).respond()
