@@ -77,3 +77,11 @@ test "when three people approve at once, one peer and one manager count" {
     expect team.stage_of(id) == "trial"
   })
 }
+
+test "a backtest goes stale when history that the change affects is loaded" {
+  with_team(team => {
+    (id, replay) = backtested(team)
+    _ = load(team.feed, [past("large", 1h, :honest, bought: samples.purchase(cents: 9000))])
+    expect approve(team.pat, id, replay).text_at("error") == "outcomes_changed"
+  })
+}

@@ -58,15 +58,15 @@ fn load_card(edit state: State, card: Str, batch: [PastTransaction]) {
 
   for past in batch {
     state.check_id_is_free(past.id)
-    transaction = Transaction {
+    var transaction = Transaction {
       purchase: past.purchase,
       at: past.at,
       facts: facts.known_at(past.at, past.purchase, history),
       source: :loaded,
       arrived: state.new_event(),
-      reports: if past.report is some(report) { [report] } else { [] },
     }
 
+    if past.report is some(report) { transaction.add_report(report, state.new_event()) }
     state.transactions.insert(past.id, transaction)
     history.push(transaction)
   }

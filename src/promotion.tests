@@ -95,3 +95,31 @@ test "when two rules are promoted at once, the second has to be replayed" {
     expect team.rule_ids().size == 1
   })
 }
+
+test "results go stale when a purchase that the change affects gets a new outcome" {
+  with_team(team => {
+    id = team.start_trial(adding(:decline))
+    _ = team.large_purchase("pending")
+    replay = team.try_on_fraud(id)
+    _ = approve(team.pat, id, replay)
+
+    _ = team.large_purchase("newer")
+    _ = report(team.feed, each("pending", "newer", "fraud-{id}"), :honest)
+    expect approve(team.mia, id, replay).text_at("error") == "outcomes_changed"
+    expect team.replay(id).int_at("trial.impact.honest_blocked.count") == 1
+  })
+}
+
+test "outcomes that have no bearing on a trial leave its results fresh" {
+  with_team(team => {
+    _ = team.large_purchase("before")
+    id = team.start_trial(adding(:decline))
+    _ = scenes.buy(team.feed, "small", purchase())
+    replay = team.try_on_fraud(id)
+
+    for unaffected in ["before", "small"] { _ = report(team.feed, unaffected, :honest) }
+    _ = load(team.feed, [past("loaded", 1h, :honest, bought: purchase(cents: 9000))])
+    _ = approve(team.pat, id, replay)
+    expect approve(team.mia, id, replay).text_at("stage") == "live"
+  })
+}

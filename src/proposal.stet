@@ -144,6 +144,10 @@ pub fn Proposal.record_replay(edit self, replay_id: Str, take replay: Replay) {
   latest = Review { replay_id, replay }
 }
 
+pub fn Proposal.review_to_approve(self) -> Review? {
+  if @stage is :proposed { @backtest } else if @stage is :trial { @trial } else { none }
+}
+
 // The second approval of the backtest starts the trial, and the second of the trial promotes it.
 pub fn Proposal.approve(edit self, actor: Actor, replay_id: Str, present: Present) {
   claim if fails { identical(self, old self) }

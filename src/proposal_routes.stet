@@ -11,7 +11,6 @@ import ./proposal_view { ProposalView, view }
 import ./purchase { Code }
 import ./refusal { Refusal }
 import ./replay
-import ./review { Present }
 import ./rule { Rule }
 import ./rule_list { Change, Entry }
 import ./state { database, State }
@@ -93,7 +92,7 @@ data Approval is Json { replay_id: Code }
 
 fn approve(reviewer: Reviewer, request: Request, id: Str, approval: Approval) -> Response {
   take_step(request, reviewer.caller, id, (state, tx, proposal) => {
-    present = Present { live_rule_ids: state.live_rule_ids(tx.now), next_event: state.next_event }
+    present = replay.present_for(state, id, proposal, tx.now)
     proposal.approve(access.actor(tx), approval.replay_id, present)
   })
 }

@@ -14,6 +14,7 @@ pub table Refusal   | status: u16 | message: error.Sentence {
   not_latest_replay | 409         | "That isn't the proposal's latest replay."
   results_too_old   | 409         | "The results are a day old. Replay again."
   rules_changed     | 409         | "The live rules have changed. Replay again."
+  outcomes_changed  | 409         | "New outcomes have come in. Replay again."
   no_known_outcomes | 409         | "The replay covered no known outcome."
 }
 

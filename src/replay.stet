@@ -3,8 +3,9 @@ import json { Json }
 import ./impact { Actions, Comparison, Impact }
 import ./proposal { Proposal }
 import ./refusal { Refusal }
+import ./review { Present }
 import ./state { State }
-import ./transaction { Outcome }
+import ./transaction { Outcome, Transaction }
 
 // A purchase that the change decides differently.
 pub data Example is Json { transaction_id: Text, outcome: Outcome, actions: Actions }
@@ -15,6 +16,7 @@ const max_examples = 20
 pub data Replay {
   at: Moment,
   trial_start: Int?,
+  next_event: Int,  // the first event that came too late for it
   live_rule_ids: List<Text>,
   impact: Impact,
   examples: List<Example>,
@@ -34,10 +36,43 @@ pub fn run(state: State, id: Str, proposal: Proposal, now: Moment) -> Replay {
   Replay {
     at: now,
     trial_start: proposal.trial_start,
+    next_event: state.next_event,
     live_rule_ids: state.live_rule_ids(now),
     impact,
     examples,
   }
+}
+
+// Finds what an approval needs to know to tell whether the proposal's results are still fresh.
+pub fn present_for(state: State, id: Str, proposal: Proposal, now: Moment) -> Present {
+  Present {
+    live_rule_ids: state.live_rule_ids(now),
+    next_event: state.next_event,
+    has_new_outcomes: proposal.review_to_approve() is some(review)
+      and review.replay.has_missed_outcomes(state, comparison_for(state, id, proposal, now)),
+  }
+}
+
+// Other writers wait while an approval looks through new outcomes. Past this many, it asks for
+// another replay instead.
+const max_outcomes_to_check = 10_000
+
+// Outcomes come in all the time, so only those that bear on the change make its results stale.
+fn Replay.has_missed_outcomes(self, state: State, comparison: Comparison) -> Bool {
+  missed = state.transactions
+    .all_by(it => it.last_report)
+    .from(@next_event)
+    .limit(max_outcomes_to_check + 1)
+    .values()
+  missed.size > max_outcomes_to_check
+    or missed.any(
+      transaction => @would_cover(transaction) and comparison.actions(transaction).differ()
+    )
+}
+
+fn Replay.would_cover(self, transaction: Transaction) -> Bool {
+  start = @trial_start else return true
+  transaction.source is :live(_) and transaction.arrived >= start
 }
 
 // An emergency rule is in the list already, so it's judged against the list without it.

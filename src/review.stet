@@ -12,7 +12,11 @@ pub data Review {
 }
 
 // How things stand as someone approves.
-pub data Present { live_rule_ids: List<Text>, next_event: Int }
+pub data Present {
+  live_rule_ids: List<Text>,
+  next_event: Int,
+  has_new_outcomes: Bool,  // whether any have come in since the replay that bear on the change
+}
 
 const fresh_for = 24h
 
@@ -47,6 +51,7 @@ fn Review.reason_not_to_trust(self, replay_id: Str, now: Moment, present: Presen
   if replay_id != @replay_id { return :not_latest_replay }
   if now - @replay.at >= fresh_for { return :results_too_old }
   if present.live_rule_ids != @replay.live_rule_ids { return :rules_changed }
+  if present.has_new_outcomes { return :outcomes_changed }
   if @replay.impact.fraud <= 0 and @replay.impact.honest <= 0 { return :no_known_outcomes }
   none
 }
@@ -55,6 +60,7 @@ pub spec fn Review.is_fresh(self, replay_id: Str, now: Moment, present: Present)
   replay_id == @replay_id
     and now - @replay.at < 24h
     and present.live_rule_ids == @replay.live_rule_ids
+    and not present.has_new_outcomes
     and (@replay.impact.fraud > 0 or @replay.impact.honest > 0)
 }
 

@@ -7,12 +7,17 @@ import ./role { Role }
 import ./rule_list { Change, Entry }
 import ./transaction { Transaction }
 
-pub data TransactionIndexes { card: store.Index<Text>, live_arrival: store.Index<Int> }
+pub data TransactionIndexes {
+  card: store.Index<Text>,
+  live_arrival: store.Index<Int>,
+  last_report: store.Index<Int>,
+}
 
 pub TransactionIndexes is store.Indexes<Text, Transaction> {
   fn add_keys(edit self, _id: Text, transaction: Transaction) {
     @card.add(transaction.purchase.card)
     if transaction.source is :live(_) { @live_arrival.add(transaction.arrived) }
+    if transaction.last_reported is some(event) { @last_report.add(event) }
   }
 }
 

@@ -1,5 +1,6 @@
 // These tests break each rule in `State.rules` on purpose. The routes never do, so nothing else
 // would notice if a rule were weakened or removed.
+import ./replay
 import ./samples
 import ./transaction { Report }
 
@@ -103,4 +104,18 @@ test "the list has at most 200 rules" {
 test "an emergency rule stops at its deadline, even before it's marked as expired" {
   expect with_emergencies(1).live_rules(samples.start + 24h - 1ms).size == 1
   expect with_emergencies(1).live_rules(samples.start + 24h).is_empty()
+}
+
+test "results go stale after more than 10,000 outcomes, even if none bears on the change" {
+  var state = State {}, proposal = samples.proposal()
+  proposal.record_replay("r", replay.run(state, "p", proposal, samples.start))
+  for count in 1..=10_001 {
+    var small = samples.transaction()
+    small.add_report(Report { outcome: :honest, known_at: samples.start }, state.new_event())
+    state.transactions.insert("{count}", small)
+    if count >= 10_000 {
+      expect replay.present_for(state, "p", proposal, samples.start).has_new_outcomes
+        == (count > 10_000)
+    }
+  }
 }

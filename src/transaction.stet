@@ -21,6 +21,7 @@ pub data Transaction {
   source: Source,
   arrived: Int,  // the number of the event that recorded it
   reports: List<Report> = [],
+  last_reported: Int? = none,  // the number of the event that brought the last report
 }
 
 // What's believed today. However long nobody complains, a purchase isn't taken to be honest.
@@ -34,6 +35,11 @@ pub fn Transaction.outcome(self) -> Outcome {
   @reports.last()?.outcome else :unknown
 }
 
+pub fn Transaction.add_report(edit self, report: Report, event: Int) {
+  @reports.push(report)
+  @last_reported = event
+}
+
 // What was believed just before `time`.
 pub fn Transaction.outcome_before(self, time: Moment) -> Outcome {
   @reports.last_where(report => report.known_at < time)?.outcome else :unknown
@@ -41,5 +47,6 @@ pub fn Transaction.outcome_before(self, time: Moment) -> Outcome {
 
 // Whether this is `earlier` with nothing changed, apart from reports that came after.
 pub fn Transaction.only_adds_to(self, earlier: Transaction) -> Bool {
-  Transaction { ..self, reports: @reports.first_items(earlier.reports.size) } == earlier
+  reports = @reports.first_items(earlier.reports.size)
+  Transaction { ..self, reports, last_reported: earlier.last_reported } == earlier
 }

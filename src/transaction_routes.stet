@@ -51,7 +51,7 @@ fn report_outcome(feed: Feed, request: Request, id: Str, new: NewOutcome) -> Res
   database.write(request, feed.caller, (state, tx) => {
     var transaction = error.found(state.transactions.get(id))
     if transaction.outcome() != new.outcome {
-      transaction.reports.push(Report { outcome: new.outcome, known_at: tx.now })
+      transaction.add_report(Report { outcome: new.outcome, known_at: tx.now }, state.new_event())
       state.transactions.put(id, transaction)
     }
 
