@@ -50,8 +50,10 @@ data NewRole is Json { role: Role }
 
 fn set_role(admin: Staff<Text>, request: Request, id: Str, new: NewRole) -> Response {
   error.check(new.role is not :admin, "An admin can only be added as the server starts.")
-  database.write(request, admin, (_, tx) => {
+  database.write(request, admin, (state, tx) => {
+    is_changed = error.found(tx.members.get(id)).role != new.role.number
     members.set_role(edit tx, id, new.role.number, members.as_staff(admin), database)
+    if is_changed { state.remove_waiting_approvals(id) }
     http.json_of(200, view(error.found(tx.members.get(id))))
   })
 }

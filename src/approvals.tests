@@ -85,3 +85,16 @@ test "a backtest goes stale when history that the change affects is loaded" {
     expect approve(team.pat, id, replay).text_at("error") == "outcomes_changed"
   })
 }
+
+test "a waiting approval ends with its giver's role, so nobody is both peer and manager" {
+  with_team(team => {
+    (id, replay) = backtested(team)
+    peer_id = approve(team.pat, id, replay).text_at("backtest.peer_approval.by")
+    _ = scenes.set_role(scenes.admin(), peer_id, :analyst)
+    expect team.ann.get("/proposals/{id}").contains("peer_approval")
+
+    _ = scenes.set_role(scenes.admin(), peer_id, :manager)
+    approved = approve(each(team.pat, team.mia), id, replay)
+    expect approved.text_at("stage") == "proposed" and not approved.contains("peer_approval")
+  })
+}

@@ -123,3 +123,17 @@ test "outcomes that have no bearing on a trial leave its results fresh" {
     expect approve(team.mia, id, replay).text_at("stage") == "live"
   })
 }
+
+test "a manager who leaves takes back a waiting approval, but not a trial that has begun" {
+  with_team(team => {
+    id = team.start_trial(adding(:decline))
+    replay = team.try_on_fraud(id)
+    manager_id = approve(team.mia, id, replay).text_at("trial.manager_approval.by")
+    _ = scenes.set_role(scenes.admin(), manager_id, :unassigned)
+
+    approved = approve(team.pat, id, replay)
+    expect approved.text_at("stage") == "trial"
+    expect approved.text_at("backtest.manager_approval.by") == manager_id
+    expect approve(team.max, id, replay).text_at("stage") == "live"
+  })
+}

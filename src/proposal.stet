@@ -186,6 +186,18 @@ pub fn Proposal.approve(edit self, actor: Actor, replay_id: Str, present: Presen
   }
 }
 
+// Who has approved the next step, and is waiting for the other approval.
+pub fn Proposal.waiting_approver(self) -> Text? {
+  review = try @review_to_approve()
+  review.peer?.by else review.manager?.by
+}
+
+// Steps that were already taken stand.
+pub fn Proposal.remove_waiting_approval(edit self, member_id: Str) {
+  if @stage is :proposed and edit @backtest is some(review) { review.remove_approval(member_id) }
+  if @stage is :trial and edit @trial is some(review) { review.remove_approval(member_id) }
+}
+
 pub fn Proposal.retire(edit self, by_proposal: Str) {
   require @is_listed()
 

@@ -47,6 +47,11 @@ pub fn Review.approve(edit self, actor: Actor, replay_id: Str, present: Present)
   place = actor.signature()
 }
 
+pub fn Review.remove_approval(edit self, member_id: Str) {
+  if @peer?.by == member_id { @peer = none }
+  if @manager?.by == member_id { @manager = none }
+}
+
 fn Review.reason_not_to_trust(self, replay_id: Str, now: Moment, present: Present) -> Refusal? {
   if replay_id != @replay_id { return :not_latest_replay }
   if now - @replay.at >= fresh_for { return :results_too_old }

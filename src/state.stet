@@ -2,7 +2,7 @@
 import error
 import server/saved_state { Tx }
 import server/store
-import ./proposal { Proposal }
+import ./proposal { Proposal, Signature }
 import ./role { Role }
 import ./rule_list { Change, Entry }
 import ./transaction { Transaction }
@@ -21,12 +21,17 @@ pub TransactionIndexes is store.Indexes<Text, Transaction> {
   }
 }
 
-pub data ProposalIndexes { stage: store.Index<Text>, deadline: store.Due }
+pub data ProposalIndexes {
+  stage: store.Index<Text>,
+  deadline: store.Due,
+  waiting_approver: store.Index<Text>,
+}
 
 pub ProposalIndexes is store.Indexes<Text, Proposal> {
   fn add_keys(edit self, _id: Text, proposal: Proposal) {
     @stage.add(proposal.stage.name)
     @deadline.add(proposal.deadline())
+    if proposal.waiting_approver() is some(member_id) { @waiting_approver.add(member_id) }
   }
 }
 
@@ -90,6 +95,13 @@ fn State.listed_proposal(self, id: Str) -> Proposal {
 
 fn entry_for(id: Str, proposal: Proposal) -> Entry {
   Entry { id, rule: proposal.change.new_rule() else panic("a removal is never listed") }
+}
+
+// An approval was given in a role, so it can't complete a step once its giver has left that role.
+pub fn State.remove_waiting_approvals(edit self, member_id: Str) {
+  for id in @proposals.all_with_key(it => it.waiting_approver, member_id).keys() {
+    _ = @proposals.update(id, proposal => proposal.remove_waiting_approval(member_id))
+  }
 }
 
 pub fn State.new_event(edit self) -> Int {
@@ -172,6 +184,21 @@ fn guard_proposals(before: State, after: State, edit tx: Tx) {
   })
 
   tx.guard_rule("a proposal keeps its change and its author", text_is_fixed)
+
+  is_signed_in_person = proposals.all_changes(before.proposals, (_, was, now) => {
+    is_own(tx, :analyst, was?.backtest?.peer, now?.backtest?.peer)
+      and is_own(tx, :analyst, was?.trial?.peer, now?.trial?.peer)
+      and is_own(tx, :manager, was?.backtest?.manager, now?.backtest?.manager)
+      and is_own(tx, :manager, was?.trial?.manager, now?.trial?.manager)
+      and is_own(tx, :manager, was?.emergency?.ratified, now?.emergency?.ratified)
+  })
+
+  tx.guard_rule("an approval is given in person, and in the right role", is_signed_in_person)
+}
+
+// Whether a signature, if it's a new one, is the caller's own and the caller has this role.
+fn is_own(tx: Tx, role: Role, was: Signature?, now: Signature?) -> Bool {
+  now is none or now == was or (now?.by == tx.user_id and tx.role == role.number)
 }
 
 fn guard_order(before: State, after: State, edit tx: Tx) {

@@ -69,6 +69,15 @@ test "a proposal keeps its change and its author" {
     == rule
 }
 
+test "an approval is given in person, and in the right role" {
+  (signer, role, is_allowed) =
+    each(("ann", Role.manager, true), ("max", Role.manager, false), ("ann", Role.analyst, false))
+  var ratified = samples.emergency()
+  ratified.ratify(proposal.Actor { id: signer, role: :manager, now: samples.start })
+  broken = broken_rule(with_emergencies(1), role, state => state.save_proposal("0", ratified))
+  expect (broken is none) == is_allowed
+}
+
 fn with_emergencies(count: Int) -> State {
   var state = State {}
   for id in 0..count { state.save_proposal("{id}", samples.emergency()) }
