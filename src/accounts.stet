@@ -46,10 +46,10 @@ fn list(_: Staff<Text>, wanted: paging.Wanted) -> paging.Page<MemberView> {
   paging.Page { items: page.items.map(view), next: page.next }
 }
 
-data NewRole is Json { role: Role }
+type GivenRole = Role where it is not :admin, "can't be admin"
+data NewRole is Json { role: GivenRole }
 
 fn set_role(admin: Staff<Text>, request: Request, id: Str, new: NewRole) -> Response {
-  error.check(new.role is not :admin, "An admin can only be added as the server starts.")
   database.write(request, admin, (state, tx) => {
     is_changed = error.found(tx.members.get(id)).role != new.role.number
     members.set_role(edit tx, id, new.role.number, members.as_staff(admin), database)

@@ -1,43 +1,49 @@
-// Tests of the whole server, which find each route by themselves.
+// Tests of the whole server.
+import tasks
 import server/access_test { Customer }
 import server/request_search
 import server/scenarios
-import ./samples { purchase }
-import ./scenes { admin, buy, hire, join, with_server }
+import ./purchase { Purchase }
+import ./rule { Categories, Condition, Countries, Rule }
+import ./rule_list { Addition, Replacement }
+import ./samples { adding }
+import ./scenes { admin, approve, declare, join, propose, with_server, with_team }
 
 with scenarios
 
+// Takes proposals through every step, and leaves some open, for the searches below to start from.
 fn set_up(name: Str) -> Customer {
-  feed = hire("{name}-feed", :feed)
-  (analyst, manager) = (hire("{name}-analyst", :analyst), hire("{name}-manager", :manager))
+  team = scenes.hire_team("{name}-")
   newcomer = join("{name}-newcomer").client
-  _ = buy(feed, "{name}-1", purchase())
-  _ = scenes.load(feed, [samples.past("{name}-0", 0s, :fraud)])
-  _ = scenes.propose(analyst, samples.adding(:decline))
-  second_manager = hire("{name}-second", :manager)
-  for step in ["ratify", "reject"] {
-    _ = manager.post(
-      "/proposals/{scenes.declare(second_manager, samples.rule(:review))}/{step}",
-      "",
-    )
-  }
+  when: List<Condition> = [
+    :category_in(Categories { categories: Set.of(["5411", "7995"]) }),
+    :country_in(Countries { countries: Set.of(["FR", "US"]) }),
+  ]
 
-  _ = scenes.declare(second_manager, samples.rule(:decline))
+  rule = Rule { name, when, action: :review }
+  _ = scenes.buy(team.feed, name, Purchase { ..samples.purchase(), channel: :online })
+  live = team.promote(adding(:decline))
+  _ = team.max.post("/proposals/{declare(team.mia, rule)}/ratify", "")
+  _ = team.max.post("/proposals/{declare(team.mia, rule)}/reject", "")
+  _ = declare(team.mia, rule)
+  _ = propose(team.ann, :add(Addition { rule, before: live }))
+  on_trial = team.start_trial(:replace(Replacement { rule_id: live, rule }))
+  _ = approve(team.pat, on_trial, team.try_on_fraud(on_trial))
+
   Customer {
-    people: [manager, second_manager, analyst, feed, newcomer],
+    people: [team.mia, team.max, team.ann, team.pat, team.feed, newcomer],
     staff: [admin()],
     staff_only: ["/members/*"],
     refused: [
       (newcomer, "/* except /join /login /logout /healthz"),
-      (feed, "GET /* except /healthz"),
-      (feed, "/proposals/*"),
-      (feed, "/emergencies"),
-      (analyst, "/emergencies"),
-      (analyst, "/proposals/:id/ratify"),
-      (analyst, "POST PUT /transactions/*"),
-      (analyst, "/history"),
-      (manager, "POST PUT /transactions/*"),
-      (manager, "/history"),
+      (team.feed, "/* except /join /login /logout /healthz /transactions/* /history"),
+      (team.feed, "GET /transactions/*"),
+      (team.ann, "/emergencies"),
+      (team.ann, "/proposals/:id/ratify"),
+      (team.ann, "POST PUT /transactions/*"),
+      (team.ann, "/history"),
+      (team.mia, "POST PUT /transactions/*"),
+      (team.mia, "/history"),
     ],
   }
 }
@@ -51,5 +57,26 @@ test "each route refuses the roles that it isn't for" {
 // This sends thousands of generated requests, and fails if one breaks a rule in state.stet, causes
 // a panic or gets a 500.
 test "no sequence of requests breaks a rule" (seed: request_search.Seed) {
+  set_time_limit(5m)
   request_search.run(with_server, seed, set_up)
+}
+
+// This runs many times, with a crash, a power loss, a full disk or a failed sync at each write.
+test "whatever fails, a promotion happens whole or not at all, and can be finished" {
+  set_time_limit(120s)
+  with_team(team => {
+    old_id = team.promote(adding(:review))
+    id = team.start_trial(:replace(Replacement { rule_id: old_id, rule: samples.rule(:decline) }))
+    replay = team.try_on_fraud(id)
+    approvers = [team.pat, team.mia].map(person => person.with_header("idempotency-key", "k"))
+    replies = simulate(() => tasks.map_index(2, i => approve(approvers[i], id, replay)))
+
+    is_live = team.stage_of(id) == "live"
+    if replies.all(reply => reply.end is :status(200)) { expect is_live }
+    expect team.rule_ids() == if is_live { [id] } else { [old_id] }
+    expect team.stage_of(old_id) == if is_live { "retired" } else { "live" }
+
+    for approver in approvers { expect approve(approver, id, replay).status() == 200 }
+    expect team.rule_ids() == [id]
+  })
 }

@@ -68,15 +68,17 @@ pub data Team {
   max: TestClient,
 }
 
-pub fn with_team(scene: fn(Team)) {
-  with_server(() => scene(Team {
-    feed: hire("feed", :feed),
-    ann: hire("ann", :analyst),
-    pat: hire("pat", :analyst),
-    mia: hire("mia", :manager),
-    max: hire("max", :manager),
-  }))
+pub fn hire_team(prefix: Str = "") -> Team {
+  Team {
+    feed: hire("{prefix}feed", :feed),
+    ann: hire("{prefix}ann", :analyst),
+    pat: hire("{prefix}pat", :analyst),
+    mia: hire("{prefix}mia", :manager),
+    max: hire("{prefix}max", :manager),
+  }
 }
+
+pub fn with_team(scene: fn(Team)) { with_server(() => scene(hire_team())) }
 
 // Makes a live purchase of $90, which `samples.rule` matches, and returns the action taken.
 pub fn Team.large_purchase(self, id: Str) -> Text {
