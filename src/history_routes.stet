@@ -10,7 +10,11 @@ import ./state { database, State }
 import ./transaction { Report, Transaction }
 
 pub fn add_routes(edit router: http.Router<Text>) {
-  router.with(http.Options { max_body: 1 << 20 }, group => group.write("POST /history", load))
+  // A batch reads the history of each of its cards, which takes about a second a million rows.
+  router.with(
+    http.Options { max_body: 1 << 20, cpu: 20s },
+    group => group.write("POST /history", load),
+  )
 }
 
 // Without a report, its outcome is unknown.

@@ -33,7 +33,7 @@ pub fn main() {
   host = settings.host("HOST") else "127.0.0.1"
   port = settings.port("PORT") else 8080
   http_config = http.Config {
-    max_body: 65_536,
+    max_body: 128 << 10,  // enough for the largest rule
     staff_role: Role.admin.number,
     logged_params: ["id"],
   }

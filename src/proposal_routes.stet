@@ -16,22 +16,24 @@ import ./rule_list { Change, Entry }
 import ./state { database, State }
 
 pub fn add_routes(edit router: http.Router<Text>) {
+  router.read("GET /rules", list_rules)
   router.read("GET /proposals", list)
   router.read("GET /proposals/:id", show)
   router.write("POST /proposals", propose)
-  router.write("POST /proposals/:id/approve", approve)
   router.write("POST /proposals/:id/withdraw", withdraw)
   router.write("POST /proposals/:id/reject", reject)
-  router.with(
-    http.Options { time_limit: 120s },
-    group => group.write("POST /proposals/:id/replay", run_replay),
-  )
-  router.read("GET /rules", list_rules)
   router.write("POST /emergencies", declare_emergency)
   router.write("POST /proposals/:id/ratify", ratify)
-  router.background(
-    () => jobs.when_due(database, state => state.proposals.times(it => it.deadline), expire)
-  )
+
+  // These run many transactions through the rule list.
+  router.with(http.Options { time_limit: 120s, cpu: 5s }, group => {
+    group.write("POST /proposals/:id/replay", run_replay)
+    group.write("POST /proposals/:id/approve", approve)
+  })
+
+  router.background(() => {
+    jobs.when_due(database, state => state.proposals.times(it => it.deadline), expire)
+  })
 }
 
 data Search is http.Query { stage: Stage? = none, cursor: Text = "", limit: PageSize = 50 }

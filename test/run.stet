@@ -1,16 +1,22 @@
-// A check of the built server, on real sockets and files. It runs in an empty folder, with the
-// program's path in PROGRAM, a free port in PORT, and its address in URL.
+// Takes a rule from proposal to live use on the built server, with the largest batch, the longest
+// card history, the largest rules and the fullest list that it allows, and then kills the server.
+//
+// It runs in an empty folder, with the program's path in PROGRAM, a free port in PORT, and its
+// address in URL.
 import exec
 import json { Json }
 import settings
 import web
+import /src/history_routes { PastTransaction }
+import /src/purchase { Purchase }
+import /src/rule { Condition, Rule, Shops, Threshold }
+import /src/rule_list { Addition, Change }
+import /src/transaction { Report }
 
 data Login is Json { name: Text, password: Text }
 data Joined is Json { id: Text, token: Text }
-data Receipt is Json { id: Text, at: Moment }
 
 const password = "a long password"
-const sale = `{"id":"t1","purchase":{"card":"c","shop":"s","category":"5411","country":"US","channel":"online","cents":5}}`
 
 // Starts the server, and waits until it says that it's ready.
 fn start() -> exec.Child {
@@ -29,27 +35,105 @@ fn start() -> exec.Child {
 // Posts a name and password to `path`, and returns the member's id and a client for them.
 fn enter(path: Url, name: Str) -> (Text, web.Client) {
   url = settings.url("URL") else panic("URL isn't set")
-  var client = web.Client { site: web.site(url) }
+  var client = web.Client { site: web.site(url), timeout: 120s }
   joined = client.post_json<Joined>(path, json.encode(Login { name, password }))
   client.auth = web.bearer_from_secret(copy joined.token, url)
   (joined.id, client)
 }
 
+fn put(client: web.Client, path: Url, name: Str, value: Str) {
+  body = json.object().put(name, value).finish()
+  _ = client.request(path, web.Request { method: "PUT", body: :json(body) })
+}
+
+fn post(client: web.Client, path: Url, body: json.Whole) -> json.Tree {
+  client.post_json<json.Tree>(path, body)
+}
+
 fn hire(name: Str, role: Str) -> web.Client {
   (_, admin) = enter("/login", "root")
   (id, client) = enter("/join", name)
-  body = json.object().put("role", role).finish()
-  _ = admin.request("/members/{id}/role", web.Request { method: "PUT", body: :json(body) })
+  put(admin, "/members/{id}/role", "role", role)
   client
+}
+
+fn longest(name: Str) -> Text { name.pad_start(64, '_') }
+
+fn sale(shop: Str) -> Purchase {
+  Purchase {
+    card: longest("card"),
+    shop: longest(shop),
+    category: "5411",
+    country: "US",
+    channel: :online,
+    cents: 100_000_000_000,
+  }
+}
+
+// Loads `count` frauds, a minute apart and each at a new shop.
+fn load_frauds(feed: web.Client, count: Int) {
+  first_at = Clock.now() - 720h
+  frauds = List.filled_by(count, i => {
+    at = first_at + 1m * i
+    PastTransaction {
+      id: longest("{i}"),
+      at,
+      purchase: sale("{i}"),
+      report: Report { outcome: :fraud, known_at: at + 1h },
+    }
+  })
+
+  for batch in frauds.chunks(1000) {
+    _ = post(feed, "/history", json.object().put("transactions", batch).finish())
+  }
+}
+
+fn declare_largest_rules(manager: web.Client, count: Int) {
+  unvisited =
+    Condition.shop_in(Shops { shops: Set.of(List.filled_by(100, i => longest("none-{i}"))) })
+  rule = Rule { name: "a".repeat(100), when: List.filled(10, unvisited), action: :review }
+  body = json.object().put("rule", rule).put("reason", "a".repeat(2000)).finish()
+  for _ in 0..count { _ = post(manager, "/emergencies", body) }
+}
+
+// Returns the action taken.
+fn buy(feed: web.Client, id: Str) -> Text {
+  body = json.object().put("id", id).put("purchase", sale(id)).finish()
+  post(feed, "/transactions", body).at("decision").at("action").text()
+}
+
+// Replays the proposal and has both people approve it. Returns how much extra fraud it caught.
+fn pass(id: Str, stage: Str, peer: web.Client, manager: web.Client) -> Int {
+  replayed = post(peer, "/proposals/{id}/replay", json.object().finish())
+  approval = json.object().put("replay_id", replayed.at(stage).at("replay_id").text()).finish()
+  _ = post(peer, "/proposals/{id}/approve", approval)
+  _ = post(manager, "/proposals/{id}/approve", approval)
+  replayed.at(stage).at("impact").at("extra_fraud_caught").at("count").int()
 }
 
 fn main() {
   var server = start()
-  api = hire("feed", "feed")
-  receipt = api.post_json<Receipt>("/transactions", sale)
+  (feed, mia) = (hire("feed", "feed"), hire("mia", "manager"))
+  (ann, pat) = (hire("ann", "analyst"), hire("pat", "analyst"))
+  load_frauds(feed, 9997)
+  declare_largest_rules(mia, 199)
+
+  burst = Rule {
+    name: "burst",
+    when: [:unfamiliar_purchases(Threshold { at_least: 2, within: :hour })],
+    action: :decline,
+  }
+
+  proposal = json.object().put("change", Change.add(Addition { rule: burst })).put("reason", "a")
+  id = post(ann, "/proposals", proposal.finish()).at("id").text()
+  if pass(id, "backtest", pat, mia) != 9996 { panic("the backtest is wrong") }
+
+  if buy(feed, "t1") != "allow" or buy(feed, "t2") != "allow" { panic("the trial isn't silent") }
+  put(feed, "/transactions/t2/outcome", "outcome", "fraud")
+  if pass(id, "trial", pat, mia) != 1 { panic("the trial's results are wrong") }
 
   _ = exec.stop(server, :kill, 0s)
   server = start()
-  if api.post_json<Receipt>("/transactions", sale) != receipt { panic("the purchase is lost") }
+  if buy(feed, "t3") != "decline" { panic("the promotion is lost") }
   if exec.stop(server, :term, 10s) is not :exited(0) { panic("the server didn't stop cleanly") }
 }
