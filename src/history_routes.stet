@@ -33,10 +33,18 @@ data Loaded is Json { loaded: Int }
 fn load(feed: Feed, request: Request, history: History) -> Response {
   by_card = history.transactions.sorted_by(past => past.at).group_by(past => past.purchase.card)
   database.write(request, feed.caller, (state, tx) => {
-    for past in history.transactions { past.check_times(tx.now) }
+    for past in history.transactions {
+      past.check_times(tx.now) catch e { fail past.blame(e) }
+    }
+
     for card, batch in by_card { load_card(edit state, card, batch) }
     Created(Loaded { loaded: history.transactions.size }).respond()
   })
+}
+
+// Tells the client which of the batch's transactions to mend.
+fn PastTransaction.blame(self, take failure: error.Error) -> error.Error {
+  error.with_field(failure, @id)
 }
 
 fn PastTransaction.check_times(self, now: Moment) {
@@ -57,11 +65,13 @@ fn load_card(edit state: State, card: Str, batch: [PastTransaction]) {
   // Facts are never rewritten, so the later transaction's would silently lack this batch. That's
   // right for a live one, since the service didn't know of the batch when it decided.
   if history.any(other => other.source is :loaded and other.at > batch[0].at) {
-    fail error.conflict("Load each card's history oldest first.", code: "out_of_order")
+    fail batch[0].blame(
+      error.conflict("Load each card's history oldest first.", code: "out_of_order")
+    )
   }
 
   for past in batch {
-    state.check_id_is_free(past.id)
+    state.check_id_is_free(past.id) catch e { fail past.blame(e) }
     var transaction = Transaction {
       purchase: past.purchase,
       at: past.at,

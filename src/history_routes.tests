@@ -37,9 +37,8 @@ test "a batch with one bad transaction saves nothing" {
       (past("not_yet_known", 2h, :fraud, known_after: 9000h), "bad_time"),
     )
 
-    expect scenes.load(feed, [past("good", 2h, bought: purchase(card: "card-2")), bad])
-        .text_at("error")
-      == code
+    refused = scenes.load(feed, [past("good", 2h, bought: purchase(card: "card-2")), bad])
+    expect refused.text_at("error") == code and refused.text_at("field") == bad.id
     expect ann.get("/transactions/good").status() == 404
   })
 }
