@@ -150,7 +150,7 @@ pub fn Proposal.review_to_approve(self) -> Review? {
 
 // The second approval of the backtest starts the trial, and the second of the trial promotes it.
 pub fn Proposal.approve(edit self, actor: Actor, replay_id: Str, present: Present) {
-  claim if fails { identical(self, old self) }
+  claim if fails { identical(self, old self) } else { actor.role is :analyst | :manager }
   claim if succeeds and old @stage is :proposed {
     @stage is :proposed | :trial
       and old @backtest is some(review)

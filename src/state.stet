@@ -54,7 +54,9 @@ pub fn State.proposal(self, id: Str) -> Proposal { error.found(@proposals.get(id
 // The rules that decide real purchases, in order.
 pub fn State.live_rules(self, now: Moment) -> List<Entry> {
   claim every entry in result {
-    @proposals.row(entry.id) is some(proposal) and proposal.is_in_force(now)
+    @proposals.row(entry.id) is some(proposal)
+      and proposal.is_in_force(now)
+      and identical(proposal.change.new_rule(), some(entry.rule))
   }
 
   @order.filter_map(id => {
