@@ -14,6 +14,8 @@ SPEC.md is a brief, so these were decided here. The owner may want other answers
 - **Who is a peer?** An analyst other than the author. A manager can't stand in for one.
 - **How long does an emergency rule last?** 24 hours. Nothing stops a manager from declaring the
   same rule again, and it may have any action, including `allow`.
+- **Is the admin trusted?** Yes. They can't approve anything, but they hand out the roles, and the
+  service can't tell if two accounts belong to one person.
 
 ## What must always hold
 1. A replayed decision never uses anything that happened, or became known, after the purchase.

@@ -1,3 +1,121 @@
 # Fraud Rule Promotion
 
-An HTTP service that moves card fraud rules from proposal, through a silent trial, to live use.
+An HTTP service that moves card fraud rules from proposal, through a silent trial, to live use. It
+judges a change by replaying transactions through the ordered rule list with and without it.
+
+    proposed --(backtest, peer + manager)--> trial --(fresh results, peer + manager)--> live
+    emergency --(a second manager, within 24 hours)--> live, or else expired
+
+NOTES.md has the rules that must always hold, and what was decided where SPEC.md is silent.
+
+## Running it
+
+    stet build
+    ADMIN_NAME=root ADMIN_PASSWORD='a long password' tmp/main
+
+It listens on 127.0.0.1:8080 and keeps its data in data/. `HOST`, `PORT` and `DATA` change those.
+This takes a rule all the way to live use, in another shell:
+
+```sh
+post() { curl -s "127.0.0.1:8080$2" -H "Authorization: Bearer $1" --json "$3"; }
+put() { curl -s -X PUT "127.0.0.1:8080$2" -H "Authorization: Bearer $1" --json "$3"; }
+field() { grep -o "\"$1\":\"[^\"]*" | tail -1 | cut -d'"' -f4; }
+enter() { curl -s "127.0.0.1:8080$1" --json '{"name":"'$2'","password":"a long password"}'; }
+
+root=$(enter /login root | field token)
+hire() {
+  joined=$(enter /join $1)
+  put $root /members/$(echo "$joined" | field id)/role '{"role":"'$2'"}' > /dev/null
+  echo "$joined" | field token
+}
+feed=$(hire feed feed) ann=$(hire ann analyst) pat=$(hire pat analyst) mia=$(hire mia manager)
+
+sale='{"card":"c1","shop":"gems","category":"5944","country":"US","channel":"online","cents":9000}'
+post $feed /history '{"transactions":[
+  {"id":"h1","at":"2026-05-01T10:00:00Z","purchase":'$sale'},
+  {"id":"h2","at":"2026-05-01T10:02:00Z","purchase":'$sale',
+   "report":{"outcome":"fraud","known_at":"2026-05-09T00:00:00Z"}}]}'
+
+id=$(post $ann /proposals '{"reason":"Stolen cards are spent fast.","change":{"type":"add","rule":{
+  "name":"Burst at unfamiliar shops","action":"decline",
+  "when":[{"type":"unfamiliar_purchases","at_least":2,"within":"hour"}]}}}' | field id)
+replay_and_approve() {
+  replay=$(post $ann /proposals/$id/replay '{}' | field replay_id)
+  for who in $pat $mia; do
+    post $who /proposals/$id/approve '{"replay_id":"'$replay'"}' | field stage
+  done
+}
+replay_and_approve  # proposed, trial
+
+sale=$(echo "$sale" | sed s/gems/gold/)
+buy() { post $feed /transactions '{"id":"'$1'","purchase":'$sale'}' | field action; }
+buy t1; buy t2      # allow, allow: the trial is silent
+put $feed /transactions/t2/outcome '{"outcome":"fraud"}'
+replay_and_approve  # trial, live
+buy t3              # decline
+```
+
+## Routes
+Anyone may `POST /join`, `/login` and `/logout`, but can do nothing else until the admin gives them a
+role. A reviewer is an `analyst` or a `manager`. An error has an `error` code and a `message`. A list
+takes `limit` and `cursor`, and has `items` and the `next` cursor.
+
+| Route | Who | What it does |
+|-|-|-|
+| `GET /members` | admin | Lists the members |
+| `PUT /members/:id/role` | admin | Sets `role` to `feed`, `analyst`, `manager` or `unassigned` |
+| `POST /history` | feed | Loads up to 1,000 past `transactions` |
+| `POST /transactions` | feed | Decides a `purchase` that is happening now |
+| `PUT /transactions/:id/outcome` | feed | Sets `outcome` to `fraud`, `honest` or `unknown` |
+| `GET /transactions/:id` | reviewer | Shows it, with the facts that were known at its time |
+| `GET /rules` | reviewer | Shows the live list |
+| `POST /proposals` | reviewer | Proposes a `change`, for a `reason` |
+| `GET /proposals`, `/proposals/:id` | reviewer | Shows results and approvals. The list takes `stage` |
+| `POST /proposals/:id/replay` | reviewer | Replays all transactions, or on trial, the trial's |
+| `POST /proposals/:id/approve` | reviewer | Approves the next step, on the results in `replay_id` |
+| `POST /proposals/:id/withdraw`, `/reject` | reviewer | Ends it, as its author or as someone else |
+| `POST /emergencies` | manager | Starts a `rule` at once, for a `reason` |
+| `POST /proposals/:id/ratify` | manager | Makes another manager's emergency rule last |
+
+## Rules and results
+The first rule whose conditions all hold decides: `allow`, `review` or `decline`. If none does, the
+purchase is allowed. A rule's id is that of its proposal. A change's `type` is `add` (a `rule`, at the
+end or `before` another's id), `replace` (`rule_id` with `rule`) or `remove` (`rule_id`).
+
+| A condition's `type` | Its fields |
+|-|-|
+| `amount_at_least`, `amount_below` | `cents` |
+| `shop_in`, `category_in` | `shops`, `categories` |
+| `country_in`, `country_not_in` | `countries` |
+| `online`, `in_store`, `known_fraud_on_card` | none |
+| `familiar_shop`, `unfamiliar_shop` | none. A shop is familiar 24 hours after the card's first visit |
+| `purchases`, `unfamiliar_purchases`, `cents_spent` | `at_least`, and `within`: `ten_minutes`, `hour`, `day` or `week` |
+
+A replay's `impact` has `extra_fraud_caught`, `honest_blocked` and `reviews_added`, and their
+opposites `fraud_let_through`, `honest_unblocked` and `reviews_saved`. It also counts the `fraud`,
+`honest` and `unknown` purchases that it covered, and as `unknown_changed` the unknown ones that the
+change decides differently. `examples` has up to 20 changed decisions.
+
+The list holds 200 rules, a rule 10 conditions, and a condition 100 values. A card may have 10,000
+transactions, and a transaction 100 reports. A replay has two minutes.
+
+## What's proved, and what's tested
+Proved, for every input:
+- The facts that rules see don't depend on any later purchase, or on any outcome that became known
+  later. A replayed decision depends only on the purchase and those facts.
+- The first rule that matches decides.
+- As a purchase is counted, fraud that the existing list stops earns no credit, and an unknown
+  outcome moves no count of fraud or of honest purchases.
+- A proposal is on trial, or live, only with two approvals for each step, from two people other than
+  its author. The exception is an emergency rule that someone else ratified before its deadline.
+- An approval is accepted only from an analyst or a manager, for the latest replay at that stage,
+  while that's under 24 hours old. It's refused if the list or the outcomes were found to have changed.
+- The list that decides real purchases has only live rules, and emergency rules under 24 hours old.
+
+Checked at every save: transactions aren't rewritten and only the feed changes them, an approval is
+given in person and in the right role, and the list has just the live and emergency rules.
+
+Only tested: the values of the facts and what each condition means, which transactions and lists a
+replay uses, finding out whether the list or the outcomes have changed, where a change lands in the
+list, who may call each route, and what survives races and crashes. Replays are also compared with a
+plain model.
