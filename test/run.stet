@@ -7,7 +7,6 @@ import exec
 import json { Json }
 import settings
 import web
-import /src/history_routes { PastTransaction }
 import /src/purchase { Purchase }
 import /src/rule { Condition, Rule, Shops, Threshold }
 import /src/rule_list { Addition, Change }
@@ -15,6 +14,7 @@ import /src/transaction { Report }
 
 data Login is Json { name: Text, password: Text }
 data Joined is Json { id: Text, token: Text }
+data PastTransaction is Json { id: Text, at: Moment, purchase: Purchase, report: Report }
 
 const password = "a long password"
 
