@@ -1,116 +1,172 @@
-// Compares the server's replays with a plain model, which walks forward through time and so has
-// nothing from the future to see. It calls none of the server's code.
-import json
-import server/scenarios
+// A slow, plain model of the service, written from SPEC.md, NOTES.md and README.md. It borrows the
+// server's records to hold its answers, but calls none of the server's code. journeys.tests takes
+// the same steps in both.
+import ./facts { Activity, Facts }
 import ./history_routes { PastTransaction }
-import ./impact { Impact }
-import ./rule { Action, Condition, Rule, Threshold }
-import ./rule_list { Addition }
-import ./samples
-import ./scenes { declare, load, propose, with_team }
-import ./transaction { Outcome }
+import ./impact { Impact, Tally }
+import ./purchase { Purchase }
+import ./rule { Condition }
+import ./rule_list { Change, Decision, Entry }
+import ./transaction { Outcome, Report }
 
-with scenarios
-
-// There are few values of each kind, so that sales often tie, overlap and land on a window's edge.
-table Gap | minutes: Int {
-  instant | 0
-  brief   | 30
-  long    | 1380
+pub data Sale {
+  id: Text,
+  at: Moment,
+  purchase: Purchase,
+  facts: Facts,
+  is_live: Bool,
+  reports: List<Report> = [],
 }
 
-type Card = red | blue
-type Shop = grocer | baker
-data Sale { gap: Gap, card: Card, shop: Shop, outcome: Outcome, report_gap: Gap }
-type Sales = List<Sale> where 1 <= it.size <= 30
+pub fn Sale.outcome(self) -> Outcome { @reports.last()?.outcome else :unknown }
 
-type Sign = new_shop | burst | known_fraud
-data Check { sign: Sign, action: Action }
+// The sales are in the order that they were recorded.
+pub data Model { sales: List<Sale> = [], rules: List<Entry> = [] }
 
-data Seen { sale: Sale, minute: Int, was_new_shop: Bool }
+// ## Purchases
 
-fn model_impact(sales: Sales, checks_now: [Check], checks_proposed: [Check]) -> [Int; 6] {
-  var seen = List<Seen>(), minute = 0, counts = [0; 6]
-  for sale in sales {
-    minute += sale.gap.minutes
-    own = seen.filter(past => past.sale.card == sale.card)
-    is_new_shop = own.all(past => past.sale.shop != sale.shop or minute - past.minute < 1440)
-    var signs = List<Sign>()
-    if is_new_shop { signs.push(:new_shop) }
-    if own.count(past => past.was_new_shop and minute - past.minute < 60)
-          + (if is_new_shop { 1 } else { 0 })
-        >= 2 {
-      signs.push(:burst)
+fn Model.facts(self, at: Moment, bought: Purchase) -> Facts {
+  past = @sales.filter(sale => sale.purchase.card == bought.card and sale.at <= at)
+  first_visit = past.filter(sale => sale.purchase.shop == bought.shop).map(sale => sale.at).min()
+  is_unfamiliar_shop = at < (first_visit else at) + 24h
+  has_known_fraud = past.any(
+    sale => sale.reports.filter(report => report.known_at < at).last()?.outcome == Outcome.fraud
+  )
+
+  activity = [10m, 1h, 24h, 168h].map(length => {
+    recent = past.filter(sale => sale.at > at - length)
+    Activity {
+      purchases: recent.size + 1,
+      unfamiliar_purchases: recent.count(sale => sale.facts.is_unfamiliar_shop)
+        + (if is_unfamiliar_shop { 1 } else { 0 }),
+      cents: recent.sum(sale => sale.purchase.cents) + bought.cents,
     }
-
-    if own.any(
-      past => past.sale.outcome is :fraud and past.minute + past.sale.report_gap.minutes < minute
-    ) {
-      signs.push(:known_fraud)
-    }
-
-    seen.push(Seen { sale, minute, was_new_shop: is_new_shop })
-
-    was = checks_now.first_where(check => signs.has(check.sign))?.action else :allow
-    now = checks_proposed.first_where(check => signs.has(check.sign))?.action else :allow
-    happened = [
-      (sale.outcome, was, now) is (:fraud, :allow, :review | :decline),
-      (sale.outcome, was, now) is (:fraud, :review | :decline, :allow),
-      (sale.outcome, was, now) is (:honest, :allow | :review, :decline),
-      (sale.outcome, was, now) is (:honest, :decline, :allow | :review),
-      (was, now) is (:allow | :decline, :review),
-      (was, now) is (:review, :allow | :decline),
-    ]
-
-    for i, has_happened in happened {
-      if has_happened { counts[i] += 1 }
-    }
-  }
-
-  counts
-}
-
-fn Check.to_rule(self) -> Rule {
-  condition: Condition = match @sign {
-    :new_shop => :unfamiliar_shop
-    :burst => :unfamiliar_purchases(Threshold { at_least: 2, within: :hour })
-    :known_fraud => :known_fraud_on_card
-  }
-
-  Rule { name: @sign.name, when: [condition], action: @action }
-}
-
-test "a replay agrees with a plain model" (
-  sales: Sales,
-  live: Check,
-  proposed: Check,
-  goes_first: Bool,
-) {
-  set_time_limit(120s)
-  with_team(team => {
-    var batch = List<PastTransaction>(), after = 0s
-    for i, sale in sales {
-      after += 1m * sale.gap.minutes
-      bought = samples.purchase(sale.shop.name, card: sale.card.name)
-      batch.push(samples.past("t{i}", after, sale.outcome, 1m * sale.report_gap.minutes, bought))
-    }
-
-    expect load(team.feed, batch).status() == 201
-    live_id = declare(team.mia, live.to_rule())
-    change = Addition {
-      rule: proposed.to_rule(),
-      before: if goes_first { some(live_id) } else { none },
-    }
-
-    found =
-      json.decode<Impact>(team.replay(propose(team.ann, :add(change))).json_at("backtest.impact"))
-    expect [
-      found.extra_fraud_caught.count,
-      found.fraud_let_through.count,
-      found.honest_blocked.count,
-      found.honest_unblocked.count,
-      found.reviews_added,
-      found.reviews_saved,
-    ] == model_impact(sales, [live], if goes_first { [proposed, live] } else { [live, proposed] })
   })
+
+  [ten_minutes, hour, day, week] = activity else panic("there are four windows")
+  Facts { is_unfamiliar_shop, has_known_fraud, ten_minutes, hour, day, week }
+}
+
+fn Sale.meets(self, condition: Condition) -> Bool {
+  activity = [@facts.ten_minutes, @facts.hour, @facts.day, @facts.week]
+  match condition {
+    :amount_at_least(limit) => limit.cents <= @purchase.cents
+    :amount_below(limit) => limit.cents > @purchase.cents
+    :shop_in(listed) => listed.shops.any(shop => shop == @purchase.shop)
+    :category_in(listed) => listed.categories.any(category => category == @purchase.category)
+    :country_in(listed) => listed.countries.any(country => country == @purchase.country)
+    :country_not_in(listed) => listed.countries.all(country => country != @purchase.country)
+    :online => @purchase.channel is not :in_store
+    :in_store => @purchase.channel is not :online
+    :familiar_shop => not @facts.is_unfamiliar_shop
+    :unfamiliar_shop => @facts.is_unfamiliar_shop
+    :known_fraud_on_card => @facts.has_known_fraud
+    :purchases(limit) => limit.at_least <= activity[Int(limit.within)].purchases
+    :unfamiliar_purchases(limit) =>
+      limit.at_least <= activity[Int(limit.within)].unfamiliar_purchases
+    :cents_spent(limit) => limit.at_least <= activity[Int(limit.within)].cents
+  }
+}
+
+fn Sale.decided_by(self, rules: [Entry]) -> Decision {
+  for entry in rules {
+    if entry.rule.when.all(condition => @meets(condition)) {
+      return Decision { action: entry.rule.action, rule_id: entry.id }
+    }
+  }
+
+  Decision { action: :allow, rule_id: none }
+}
+
+pub fn Model.buy(edit self, id: Str, at: Moment, purchase: Purchase) -> Decision {
+  sale = Sale { id, at, purchase, facts: @facts(at, purchase), is_live: true }
+  @sales.push(sale)
+  sale.decided_by(@rules)
+}
+
+// Returns the code of the error that refuses the batch, if any.
+pub fn Model.load(edit self, batch: [PastTransaction]) -> Text? {
+  for sale in @sales.filter(sale => not sale.is_live) {
+    if batch.any(past => past.purchase.card == sale.purchase.card and past.at < sale.at) {
+      return "out_of_order"
+    }
+  }
+
+  for past in batch.sorted_by(past => past.at) {
+    PastTransaction { id, at, purchase, report } = past
+    @sales.push(Sale { id, at, purchase, facts: @facts(at, purchase), is_live: false })
+    if report is some(known) { @report(id, known) }
+  }
+
+  none
+}
+
+pub fn Model.sale(self, id: Str) -> edit Sale {
+  @sales.first_where(sale => sale.id == id) else panic("it was recorded")
+}
+
+pub fn Model.report(edit self, id: Str, report: Report) { @sale(id).reports.push(report) }
+
+// ## Replays
+
+// Returns none if the change names a rule that isn't in the list.
+pub fn changed(rules: [Entry], id: Str, change: Change) -> List<Entry>? {
+  if change is :add(addition) and addition.before is none {
+    return rules + [Entry { id, rule: addition.rule }]
+  }
+
+  var list = List<Entry>(), has_found = false
+  for entry in rules {
+    match change {
+      :add(addition) if addition.before == entry.id =>
+        list += [Entry { id, rule: addition.rule }, entry]
+      :replace(replacement) if replacement.rule_id == entry.id =>
+        list.push(Entry { id, rule: replacement.rule })
+      :remove(removal) if removal.rule_id == entry.id => {}
+      else => {
+        list.push(entry)
+        continue
+      }
+    }
+
+    has_found = true
+  }
+
+  if has_found { list } else { none }
+}
+
+fn tally(sales: [Sale]) -> Tally {
+  Tally { count: sales.size, cents: sales.sum(sale => sale.purchase.cents) }
+}
+
+pub fn impact_on(sales: [Sale], without_change: [Entry], with_change: [Entry]) -> Impact {
+  var caught = List<Sale>(), missed = List<Sale>(), blocked = List<Sale>(), freed = List<Sale>()
+  var reviews_added = 0, reviews_saved = 0, unknown_changed = 0
+  for sale in sales {
+    (was, now) = (sale.decided_by(without_change).action, sale.decided_by(with_change).action)
+    match (sale.outcome(), was, now) {
+      (:fraud, :allow, :review | :decline) => caught.push(sale)
+      (:fraud, :review | :decline, :allow) => missed.push(sale)
+      (:honest, :allow | :review, :decline) => blocked.push(sale)
+      (:honest, :decline, :allow | :review) => freed.push(sale)
+      (:unknown, _, _) if was != now => unknown_changed += 1
+      else => {}
+    }
+
+    if (was, now) is (:allow | :decline, :review) { reviews_added += 1 }
+    if (was, now) is (:review, :allow | :decline) { reviews_saved += 1 }
+  }
+
+  Impact {
+    fraud: sales.count(sale => sale.outcome() is :fraud),
+    honest: sales.count(sale => sale.outcome() is :honest),
+    unknown: sales.count(sale => sale.outcome() is :unknown),
+    extra_fraud_caught: tally(caught),
+    fraud_let_through: tally(missed),
+    honest_blocked: tally(blocked),
+    honest_unblocked: tally(freed),
+    reviews_added,
+    reviews_saved,
+    unknown_changed,
+  }
 }
