@@ -1,12 +1,12 @@
 // Takes the same steps in the server and in the model of model.tests, and compares their answers.
 import json
 import random { Rng }
-import server/scenarios { move_clock, Reply }
+import server/scenarios { kill, move_clock, Reply, start, TestClient, wait }
 import ./draws { one_of }
 import ./facts { Facts }
 import ./history_routes { PastTransaction }
 import ./impact { Impact }
-import ./model { Model }
+import ./model { Model, Person, Request }
 import ./purchase { Purchase }
 import ./rule { Action, Condition, Rule, Threshold }
 import ./rule_list { Addition, Change, Decision, Entry }
@@ -16,10 +16,25 @@ import ./transaction { Outcome, Report }
 
 with scenarios
 
-data Journey { team: Team, model: Model = Model {} }
+// `met` names the refusals and the promotions that the journey has come across.
+data Journey { team: Team, model: Model = Model {}, met: Set<Text> = Set() }
+
+fn Journey.client(self, person: Person) -> TestClient {
+  [@team.ann, @team.pat, @team.mia, @team.max][Int(person)]
+}
 
 fn error_in(reply: Reply) -> Text? {
   if reply.status() < 400 { none } else { reply.text_at("error") }
+}
+
+// The spec doesn't say which reason is given, if there are several.
+fn Journey.compare_refusal(edit self, reply: Reply, refusals: [Text]) {
+  if refusals.is_empty() {
+    expect error_in(reply) is none
+  } else {
+    expect refusals.has(reply.text_at("error"))
+    @met.add(reply.text_at("error"))
+  }
 }
 
 // The model takes its times from the server, but only ones that fall within the request. The store
@@ -53,17 +68,60 @@ fn Journey.report(edit self, id: Str, outcome: Outcome) {
   }
 }
 
-fn Journey.add_rule(edit self, rule: Rule) {
-  id = scenes.declare(@team.mia, rule)
-  expect @team.max.post("/proposals/{id}/ratify", "").status() == 200
-  @model.rules.insert(0, Entry { id, rule })
+fn Journey.pass_time(edit self, time: Duration) {
+  move_clock(time)
+  wait(3s)  // for the job that marks a rule as expired
+  @model.expire(Clock.now())
 }
 
-fn Journey.backtest(self, change: Change) {
-  id = scenes.propose(@team.ann, change)
-  with_change = model.changed(@model.rules, id, change) else panic("it names a live rule")
-  expect json.decode<Impact>(@team.replay(id).json_at("backtest.impact"))
-    == model.impact_on(@model.sales, @model.rules, with_change)
+fn Journey.declare(edit self, author: Person, rule: Rule) -> Text {
+  sent = Clock.now()
+  id = scenes.declare(@client(author), rule)
+  @model.declare(id, author, rule, time_in(@team.ann.get("/proposals/{id}"), "proposed.at", sent))
+  id
+}
+
+fn Journey.propose(edit self, author: Person, change: Change) -> Text {
+  id = scenes.propose(@client(author), change)
+  @model.requests.push(Request { id, author, change })
+  id
+}
+
+fn Journey.replay(edit self, id: Str) {
+  (sent, refusals) = (Clock.now(), @model.replay_refusals(id))
+  reply = @team.replay(id)
+  @compare_refusal(reply, refusals)
+  if not refusals.is_empty() { return }
+
+  part = if @model.request(id).stage is :trial { "trial" } else { "backtest" }
+  expect json.decode<Impact>(reply.json_at("{part}.impact")) == @model.impact(id)
+  at = time_in(reply, "{part}.replayed_at", sent)
+  @model.record_replay(id, reply.text_at("{part}.replay_id"), at)
+}
+
+fn Journey.approve(edit self, id: Str, person: Person) {
+  reply = scenes.approve(@client(person), id, @model.request(id).results?.id else "made-up")
+  @compare_refusal(reply, @model.approve(id, person, Clock.now()))
+  if reply.status() == 200 and reply.text_at("stage") == "live" {
+    @met.add(reply.text_at("change.type"))
+  }
+}
+
+fn Journey.ratify(edit self, id: Str, person: Person) {
+  @compare_refusal(@client(person).post("/proposals/{id}/ratify", ""), @model.ratify(id, person))
+}
+
+fn Journey.drop(edit self, id: Str, person: Person) {
+  step = if person == @model.request(id).author { "withdraw" } else { "reject" }
+  @compare_refusal(@client(person).post("/proposals/{id}/{step}", ""), @model.drop(id, person))
+}
+
+fn Journey.compare_rules(self) {
+  expect json.decode<List<Entry>>(@team.ann.get("/rules").json_at("rules")) == @model.rules
+}
+
+fn Journey.compare_stages(self) {
+  for request in @model.requests { expect @team.stage_of(request.id) == request.stage.name }
 }
 
 fn Journey.compare_sales(self) {
@@ -100,34 +158,84 @@ fn Journey.draw_batch(self, edit rng: Rng) -> List<PastTransaction> {
   batch
 }
 
-table Step | weight: F64 {
-  buy      | 8.0
-  load     | 3.0
-  report   | 6.0
-  wait     | 3.0
-  add_rule | 1.0
-  backtest | 4.0
+table Step  | weight: F64 {
+  buy       | 10.0
+  load      | 3.0
+  report    | 10.0
+  pass_time | 3.0
+  crash     | 0.2
+  declare   | 1.5
+  propose   | 3.0
+  replay    | 7.0
+  approve   | 14.0
+  ratify    | 2.0
+  drop      | 1.0
+}
+
+// It's usually an open one, or few would get as far as promotion.
+fn Journey.draw_request(self, edit rng: Rng) -> Request? {
+  rng.choice(
+    if rng.chance(0.9) { @model.requests.filter(it => it.is_open()) } else { @model.requests }
+  )
 }
 
 fn Journey.take_random_step(edit self, edit rng: Rng) {
-  match Step.all[rng.weighted(Step.all.map(step => step.weight)) else panic("steps have weights")] {
-    :buy => @buy(draws.purchase(edit rng))
-    :load => @load(@draw_batch(edit rng))
-    :report => if rng.choice(@model.sales) is some(sale) {
+  step = Step.all[rng.weighted(Step.all.map(step => step.weight)) else panic("steps have weights")]
+  (person, request) = (one_of(edit rng, Person.all), @draw_request(edit rng))
+  match (step, request) {
+    (:buy, _) => @buy(draws.purchase(edit rng))
+    (:load, _) => @load(@draw_batch(edit rng))
+    (:report, _) => if rng.choice(@model.sales.last_items(one_of(edit rng, [3, 1000])))
+        is some(sale) {
       @report(sale.id, one_of(edit rng, Outcome.all))
     }
-    :wait => move_clock(draws.gap(edit rng))
-    :add_rule => @add_rule(draws.rule(edit rng))
-    :backtest => @backtest(draws.change(edit rng, @model.rules.map(entry => entry.id)))
+    (:pass_time, _) => @pass_time(draws.gap(edit rng))
+    (:crash, _) => {
+      kill()
+      start([])
+    }
+    (:declare, _) => if person.is_manager { _ = @declare(person, draws.rule(edit rng)) }
+    (:propose, _) | (_, none) => if @model.requests.count(it => it.is_open()) < 3 {
+      _ = @propose(person, draws.change(edit rng, @model.rules.map(entry => entry.id)))
+    }
+    (:replay, some(chosen)) => @replay(chosen.id)
+    (:approve, some(chosen)) => for approver in rng.sample(Person.all, rng.between(1, 4)) {
+      @approve(chosen.id, approver)
+    }
+    (:ratify, some(chosen)) => @ratify(chosen.id, person)
+    (:drop, some(chosen)) => @drop(chosen.id, person)
   }
+}
+
+// Returns what the journey met.
+fn take_random_journey(team: Team, seed: u64, steps: Int) -> Set<Text> {
+  var journey = Journey { team }, rng = random.new(seed)
+  for _ in 0..steps {
+    journey.take_random_step(edit rng)
+    journey.compare_rules()
+  }
+
+  journey.compare_stages()
+  journey.compare_sales()
+  journey.met
 }
 
 test "a random journey agrees with the plain model" (seed: u64) {
   set_time_limit(120s)
+  with_team(team => _ = take_random_journey(team, seed, 200))
+}
+
+// If the draws stopped reaching these, the test above would go on passing.
+test "a long journey agrees with the plain model, and meets each promotion and stale result" {
+  set_time_limit(120s)
   with_team(team => {
-    var journey = Journey { team }, rng = random.new(seed)
-    for _ in 0..100 { journey.take_random_step(edit rng) }
-    journey.compare_sales()
+    met = take_random_journey(team, 1, 1000)
+    for promoted in ["add", "replace", "remove"] { expect met.has(promoted) }
+    for refusal in [
+      "results_too_old", "rules_changed", "outcomes_changed", "no_known_outcomes", "no_such_rule",
+    ] {
+      expect met.has(refusal)
+    }
   })
 }
 
@@ -174,10 +282,12 @@ test "a replay of one batch agrees with the plain model" (
     }
 
     journey.load(batch)
-    journey.add_rule(live.to_rule())
-    journey.backtest(:add(Addition {
+    live_id = journey.declare(:mia, live.to_rule())
+    change = Addition {
       rule: proposed.to_rule(),
-      before: if goes_first { some(journey.model.rules[0].id) } else { none },
-    }))
+      before: if goes_first { some(live_id) } else { none },
+    }
+
+    journey.replay(journey.propose(:ann, :add(change)))
   })
 }

@@ -4,9 +4,10 @@
 import ./facts { Activity, Facts }
 import ./history_routes { PastTransaction }
 import ./impact { Impact, Tally }
+import ./proposal { Stage }
 import ./purchase { Purchase }
-import ./rule { Condition }
-import ./rule_list { Change, Decision, Entry }
+import ./rule { Condition, Rule }
+import ./rule_list { Addition, Change, Decision, Entry }
 import ./transaction { Outcome, Report }
 
 pub data Sale {
@@ -20,8 +21,36 @@ pub data Sale {
 
 pub fn Sale.outcome(self) -> Outcome { @reports.last()?.outcome else :unknown }
 
+pub table Person | is_manager: Bool {
+  ann            | false
+  pat            | false
+  mia            | true
+  max            | true
+}
+
+// A replay, with the list and the sales as it saw them.
+pub data Results {
+  id: Text,
+  at: Moment,
+  rules: List<Entry>,
+  sales: List<Sale>,
+  approvers: List<Person> = [],
+}
+
+pub data Request {
+  id: Text,
+  author: Person,
+  change: Change,
+  stage: Stage = :proposed,
+  declared_at: Moment? = none,
+  sales_before_trial: Int? = none,
+  results: Results? = none,
+}
+
+pub fn Request.is_open(self) -> Bool { @stage is :proposed | :trial | :emergency }
+
 // The sales are in the order that they were recorded.
-pub data Model { sales: List<Sale> = [], rules: List<Entry> = [] }
+pub data Model { sales: List<Sale> = [], rules: List<Entry> = [], requests: List<Request> = [] }
 
 // ## Purchases
 
@@ -110,7 +139,7 @@ pub fn Model.report(edit self, id: Str, report: Report) { @sale(id).reports.push
 // ## Replays
 
 // Returns none if the change names a rule that isn't in the list.
-pub fn changed(rules: [Entry], id: Str, change: Change) -> List<Entry>? {
+fn changed(rules: [Entry], id: Str, change: Change) -> List<Entry>? {
   if change is :add(addition) and addition.before is none {
     return rules + [Entry { id, rule: addition.rule }]
   }
@@ -139,7 +168,7 @@ fn tally(sales: [Sale]) -> Tally {
   Tally { count: sales.size, cents: sales.sum(sale => sale.purchase.cents) }
 }
 
-pub fn impact_on(sales: [Sale], without_change: [Entry], with_change: [Entry]) -> Impact {
+fn impact_on(sales: [Sale], without_change: [Entry], with_change: [Entry]) -> Impact {
   var caught = List<Sale>(), missed = List<Sale>(), blocked = List<Sale>(), freed = List<Sale>()
   var reviews_added = 0, reviews_saved = 0, unknown_changed = 0
   for sale in sales {
@@ -169,4 +198,130 @@ pub fn impact_on(sales: [Sale], without_change: [Entry], with_change: [Entry]) -
     reviews_saved,
     unknown_changed,
   }
+}
+
+fn Model.evidence(self, request: Request) -> List<Sale> {
+  start = request.sales_before_trial else return @sales
+  @sales[start..].filter(sale => sale.is_live)
+}
+
+// The list without the request's change, and with it.
+fn Model.lists(self, request: Request) -> (List<Entry>, List<Entry>)? {
+  if request.stage is :emergency {
+    return (@rules.filter(entry => entry.id != request.id), @rules)
+  }
+
+  (@rules, try changed(@rules, request.id, request.change))
+}
+
+pub fn Model.impact(self, id: Str) -> Impact {
+  (without_change, with_change) = @lists(@request(id)) else panic("it can be replayed")
+  impact_on(@evidence(@request(id)), without_change, with_change)
+}
+
+// ## A proposal's life
+// A step returns the code of every error that could refuse it, and is taken if there are none.
+
+fn codes(reasons: [(Str, Bool)]) -> List<Text> {
+  reasons.filter_map(((code, applies)) => if applies { some(copy code) } else { none })
+}
+
+pub fn Model.request(self, id: Str) -> edit Request {
+  @requests.first_where(request => request.id == id) else panic("it was proposed")
+}
+
+pub fn Model.declare(edit self, id: Str, author: Person, rule: Rule, at: Moment) {
+  change = Change.add(Addition { rule })
+  @requests.push(Request { id, author, change, stage: :emergency, declared_at: at })
+  @rules.insert(0, Entry { id, rule })
+}
+
+fn Model.end(edit self, id: Str, stage: Stage) {
+  @request(id).stage = stage
+  @rules.retain(entry => entry.id != id)
+}
+
+pub fn Model.expire(edit self, now: Moment) {
+  for request in @requests.filter(request => request.stage is :emergency) {
+    if request.declared_at is some(at) and now >= at + 24h { @end(request.id, :expired) }
+  }
+}
+
+pub fn Model.ratify(edit self, id: Str, person: Person) -> List<Text> {
+  edit request = @request(id)
+  refusals = codes([
+    ("wrong_role", not person.is_manager),
+    ("own_proposal", person == request.author),
+    ("too_late", request.stage is :expired),
+    ("wrong_stage", request.stage is not :emergency | :expired),
+  ])
+
+  if refusals.is_empty() { request.stage = :live }
+  refusals
+}
+
+// The author withdraws it, and anyone else rejects it.
+pub fn Model.drop(edit self, id: Str, person: Person) -> List<Text> {
+  request = @request(id)
+  refusals = codes([
+    ("wrong_stage", not request.is_open()),
+    ("not_manager", request.stage is :emergency and not person.is_manager),
+  ])
+
+  if refusals.is_empty() {
+    @end(id, if person == request.author { :withdrawn } else { :rejected })
+  }
+
+  refusals
+}
+
+pub fn Model.replay_refusals(self, id: Str) -> List<Text> {
+  request = @request(id)
+  codes([("wrong_stage", not request.is_open()), ("no_such_rule", @lists(request) is none)])
+}
+
+pub fn Model.record_replay(edit self, id: Str, replay_id: Str, at: Moment) {
+  results = Results { id: replay_id, at, rules: @rules, sales: @evidence(@request(id)) }
+  @request(id).results = results
+}
+
+fn Model.approval_refusals(self, request: Request, person: Person, now: Moment) -> List<Text> {
+  if request.stage is not :proposed | :trial { return ["wrong_stage"] }
+  results = request.results else return ["not_replayed"]
+  (without_change, with_change) = @lists(request) else return ["no_such_rule"]
+  has_news = @evidence(request).any(sale => {
+    seen = results.sales.first_where(earlier => earlier.id == sale.id)?.reports.size else 0
+    sale.reports.size > seen
+      and sale.decided_by(without_change).action != sale.decided_by(with_change).action
+  })
+
+  codes([
+    ("results_too_old", now >= results.at + 24h),
+    ("rules_changed", results.rules != @rules),
+    ("outcomes_changed", has_news),
+    ("no_known_outcomes", results.sales.all(sale => sale.outcome() is :unknown)),
+    ("already_approved", results.approvers.any(other => other.is_manager == person.is_manager)),
+  ])
+}
+
+// The approval is for the request's latest replay.
+pub fn Model.approve(edit self, id: Str, person: Person, now: Moment) -> List<Text> {
+  var request = @request(id)
+  refusals =
+    codes([("own_proposal", person == request.author)]) + @approval_refusals(request, person, now)
+  if not refusals.is_empty() { return refusals }
+
+  edit results = request.results else panic("it was replayed")
+  results.approvers.push(person)
+  if results.approvers.size == 2 and request.stage is :proposed {
+    request = Request { ..request, stage: :trial, sales_before_trial: @sales.size, results: none }
+  } else if results.approvers.size == 2 {
+    request.stage = :live
+    promoted = changed(@rules, id, request.change) else panic("it wasn't refused")
+    for entry in @rules.filter(entry => not promoted.has(entry)) { @end(entry.id, :retired) }
+    @rules = promoted
+  }
+
+  @request(id) = request
+  []
 }
