@@ -98,6 +98,7 @@ pub fn Proposal.is_listed(self) -> Bool {
 
 // Whether its rule decides real purchases. This doesn't wait for `expire`, which may run late.
 pub fn Proposal.is_in_force(self, now: Moment) -> Bool {
+  claim result == @should_apply(now)
   claim if result {
     @stage is :live or (@stage is :emergency and now < @proposed.at + 24h)
   }
@@ -105,6 +106,13 @@ pub fn Proposal.is_in_force(self, now: Moment) -> Bool {
   claim if @is_listed() and @deadline() is some(deadline) { result == (now < deadline) }
 
   @is_listed() and not (@deadline() is some(deadline) and now >= deadline)
+}
+
+// A live rule applies, and so does an emergency rule before its deadline. No other does.
+pub spec fn Proposal.should_apply(self, now: Moment) -> Bool {
+  @change is :add(_) | :replace(_)
+    and (@stage is :live
+      or (@stage is :emergency and @emergency is some(it) and now < it.expires_at))
 }
 
 // When it will expire, if it's an emergency rule that is still waiting to be ratified.

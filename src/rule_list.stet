@@ -38,6 +38,9 @@ pub data Removal { rule_id: Code }
 
 // The rule that the change brings, if any.
 pub fn Change.new_rule(self) -> Rule? {
+  claim if self is :add(addition) { identical(result, some(addition.rule)) }
+  claim if self is :replace(replacement) { identical(result, some(replacement.rule)) }
+
   match self {
     :add(addition) => addition.rule
     :replace(replacement) => replacement.rule
@@ -57,6 +60,9 @@ pub fn Change.old_rule_id(self) -> Text? {
 // Returns the list as the proposal `id` would leave it, or none if the change names a rule that
 // isn't in the list.
 pub fn Change.applied_to(self, list: [Entry], id: Str) -> List<Entry>? {
+  claim (result is none) == (@named_id() is some(named) and list.all(entry => entry.id != named))
+  claim if result is some(changed) { @turns(list, id, changed) }
+
   var changed = copy list
   match self {
     :add(Addition { rule, before }) => {
@@ -71,6 +77,26 @@ pub fn Change.applied_to(self, list: [Entry], id: Str) -> List<Entry>? {
   }
 
   changed
+}
+
+spec fn Change.named_id(self) -> Text? {
+  match self {
+    :add(addition) => addition.before
+    :replace(replacement) => replacement.rule_id
+    :remove(removal) => removal.rule_id
+  }
+}
+
+// Whether `changed` is `list` with just this change made, at the rule that it names.
+pub spec fn Change.turns(self, list: [Entry], id: Text, changed: [Entry]) -> Bool {
+  at = list.find_where(entry => entry.id == @named_id()) else list.size
+  match self {
+    :add(Addition { rule, before }) => (before is none or at < list.size)
+      and identical(changed, list[..at] + [Entry { id, rule }] + list[at..])
+    :replace(Replacement { rule, .. }) =>
+      at < list.size and identical(changed, list[..at] + [Entry { id, rule }] + list[at + 1..])
+    :remove(_) => at < list.size and identical(changed, list[..at] + list[at + 1..])
+  }
 }
 
 fn position(list: [Entry], id: Str) -> Int? { list.find_where(entry => entry.id == id) }

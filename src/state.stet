@@ -53,6 +53,7 @@ pub fn State.proposal(self, id: Str) -> Proposal { error.found(@proposals.get(id
 
 // The rules that decide real purchases, in order.
 pub fn State.live_rules(self, now: Moment) -> List<Entry> {
+  claim result.map(entry => entry.id) == @ids_that_apply(now)
   claim every entry in result {
     @proposals.row(entry.id) is some(proposal)
       and proposal.is_in_force(now)
@@ -65,7 +66,13 @@ pub fn State.live_rules(self, now: Moment) -> List<Entry> {
   })
 }
 
+pub spec fn State.ids_that_apply(self, now: Moment) -> [Text] {
+  @order.filter(id => @proposals.row(id) is some(proposal) and proposal.should_apply(now))
+}
+
 pub fn State.live_rule_ids(self, now: Moment) -> List<Text> {
+  claim result == @ids_that_apply(now)
+
   @live_rules(now).map(entry => entry.id)
 }
 
