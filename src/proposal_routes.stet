@@ -66,7 +66,7 @@ fn propose(reviewer: Reviewer, request: Request, new: NewProposal) -> Response {
     }
 
     proposal = Proposal(access.actor(tx), new.change, new.reason)
-    state.save_proposal(id, proposal)
+    state.add_proposal(id, proposal)
     Created(view(id, proposal)).respond()
   })
 }
@@ -122,7 +122,7 @@ fn declare_emergency(manager: Manager, request: Request, new: NewEmergency) -> R
       fail refused.to_error()
     }
 
-    state.save_proposal(id, declared)
+    state.add_proposal(id, declared)
     Created(view(id, declared)).respond()
   })
 }

@@ -62,6 +62,9 @@ pub fn Change.old_rule_id(self) -> Text? {
 pub fn Change.applied_to(self, list: [Entry], id: Str) -> List<Entry>? {
   claim (result is none) == (@named_id() is some(named) and list.all(entry => entry.id != named))
   claim if result is some(changed) { @turns(list, id, changed) }
+  claim if result is some(changed) {
+    @turns_ids(list.map(entry => entry.id), id, changed.map(entry => entry.id))
+  }
 
   var changed = copy list
   match self {
@@ -97,6 +100,32 @@ pub spec fn Change.turns(self, list: [Entry], id: Text, changed: [Entry]) -> Boo
       at < list.size and identical(changed, list[..at] + [Entry { id, rule }] + list[at + 1..])
     :remove(_) => at < list.size and identical(changed, list[..at] + list[at + 1..])
   }
+}
+
+// The same, of the lists' ids.
+pub spec fn Change.turns_ids(self, ids: [Text], id: Text, changed: [Text]) -> Bool {
+  at = ids.find_where(listed => listed == @named_id()) else ids.size
+  match self {
+    :add(addition) =>
+      (addition.before is none or at < ids.size) and changed == ids[..at] + [id] + ids[at..]
+    :replace(_) => at < ids.size and changed == ids[..at] + [id] + ids[at + 1..]
+    :remove(_) => at < ids.size and changed == ids[..at] + ids[at + 1..]
+  }
+}
+
+// No other rule comes or goes.
+pub proof fn Change.moves_only_its_rules(
+  self,
+  ids: [Text],
+  id: Text,
+  changed: [Text],
+  other: Text,
+) {
+  require @turns_ids(ids, id, changed)
+  claim changed.count_of(other)
+    == ids.count_of(other)
+      + (if other == id and self is not :remove(_) { 1 } else { 0 })
+      - (if other == @old_rule_id() { 1 } else { 0 })
 }
 
 fn position(list: [Entry], id: Str) -> Int? { list.find_where(entry => entry.id == id) }

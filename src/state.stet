@@ -1,8 +1,10 @@
 // The stored data, and the rules that every change to it has to follow.
+part save_rules
+
 import error
 import server/saved_state { Tx }
 import server/store
-import ./proposal { Proposal, Signature }
+import ./proposal { Proposal, Signature, Stage }
 import ./role { Role }
 import ./rule_list { Change, Entry }
 import ./transaction { Transaction }
@@ -76,19 +78,36 @@ pub fn State.live_rule_ids(self, now: Moment) -> List<Text> {
   @live_rules(now).map(entry => entry.id)
 }
 
+// Saves a new proposal. An emergency rule goes to the top, where no other rule can get in its way.
+pub fn State.add_proposal(edit self, id: Str, take proposal: Proposal) {
+  if proposal.is_listed() { @order.insert(0, id) }
+  @proposals.insert(id, proposal)
+}
+
 // Saves a proposal that has taken a step, and brings the rule list into line with it.
 pub fn State.save_proposal(edit self, id: Str, take proposal: Proposal) {
-  match (@proposals.get(id)?.stage, proposal.stage) {
-    (none, :emergency) => @order.insert(0, id)  // At the top, no other rule can get in its way.
-    (some(:trial), :live) => @promote(id, proposal.change)
-    else => if not proposal.is_listed() { @order.retain(listed => listed != id) }
+  if @proposals.get(id)?.stage == Stage.trial and proposal.stage is :live {
+    @promote(id, proposal.change)
+  } else if not proposal.is_listed() {
+    @order.retain(listed => listed != id)
   }
 
   @proposals.put(id, proposal)
 }
 
 fn State.promote(edit self, id: Str, change: Change) {
+  claim change.turns_ids(old @order, id, @order)
+  claim every other: Text {
+    @order.count_of(other)
+      == (old @order).count_of(other)
+        + (if other == id and change is not :remove(_) { 1 } else { 0 })
+        - (if other == change.old_rule_id() { 1 } else { 0 })
+  } by {
+    change.moves_only_its_rules(old @order, id, @order, other)
+  }
+
   listed = @order.map(rule_id => entry_for(rule_id, @listed_proposal(rule_id)))
+  prove listed.map(entry => entry.id) == @order
   changed = change.applied_to(listed, id) else panic("it was just replayed against these rules")
   @order = changed.map(entry => entry.id)
   if change.old_rule_id() is some(old_id) {
@@ -143,95 +162,36 @@ pub State is saved_state.Stored {
   keeps_members = true
 
   // This runs after every change, whichever route or job made it. If a rule is broken, nothing is
-  // saved. state.tests breaks each one on purpose.
+  // saved. state.tests breaks each one on purpose. A `proved require` also shows that no route or
+  // job could break it.
   fn rules(before: State, after: State, edit tx: Tx) {
     // A new table has to be listed here.
     State { next_event: _, order: _, proposals: _, transactions: _ } = after
-    guard_transactions(before, after, edit tx)
-    guard_proposals(before, after, edit tx)
-    guard_order(before, after, edit tx)
+
+    kept_past = tx.keeps_rule("a transaction is never rewritten", keeps_past(before, after))
+    proved require kept_past
+
+    tx.guard_rule("only the feed changes transactions", is_from_feed(before, after, tx))
+
+    kept_text =
+      tx.keeps_rule("a proposal keeps its change and its author", keeps_text(before, after))
+    proved require kept_text
+
+    kept_in_person = tx.keeps_rule(
+      "an approval is given in person, and in the right role",
+      is_signed_in_person(before, after, tx),
+    )
+    proved require kept_in_person
+
+    tx.guard_rule(
+      "the list has each live and emergency rule once, and no other",
+      keeps_list_whole(before, after),
+    )
+    if not tx.skips_proof {
+      proved require if before.has_whole_list() { after.has_whole_list() }
+    }
+
+    tx.guard_rule("rules that stay in the list keep their order", keeps_order(before, after))
+    guard_limits(before, after, edit tx)
   }
-}
-
-fn guard_transactions(before: State, after: State, edit tx: Tx) {
-  transactions = after.transactions
-  past_is_fixed = transactions.all_changes(before.transactions, (_, was, now) => {
-    was is none or (was is some(earlier) and now is some(later) and later.only_adds_to(earlier))
-  })
-
-  tx.guard_rule("a transaction is never rewritten", past_is_fixed)
-
-  from_feed =
-    transactions.all_changes(before.transactions, (_, _, _) => tx.role == Role.feed.number)
-  tx.guard_rule("only the feed changes transactions", from_feed)
-
-  // Recording a purchase reads all of its card's history, so this bounds how long that takes.
-  few_per_card = transactions.all_new_values(
-    before.transactions,
-    row => row.purchase.card,
-    card => transactions.count_by(it => it.card, card) <= 10_000,
-  )
-  tx.guard_rule(
-    "a card has at most 10,000 transactions",
-    few_per_card,
-    message: "That card has too many transactions.",
-  )
-
-  few_reports =
-    transactions.all_new_values(before.transactions, row => row.reports.size, size => size <= 100)
-  tx.guard_rule(
-    "a transaction has at most 100 reports",
-    few_reports,
-    message: "That outcome has been changed too many times.",
-  )
-}
-
-fn guard_proposals(before: State, after: State, edit tx: Tx) {
-  proposals = after.proposals
-  text_is_fixed = proposals.all_changes(before.proposals, (_, was, now) => {
-    was is none or (was?.change, was?.proposed) == (now?.change, now?.proposed)
-  })
-
-  tx.guard_rule("a proposal keeps its change and its author", text_is_fixed)
-
-  is_signed_in_person = proposals.all_changes(before.proposals, (_, was, now) => {
-    is_own(tx, :analyst, was?.backtest?.peer, now?.backtest?.peer)
-      and is_own(tx, :analyst, was?.trial?.peer, now?.trial?.peer)
-      and is_own(tx, :manager, was?.backtest?.manager, now?.backtest?.manager)
-      and is_own(tx, :manager, was?.trial?.manager, now?.trial?.manager)
-      and is_own(tx, :manager, was?.emergency?.ratified, now?.emergency?.ratified)
-  })
-
-  tx.guard_rule("an approval is given in person, and in the right role", is_signed_in_person)
-}
-
-// Whether a signature, if it's a new one, is the caller's own and the caller has this role.
-fn is_own(tx: Tx, role: Role, was: Signature?, now: Signature?) -> Bool {
-  now is none or now == was or (now?.by == tx.user_id and tx.role == role.number)
-}
-
-fn guard_order(before: State, after: State, edit tx: Tx) {
-  has_changed_rules =
-    after.proposals.all_changes(before.proposals, (id, _, _) => after.lists_rightly(id))
-  has_others =
-    after.order == before.order or (before.order + after.order).all(id => after.lists_rightly(id))
-  tx.guard_rule(
-    "the list has each live and emergency rule once, and no other",
-    has_changed_rules and has_others,
-  )
-
-  keeps_order = after.order == before.order
-    or after.order.filter(id => before.order.has(id))
-      == before.order.filter(id => after.order.has(id))
-  tx.guard_rule("rules that stay in the list keep their order", keeps_order)
-  tx.guard_rule(
-    "the list has at most 200 rules",
-    after.order.size <= 200,
-    message: "The rule list is full.",
-  )
-}
-
-fn State.lists_rightly(self, id: Str) -> Bool {
-  is_listed = @proposals.read(id, proposal => proposal.is_listed()) == true
-  @order.count(listed => listed == id) == if is_listed { 1 } else { 0 }
 }

@@ -80,14 +80,14 @@ test "an approval is given in person, and in the right role" {
 
 fn with_emergencies(count: Int) -> State {
   var state = State {}
-  for id in 0..count { state.save_proposal("{id}", samples.emergency()) }
+  for id in 0..count { state.add_proposal("{id}", samples.emergency()) }
   state
 }
 
 test "the list has each live and emergency rule once, and no other" {
   rule = "the list has each live and emergency rule once, and no other"
   var before = with_emergencies(2)
-  before.save_proposal("p", samples.proposal())
+  before.add_proposal("p", samples.proposal())
   expect broken_rule(before, :manager, state => state.order.push("p")) == rule
   expect broken_rule(before, :manager, state => state.order.push("0")) == rule
   expect broken_rule(before, :manager, state => state.order.clear()) == rule
@@ -105,7 +105,7 @@ test "the list has at most 200 rules" {
   broken = broken_rule(
     with_emergencies(count),
     :manager,
-    state => state.save_proposal("e", samples.emergency()),
+    state => state.add_proposal("e", samples.emergency()),
   )
   expect (broken is none) == (count == 199)
 }

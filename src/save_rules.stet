@@ -1,0 +1,105 @@
+// What each of the rules in `State.rules` asks of a change.
+part of state
+
+// ## Transactions
+
+fn keeps_past(before: State, after: State) -> Bool {
+  after.transactions.all_changes(before.transactions, (_, was, now) => {
+    was is none or (was is some(earlier) and now is some(later) and later.only_adds_to(earlier))
+  })
+}
+
+fn is_from_feed(before: State, after: State, tx: Tx) -> Bool {
+  after.transactions.all_changes(before.transactions, (_, _, _) => tx.role == Role.feed.number)
+}
+
+// ## Proposals
+
+fn keeps_text(before: State, after: State) -> Bool {
+  after.proposals.all_changes(before.proposals, (_, was, now) => {
+    was is none or (was?.change, was?.proposed) == (now?.change, now?.proposed)
+  })
+}
+
+inline fn is_signed_in_person(before: State, after: State, tx: Tx) -> Bool {
+  after.proposals.all_changes(before.proposals, (_, was, now) => {
+    is_own(tx, :analyst, was?.backtest?.peer, now?.backtest?.peer)
+      and is_own(tx, :analyst, was?.trial?.peer, now?.trial?.peer)
+      and is_own(tx, :manager, was?.backtest?.manager, now?.backtest?.manager)
+      and is_own(tx, :manager, was?.trial?.manager, now?.trial?.manager)
+      and is_own(tx, :manager, was?.emergency?.ratified, now?.emergency?.ratified)
+  })
+}
+
+// Whether a signature, if it's a new one, is the caller's own and the caller has this role.
+fn is_own(tx: Tx, role: Role, was: Signature?, now: Signature?) -> Bool {
+  now is none or now == was or (now?.by == tx.user_id and tx.role == role.number)
+}
+
+// ## The list
+
+fn keeps_list_whole(before: State, after: State) -> Bool {
+  after.proposals.all_changes(before.proposals, (id, _, _) => after.lists_rightly(id))
+    and (after.order == before.order
+      or (before.order + after.order).all(id => after.lists_rightly(id)))
+}
+
+fn State.lists_rightly(self, id: Str) -> Bool {
+  is_listed = @proposals.read(id, proposal => proposal.is_listed()) == true
+  @order.count(listed => listed == id) == if is_listed { 1 } else { 0 }
+}
+
+// The same, of every rule and not just those that a change touches.
+spec fn State.has_whole_list(self) -> Bool {
+  every id: Text {
+    @order.count_of(id)
+      == if @proposals.row(id) is some(proposal) and proposal.is_listed() { 1 } else { 0 }
+  }
+}
+
+pub proof fn new_state_has_whole_list() { claim State {}.has_whole_list() }
+
+// So no rule that should apply is left out of a decision.
+pub proof fn no_rule_is_left_out(state: State, id: Text, now: Moment) {
+  require state.has_whole_list()
+  claim state.ids_that_apply(now).has(id)
+    == (state.proposals.row(id) is some(proposal) and proposal.should_apply(now))
+}
+
+fn keeps_order(before: State, after: State) -> Bool {
+  after.order == before.order
+    or after.order.filter(id => before.order.has(id))
+      == before.order.filter(id => after.order.has(id))
+}
+
+// ## Limits
+// No route tests these. The client gets the rule's message.
+
+fn guard_limits(before: State, after: State, edit tx: Tx) {
+  transactions = after.transactions
+
+  // Recording a purchase reads all of its card's history, so this bounds how long that takes.
+  few_per_card = transactions.all_new_values(
+    before.transactions,
+    row => row.purchase.card,
+    card => transactions.count_by(it => it.card, card) <= 10_000,
+  )
+  tx.guard_rule(
+    "a card has at most 10,000 transactions",
+    few_per_card,
+    message: "That card has too many transactions.",
+  )
+
+  few_reports =
+    transactions.all_new_values(before.transactions, row => row.reports.size, size => size <= 100)
+  tx.guard_rule(
+    "a transaction has at most 100 reports",
+    few_reports,
+    message: "That outcome has been changed too many times.",
+  )
+  tx.guard_rule(
+    "the list has at most 200 rules",
+    after.order.size <= 200,
+    message: "The rule list is full.",
+  )
+}
