@@ -50,6 +50,8 @@ pub fn Change.new_rule(self) -> Rule? {
 
 // The rule that the change takes out, if any.
 pub fn Change.old_rule_id(self) -> Text? {
+  claim result == if self is :add(_) { none } else { @named_id() }
+
   match self {
     :add(_) => none
     :replace(replacement) => replacement.rule_id

@@ -1,8 +1,12 @@
 // Made-up values for the tests.
 import ./facts
 import ./history_routes { PastTransaction }
+import ./impact { Impact }
 import ./proposal { Actor, declare_emergency, Proposal }
 import ./purchase { Cents, Code, Purchase }
+import ./replay { Replay }
+import ./review { Present }
+import ./role { Role }
 import ./rule { Action, Amount, Rule }
 import ./rule_list { Addition, Change, Decision }
 import ./transaction { Outcome, Report, Transaction }
@@ -56,7 +60,34 @@ pub fn proposal(action: Action = :decline) -> Proposal {
   Proposal(Actor { id: "ann", role: :analyst, now: start }, adding(action), "a test")
 }
 
-// A new emergency rule of Mia's.
-pub fn emergency() -> Proposal {
-  declare_emergency(Actor { id: "mia", role: :manager, now: start }, rule(:decline), "a test")
+// Mia is the manager, and Pat has any other role.
+pub fn actor(role: Role) -> Actor {
+  Actor { id: if role is :manager { "mia" } else { "pat" }, role, now: start }
+}
+
+// Results that are fresh at the `present`.
+pub fn replay(replayed: Proposal) -> Replay {
+  Replay {
+    at: start,
+    trial_start: replayed.trial_start,
+    next_event: 0,
+    live_rule_ids: [],
+    impact: Impact { fraud: 1 },
+    examples: [],
+  }
+}
+
+pub const present = Present { live_rule_ids: [], next_event: 0, has_new_outcomes: false }
+
+// A proposal of Ann's whose trial has just begun.
+pub fn on_trial(take change: Change) -> Proposal {
+  var proposed = Proposal(Actor { id: "ann", role: :analyst, now: start }, change, "a test")
+  proposed.record_replay("r", replay(proposed))
+  for role in [Role.analyst, :manager] { proposed.approve(actor(role), "r", present) }
+  proposed
+}
+
+// A new emergency rule.
+pub fn emergency(author: Str = "mia") -> Proposal {
+  declare_emergency(Actor { id: author, role: :manager, now: start }, rule(:decline), "a test")
 }

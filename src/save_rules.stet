@@ -21,6 +21,72 @@ fn keeps_text(before: State, after: State) -> Bool {
   })
 }
 
+inline fn keeps_stages_in_order(before: State, after: State) -> Bool {
+  after.proposals.all_changes(before.proposals, (_, was, now) => match (was?.stage, now?.stage) {
+    (none, some(:proposed | :emergency))
+      | (some(:proposed), some(:trial | :withdrawn | :rejected))
+      | (some(:trial), some(:live | :withdrawn | :rejected))
+      | (some(:emergency), some(:live | :withdrawn | :rejected | :expired | :retired))
+      | (some(:live), some(:retired)) => true
+    (old_stage, new_stage) => old_stage == new_stage
+  })
+}
+
+inline fn is_by_right_person(before: State, after: State, tx: Tx) -> Bool {
+  is_manager = tx.role == Role.manager.number
+  after.proposals.all_changes(before.proposals, (_, was, now) => {
+    is_author = now?.proposed.by == tx.user_id
+    if was is none {
+      is_author and (is_manager or now?.stage != Stage.emergency)
+    } else if enters(:rejected, was, now) {
+      not is_author and (is_manager or was?.stage != Stage.emergency)
+    } else {
+      is_author or not enters(:withdrawn, was, now)
+    }
+  })
+}
+
+inline fn keeps_deadlines(before: State, after: State, tx: Tx) -> Bool {
+  after.proposals.all_changes(before.proposals, (_, was, now) => {
+    expires_at = now?.emergency?.expires_at
+    if was is none {
+      expires_at == if now?.stage == Stage.emergency { some(tx.now + 24h) } else { none }
+    } else {
+      expires_at == was?.emergency?.expires_at
+    }
+  })
+}
+
+fn expires_on_time(before: State, after: State, tx: Tx) -> Bool {
+  after.proposals.all_changes(before.proposals, (_, was, now) => {
+    not enters(:expired, was, now) or (was?.emergency is some(it) and tx.now >= it.expires_at)
+  })
+}
+
+// A live rule can only go on to be retired, so this is its one way out of the list.
+inline fn retires_rightly(before: State, after: State) -> Bool {
+  after.proposals.all_changes(before.proposals, (id, was, now) => {
+    if enters(:retired, was, now) {
+      now?.retired_by is some(by_id)
+        and before.proposals.get(by_id) is some(on_trial)
+        and is_promotion(on_trial, after.proposals.get(by_id))
+        and on_trial.change.old_rule_id() == id
+    } else if is_promotion(was, now) and was?.change.old_rule_id() is some(old_id) {
+      enters(:retired, before.proposals.get(old_id), after.proposals.get(old_id))
+    } else {
+      true
+    }
+  })
+}
+
+fn enters(stage: Stage, was: Proposal?, now: Proposal?) -> Bool {
+  was?.stage != stage and now?.stage == stage
+}
+
+fn is_promotion(was: Proposal?, now: Proposal?) -> Bool {
+  was?.stage == Stage.trial and now?.stage == Stage.live
+}
+
 inline fn is_signed_in_person(before: State, after: State, tx: Tx) -> Bool {
   after.proposals.all_changes(before.proposals, (_, was, now) => {
     is_own(tx, :analyst, was?.backtest?.peer, now?.backtest?.peer)
@@ -31,9 +97,12 @@ inline fn is_signed_in_person(before: State, after: State, tx: Tx) -> Bool {
   })
 }
 
-// Whether a signature, if it's a new one, is the caller's own and the caller has this role.
+// Whether a signature, if it's a new one, is the caller's own and made now, and the caller has this
+// role.
 fn is_own(tx: Tx, role: Role, was: Signature?, now: Signature?) -> Bool {
-  now is none or now == was or (now?.by == tx.user_id and tx.role == role.number)
+  now is none
+    or now == was
+    or (now == Signature { by: tx.user_id, at: tx.now } and tx.role == role.number)
 }
 
 // ## The list
@@ -64,6 +133,17 @@ pub proof fn no_rule_is_left_out(state: State, id: Text, now: Moment) {
   require state.has_whole_list()
   claim state.ids_that_apply(now).has(id)
     == (state.proposals.row(id) is some(proposal) and proposal.should_apply(now))
+}
+
+// An emergency rule goes to the top, and a promoted change lands where it said that it would.
+spec fn places_rightly(before: State, after: State) -> Bool {
+  every id: Text {
+    if after.proposals.row(id) is some(now) {
+      was = before.proposals.row(id)
+      (if enters(:emergency, was, now) { after.order == [id] + before.order })
+        and (if is_promotion(was, now) { now.change.turns_ids(before.order, id, after.order) })
+    }
+  }
 }
 
 fn keeps_order(before: State, after: State) -> Bool {

@@ -177,6 +177,30 @@ pub State is saved_state.Stored {
       tx.keeps_rule("a proposal keeps its change and its author", keeps_text(before, after))
     proved require kept_text
 
+    kept_stages =
+      tx.keeps_rule("a proposal takes its steps in order", keeps_stages_in_order(before, after))
+    proved require kept_stages
+
+    kept_person = tx.keeps_rule(
+      "a proposal is made and ended only by those who may",
+      is_by_right_person(before, after, tx),
+    )
+    proved require kept_person
+
+    kept_deadline = tx.keeps_rule(
+      "an emergency rule's deadline is a day away, and never moves",
+      keeps_deadlines(before, after, tx),
+    )
+    proved require kept_deadline
+
+    tx.guard_rule("an emergency rule doesn't expire early", expires_on_time(before, after, tx))
+
+    kept_live = tx.keeps_rule(
+      "a promotion retires the rule that it names, and nothing else does",
+      retires_rightly(before, after),
+    )
+    proved require kept_live
+
     kept_in_person = tx.keeps_rule(
       "an approval is given in person, and in the right role",
       is_signed_in_person(before, after, tx),
@@ -189,6 +213,10 @@ pub State is saved_state.Stored {
     )
     if not tx.skips_proof {
       proved require if before.has_whole_list() { after.has_whole_list() }
+    }
+
+    if not tx.skips_proof {
+      proved require places_rightly(before, after)
     }
 
     tx.guard_rule("rules that stay in the list keep their order", keeps_order(before, after))

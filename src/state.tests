@@ -1,12 +1,19 @@
 // These tests break each rule in `State.rules` on purpose. The routes never do, so nothing else
 // would notice if a rule were weakened or removed.
 import ./replay
+import ./rule_list { Removal }
 import ./samples
 import ./transaction { Report }
 
 // Returns the name of the rule that this edit breaks, if any.
-fn broken_rule(before: State, role: Role, make_edit: fn(edit State)) -> Text? {
-  var after = copy before, tx = saved_state.fake_tx("ann", Moment.epoch(), role.number)
+fn broken_rule(
+  before: State,
+  role: Role,
+  make_edit: fn(edit State),
+  after_start: Duration = 0s,
+) -> Text? {
+  var after = copy before
+  var tx = saved_state.fake_tx(samples.actor(role).id, samples.start + after_start, role.number)
   make_edit(edit after)
   saved_state.run_rules(before, after, edit tx)
   tx.broken_rule.map(broken => "{broken.text()}")
@@ -71,16 +78,107 @@ test "a proposal keeps its change and its author" {
 
 test "an approval is given in person, and in the right role" {
   (signer, role, is_allowed) =
-    each(("ann", Role.manager, true), ("max", Role.manager, false), ("ann", Role.analyst, false))
-  var ratified = samples.emergency()
+    each(("mia", Role.manager, true), ("max", Role.manager, false), ("pat", Role.analyst, false))
+  var ratified = samples.emergency("zoe")
   ratified.ratify(proposal.Actor { id: signer, role: :manager, now: samples.start })
   broken = broken_rule(with_emergencies(1), role, state => state.save_proposal("0", ratified))
   expect (broken is none) == is_allowed
 }
 
+test "an approval can't be backdated to before a deadline" {
+  var ratified = samples.emergency("zoe")
+  ratified.ratify(samples.actor(:manager))
+  expect broken_rule(
+    with_emergencies(1),
+    :manager,
+    state => state.save_proposal("0", ratified),
+    25h,
+  ) == "an approval is given in person, and in the right role"
+}
+
+test "a proposal is made in its author's own name, and only a manager's is an emergency" {
+  rule = "a proposal is made and ended only by those who may"
+  expect broken_rule(State {}, :analyst, state => state.add_proposal("p", samples.proposal()))
+    == rule
+  expect broken_rule(State {}, :analyst, state => state.add_proposal("e", samples.emergency("pat")))
+    == rule
+  expect broken_rule(State {}, :manager, state => state.add_proposal("e", samples.emergency()))
+    is none
+}
+
+test "an emergency rule is ended only by its author or another manager" {
+  var withdrawn = samples.emergency("zoe"), rejected = samples.emergency("zoe")
+  withdrawn.withdraw(proposal.Actor { id: "zoe", role: :manager, now: samples.start })
+  rejected.reject(samples.actor(:manager))
+  (ended, role) = each((withdrawn, Role.manager), (rejected, Role.analyst))
+  expect broken_rule(with_emergencies(1), role, state => state.save_proposal("0", ended))
+    == "a proposal is made and ended only by those who may"
+}
+
+test "a proposal takes its steps in order" {
+  var before = with_emergencies(1)
+  _ = before.proposals.update("0", proposal => proposal.expire())
+  expect broken_rule(before, :manager, state => state.proposals.put("0", samples.emergency("zoe")))
+    == "a proposal takes its steps in order"
+  expect broken_rule(
+    State {},
+    :analyst,
+    state => state.add_proposal("p", samples.on_trial(samples.adding(:decline))),
+  ) == "a proposal takes its steps in order"
+}
+
+test "an emergency rule's deadline is a day away" {
+  expect broken_rule(
+    State {},
+    :manager,
+    state => state.add_proposal("e", samples.emergency()),
+    -1ms,
+  ) == "an emergency rule's deadline is a day away, and never moves"
+}
+
+test "an emergency rule doesn't expire early" {
+  var expired = samples.emergency("zoe")
+  expired.expire()
+  (age, rule) =
+    each<(Duration, Text?)>((24h - 1ms, "an emergency rule doesn't expire early"), (24h, none))
+  expect broken_rule(
+    with_emergencies(1),
+    :unassigned,
+    state => state.save_proposal("0", expired),
+    age,
+  ) == rule
+}
+
+test "a promotion retires the rule that it names, and nothing else does" {
+  var before = with_emergencies(2), removal = samples.on_trial(:remove(Removal { rule_id: "0" }))
+  removal.record_replay("r", samples.replay(removal))
+  removal.approve(samples.actor(:analyst), "r", samples.present)
+  before.add_proposal("p", removal)
+  removal.approve(samples.actor(:manager), "r", samples.present)
+
+  is_promoted = each(true, false)
+  retired: List<Text> = each([], ["0"], ["1"], ["0", "1"])
+  broken = broken_rule(before, :manager, state => {
+    if is_promoted { state.proposals.put("p", removal) }
+    for id in retired {
+      _ = state.proposals.update(id, proposal => proposal.retire("p"))
+    }
+
+    state.order.retain(id => not retired.has(id))
+  })
+
+  is_right = if is_promoted { retired == ["0"] } else { retired.is_empty() }
+  expect broken
+    == if is_right {
+      none
+    } else {
+      some("a promotion retires the rule that it names, and nothing else does")
+    }
+}
+
 fn with_emergencies(count: Int) -> State {
   var state = State {}
-  for id in 0..count { state.add_proposal("{id}", samples.emergency()) }
+  for id in 0..count { state.add_proposal("{id}", samples.emergency("zoe")) }
   state
 }
 
