@@ -92,6 +92,10 @@ pub fn Impact.add(edit self, comparison: Comparison, transaction: Transaction) -
   claim @fraud == old @fraud + one_if(is_fraud) and @honest == old @honest + one_if(is_honest)
   claim @fraud + @honest + @unknown == old @fraud + old @honest + old @unknown + 1
 
+  claim every figure: Figure {
+    @value_of(figure) == (old self).value_of(figure) + figure.share_of(comparison, transaction)
+  }
+
   // There's no credit for fraud that the existing list already stops.
   claim if was is :decline | :review { @extra_fraud_caught == old @extra_fraud_caught }
 
@@ -131,11 +135,69 @@ pub fn Impact.add(edit self, comparison: Comparison, transaction: Transaction) -
   actions
 }
 
-spec fn one_if(counts: Bool) -> Int {
+pub spec fn one_if(counts: Bool) -> Int {
   if counts { 1 } else { 0 }
 }
 
 spec fn grew(before: Tally, after: Tally, cents: Int, counts: Bool) -> Bool {
   after.count == before.count + one_if(counts)
     and after.cents == before.cents + one_if(counts) * cents
+}
+
+// The numbers in an Impact, so that one claim can cover them all.
+pub type Figure =
+  | fraud
+  | honest
+  | unknown
+  | extra_fraud_caught(Unit)
+  | fraud_let_through(Unit)
+  | honest_blocked(Unit)
+  | honest_unblocked(Unit)
+  | reviews_added
+  | reviews_saved
+  | unknown_changed
+
+pub type Unit = purchases | cents
+
+pub spec fn Impact.value_of(self, figure: Figure) -> Int {
+  match figure {
+    :fraud => @fraud
+    :honest => @honest
+    :unknown => @unknown
+    :extra_fraud_caught(unit) => @extra_fraud_caught.value_in(unit)
+    :fraud_let_through(unit) => @fraud_let_through.value_in(unit)
+    :honest_blocked(unit) => @honest_blocked.value_in(unit)
+    :honest_unblocked(unit) => @honest_unblocked.value_in(unit)
+    :reviews_added => @reviews_added
+    :reviews_saved => @reviews_saved
+    :unknown_changed => @unknown_changed
+  }
+}
+
+spec fn Tally.value_in(self, unit: Unit) -> Int {
+  if unit is :cents { @cents } else { @count }
+}
+
+// What one purchase adds to the figure.
+pub spec fn Figure.share_of(self, comparison: Comparison, transaction: Transaction) -> Int {
+  opaque
+  was = decide(comparison.without_change, transaction.purchase, transaction.facts).action
+  now = decide(comparison.with_change, transaction.purchase, transaction.facts).action
+  match (self, transaction.outcome(), was, now) {
+    (:extra_fraud_caught(unit), :fraud, :allow, :review | :decline)
+      | (:fraud_let_through(unit), :fraud, :review | :decline, :allow)
+      | (:honest_blocked(unit), :honest, :allow | :review, :decline)
+      | (:honest_unblocked(unit), :honest, :decline, :allow | :review) => if unit is :cents {
+        transaction.purchase.cents
+      } else {
+        1
+      }
+    (:fraud, :fraud, _, _)
+      | (:honest, :honest, _, _)
+      | (:unknown, :unknown, _, _)
+      | (:reviews_added, _, :allow | :decline, :review)
+      | (:reviews_saved, _, :review, :allow | :decline) => 1
+    (:unknown_changed, :unknown, _, _) => one_if(was != now)
+    else => 0
+  }
 }

@@ -74,6 +74,12 @@ fn propose(reviewer: Reviewer, request: Request, new: NewProposal) -> Response {
 // A replay is too long for a change, so it runs on a snapshot and is saved afterward. It records
 // what it ran against, so nothing that happens in between can make it pass for fresh.
 fn run_replay(reviewer: Reviewer, request: Request, id: Str) -> Response {
+  claim before Proposal.record_replay(_, _, saved) {
+    any replay.run(stored, replayed_id, replayed, _) returned results {
+      saved == results and replayed_id == id and identical(stored.proposals.row(id), some(replayed))
+    }
+  }
+
   now = Clock.now()
   results = database.read(
     request,

@@ -1,9 +1,12 @@
 // Replaying stored transactions through the live list, with and without a proposed change.
+part replay_proofs
+
 import json { Json }
-import ./impact { Actions, Comparison, Impact }
+import ./impact { Actions, Comparison, Figure, Impact, one_if }
 import ./proposal { Proposal }
 import ./refusal { Refusal }
 import ./review { Present }
+import ./rule_list { decide, Entry }
 import ./state { State }
 import ./transaction { Outcome, Transaction }
 
@@ -23,15 +26,27 @@ pub data Replay {
 }
 
 pub fn run(state: State, id: Str, proposal: Proposal, now: Moment) -> Replay {
+  spec rows = evidence(state, proposal.trial_start)
+
+  claim succeeds == (proposal.is_open() and comparison_for(state, id, proposal, now) succeeds)
+  claim if succeeds {
+    result.at == now
+      and result.trial_start == proposal.trial_start
+      and result.next_event == state.next_event
+      and result.live_rule_ids == state.ids_that_apply(now)
+  }
+
+  claim if succeeds {
+    adds_up(result.impact, rows, comparison_for(state, id, proposal, now))
+  }
+
   if not proposal.is_open() { fail Refusal.wrong_stage }
   comparison = comparison_for(state, id, proposal, now)
-  var impact = Impact {}, examples = List<Example>()
-  state.visit_transactions(proposal.trial_start, (transaction_id, transaction) => {
-    actions = impact.add(comparison, transaction)
-    if actions.differ() and examples.size < max_examples {
-      examples.push(Example { transaction_id, outcome: transaction.outcome(), actions })
-    }
-  })
+  Findings { impact, examples } = if proposal.trial_start is some(start) {
+    replay_trial(state, comparison, start)
+  } else {
+    replay_all(state, comparison)
+  }
 
   Replay {
     at: now,
@@ -41,6 +56,110 @@ pub fn run(state: State, id: Str, proposal: Proposal, now: Moment) -> Replay {
     impact,
     examples,
   }
+}
+
+// A backtest rests on every transaction, and a trial on the live purchases since it began.
+pub spec fn is_evidence(transaction: Transaction, trial_start: Int?) -> Bool {
+  if trial_start is some(start) {
+    transaction.source is :live(_) and transaction.arrived >= start
+  }
+}
+
+spec fn evidence(state: State, trial_start: Int?) -> SpecMap<Text, Transaction> {
+  state.transactions.contents().filter((_, transaction) => is_evidence(transaction, trial_start))
+}
+
+spec fn total(rows: SpecMap<Text, Transaction>, figure: Figure, comparison: Comparison) -> Int {
+  rows.entry_list().sum(row => figure.share_of(comparison, row.value))
+}
+
+// Whether each figure counts each of the rows once, and nothing else.
+spec fn adds_up(impact: Impact, rows: SpecMap<Text, Transaction>, comparison: Comparison) -> Bool {
+  every figure: Figure { impact.value_of(figure) == total(rows, figure, comparison) }
+}
+
+data Findings { impact: Impact = Impact {}, examples: List<Example> = [] }
+
+fn Findings.add(edit self, comparison: Comparison, transaction_id: Str, transaction: Transaction) {
+  claim every figure: Figure {
+    @impact.value_of(figure)
+      == (old @impact).value_of(figure) + figure.share_of(comparison, transaction)
+  }
+
+  actions = @impact.add(comparison, transaction)
+  if actions.differ() and @examples.size < max_examples {
+    @examples.push(Example { transaction_id, outcome: transaction.outcome(), actions })
+  }
+}
+
+fn replay_all(state: State, comparison: Comparison) -> Findings {
+  spec rows = evidence(state, none)
+  claim adds_up(result.impact, rows, comparison)
+
+  var findings = Findings {}
+  spec var left = rows
+  for row in state.transactions.all() {
+    invariant every id: Text { identical(left.get(id), _rest.rows_left().get(id)) }
+    invariant every figure: Figure {
+      findings.impact.value_of(figure) + total(left, figure, comparison)
+        == total(rows, figure, comparison)
+    }
+
+    (id, transaction) = (row.key(), row.value())
+    findings.add(comparison, id, transaction)
+    prove every figure: Figure {
+      total(left, figure, comparison)
+        == total(left.without(id), figure, comparison) + figure.share_of(comparison, transaction)
+    } by {
+      total_without(left, figure, comparison, id, transaction)
+    }
+
+    spec left = left.without(id)
+  }
+
+  prove left.size() == 0
+  findings
+}
+
+fn replay_trial(state: State, comparison: Comparison, start: Int) -> Findings {
+  spec rows = evidence(state, start)
+  claim adds_up(result.impact, rows, comparison)
+
+  var findings = Findings {}, last: Int? = none
+  spec var left = rows
+  for row in state.transactions.all_by(it => it.live_arrival).from(start) {
+    invariant every id: Text {
+      if left.has(id) { _rest.rows_left().has(id) }
+    }
+
+    invariant every id: Text {
+      if rows.get(id) is some(stored) {
+        identical(left.get(id), some(stored)) or (last is some(latest) and stored.arrived <= latest)
+      }
+    }
+
+    invariant every figure: Figure {
+      findings.impact.value_of(figure) + total(left, figure, comparison)
+        == total(rows, figure, comparison)
+    }
+
+    (id, transaction) = (row.key(), row.value())
+    if last is some(latest) and transaction.arrived <= latest { panic("a purchase came twice") }
+    last = transaction.arrived
+    findings.add(comparison, id, transaction)
+    prove identical(rows.get(id), some(transaction))
+    prove every figure: Figure {
+      total(left, figure, comparison)
+        == total(left.without(id), figure, comparison) + figure.share_of(comparison, transaction)
+    } by {
+      total_without(left, figure, comparison, id, transaction)
+    }
+
+    spec left = left.without(id)
+  }
+
+  prove left.size() == 0
+  findings
 }
 
 // Finds what an approval needs to know to tell whether the proposal's results are still fresh.
@@ -77,6 +196,22 @@ fn Replay.would_cover(self, transaction: Transaction) -> Bool {
 
 // An emergency rule is in the list already, so it's judged against the list without it.
 fn comparison_for(state: State, id: Str, proposal: Proposal, now: Moment) -> Comparison {
+  spec live = state.live_rules(now)
+  spec others = live.filter(entry => entry.id != id)
+
+  claim succeeds
+    == if proposal.stage is :emergency {
+      proposal.should_apply(now)
+    } else {
+      proposal.change.applied_to(others, id) is not none
+    }
+
+  claim if succeeds { identical(result.without_change, others) }
+  claim if succeeds and proposal.stage is :emergency { identical(result.with_change, live) }
+  claim if succeeds and proposal.stage is not :emergency {
+    proposal.change.turns(others, id, result.with_change)
+  }
+
   without_change = state.live_rules(now).filter(entry => entry.id != id)
   with_change = if proposal.stage is :emergency {
     if not proposal.is_in_force(now) { fail Refusal.too_late }

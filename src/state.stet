@@ -137,17 +137,6 @@ pub fn State.new_event(edit self) -> Int {
   @next_event - 1
 }
 
-// Visits the live purchases since a trial's start, or with none, every transaction.
-pub fn State.visit_transactions(self, trial_start: Int?, visit: fn(Str, Transaction)) {
-  if trial_start is some(start) {
-    for row in @transactions.all_by(it => it.live_arrival).from(start) {
-      visit(row.key(), row.value())
-    }
-  } else {
-    for row in @transactions.all() { visit(row.key(), row.value()) }
-  }
-}
-
 pub fn State.card_history(self, card: Str) -> List<Transaction> {
   @transactions.all_with_key(it => it.card, card).values()
 }
