@@ -11,10 +11,14 @@ import server/members
 import server/saved_state
 import ./accounts
 import ./history_routes
+import ./proposal
 import ./proposal_routes
 import ./role { Role }
 import ./state { database }
 import ./transaction_routes
+
+// Results are saved only by the route that runs the replay, whose own claim says which they are.
+claim never uses proposal.Proposal.record_replay except [proposal_routes.run_replay]
 
 fn add_routes(edit router: http.Router<Text>) {
   accounts.add_routes(edit router)

@@ -147,6 +147,11 @@ pub fn Proposal.is_open(self) -> Bool { @stage is :proposed | :trial | :emergenc
 
 // This is refused if the trial began while the replay was running.
 pub fn Proposal.record_replay(edit self, replay_id: Str, take replay: Replay) {
+  claim succeeds == ((old self).is_open() and replay.trial_start == old @trial_start)
+  claim if succeeds {
+    (if @stage is :trial { @trial } else { @backtest }) == Review { replay_id, replay: old replay }
+  }
+
   if not @is_open() or replay.trial_start != @trial_start { fail Refusal.wrong_stage }
   edit latest = if @stage is :trial { @trial } else { @backtest }
   latest = Review { replay_id, replay }
@@ -171,6 +176,8 @@ pub fn Proposal.approve(edit self, actor: Actor, replay_id: Str, present: Presen
       and review.is_fresh(replay_id, actor.now, present)
   }
 
+  claim @backtest?.replay == (old @backtest)?.replay and @trial?.replay == (old @trial)?.replay
+  claim if old @stage is :trial { @backtest == old @backtest } else { @trial == old @trial }
   claim if @stage is :trial and old @stage is not :trial {
     @trial_start == some(present.next_event) and @trial is none
   }

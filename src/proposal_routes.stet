@@ -75,8 +75,11 @@ fn propose(reviewer: Reviewer, request: Request, new: NewProposal) -> Response {
 // what it ran against, so nothing that happens in between can make it pass for fresh.
 fn run_replay(reviewer: Reviewer, request: Request, id: Str) -> Response {
   claim before Proposal.record_replay(_, _, saved) {
-    any replay.run(stored, replayed_id, replayed, _) returned results {
-      saved == results and replayed_id == id and identical(stored.proposals.row(id), some(replayed))
+    any replay.run(stored, replayed_id, replayed, at) returned results {
+      saved == results
+        and Clock.now returned at
+        and replayed_id == id
+        and identical(stored.proposals.row(id), some(replayed))
     }
   }
 
@@ -92,25 +95,28 @@ fn run_replay(reviewer: Reviewer, request: Request, id: Str) -> Response {
     request,
     reviewer.caller,
     id,
-    (_, tx, proposal) => proposal.record_replay(tx.new_id(), results),
+    (tx, proposal) => proposal.record_replay(tx.new_id(), results),
   )
 }
 
 data Approval is Json { replay_id: Code }
 
 fn approve(reviewer: Reviewer, request: Request, id: Str, approval: Approval) -> Response {
-  take_step(request, reviewer.caller, id, (state, tx, proposal) => {
-    present = replay.present_for(state, id, proposal, tx.now)
-    proposal.approve(access.actor(tx), approval.replay_id, present)
+  database.write(request, reviewer.caller, (state, tx) => {
+    state.approve(id, access.actor(tx), approval.replay_id) catch Refusal(refused) {
+      fail refused.to_error()
+    }
+
+    http.json_of(200, view(id, state.proposal(id)))
   })
 }
 
 fn withdraw(reviewer: Reviewer, request: Request, id: Str) -> Response {
-  take_step(request, reviewer.caller, id, (_, tx, proposal) => proposal.withdraw(access.actor(tx)))
+  take_step(request, reviewer.caller, id, (tx, proposal) => proposal.withdraw(access.actor(tx)))
 }
 
 fn reject(reviewer: Reviewer, request: Request, id: Str) -> Response {
-  take_step(request, reviewer.caller, id, (_, tx, proposal) => proposal.reject(access.actor(tx)))
+  take_step(request, reviewer.caller, id, (tx, proposal) => proposal.reject(access.actor(tx)))
 }
 
 data RuleList is Json { rules: List<Entry> }
@@ -134,7 +140,7 @@ fn declare_emergency(manager: Manager, request: Request, new: NewEmergency) -> R
 }
 
 fn ratify(manager: Manager, request: Request, id: Str) -> Response {
-  take_step(request, manager.caller, id, (_, tx, proposal) => proposal.ratify(access.actor(tx)))
+  take_step(request, manager.caller, id, (tx, proposal) => proposal.ratify(access.actor(tx)))
 }
 
 // The rule has already stopped applying. Saving that makes it final, even if the clock is set back.
@@ -149,11 +155,11 @@ inline fn take_step(
   request: Request,
   caller: SignedIn<Text>,
   id: Str,
-  step: pure fn(edit State, edit Tx, edit Proposal) fails Refusal,
+  step: pure fn(edit Tx, edit Proposal) fails Refusal,
 ) -> Response {
   database.write(request, caller, (state, tx) => {
     var proposal = state.proposal(id)
-    step(edit state, edit tx, edit proposal) catch refused { fail refused.to_error() }
+    step(edit tx, edit proposal) catch refused { fail refused.to_error() }
     state.save_proposal(id, proposal)
     http.json_of(200, view(id, proposal))
   })

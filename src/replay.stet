@@ -164,11 +164,52 @@ fn replay_trial(state: State, comparison: Comparison, start: Int) -> Findings {
 
 // Finds what an approval needs to know to tell whether the proposal's results are still fresh.
 pub fn present_for(state: State, id: Str, proposal: Proposal, now: Moment) -> Present {
+  claim if succeeds {
+    result.live_rule_ids == state.ids_that_apply(now) and result.next_event == state.next_event
+  }
+
+  claim if succeeds
+      and not result.has_new_outcomes
+      and proposal.review_to_approve() is some(review) {
+    review.replay.has_seen_outcomes(
+      state.transactions.contents(),
+      state.rules_that_apply(now),
+      id,
+      proposal,
+    )
+  }
+
   Present {
     live_rule_ids: state.live_rule_ids(now),
     next_event: state.next_event,
     has_new_outcomes: proposal.review_to_approve() is some(review)
       and review.replay.has_missed_outcomes(state, comparison_for(state, id, proposal, now)),
+  }
+}
+
+// Whether an approval may rest on these results, with the stored data as it is now.
+pub spec fn Replay.is_fresh_in(
+  self,
+  state: State,
+  id: Str,
+  proposal: Proposal,
+  now: Moment,
+) -> Bool {
+  now - @at < 24h
+    and @live_rule_ids == state.ids_that_apply(now)
+    and @has_seen_outcomes(state.transactions.contents(), state.rules_that_apply(now), id, proposal)
+}
+
+spec fn Replay.has_seen_outcomes(
+  self,
+  rows: SpecMap<Text, Transaction>,
+  live: [Entry],
+  id: Str,
+  proposal: Proposal,
+) -> Bool {
+  opaque
+  any comparison: Comparison {
+    judges(comparison, live, id, proposal) and @is_up_to_date(rows, comparison)
   }
 }
 
@@ -178,15 +219,45 @@ const max_outcomes_to_check = 10_000
 
 // Outcomes come in all the time, so only those that bear on the change make its results stale.
 fn Replay.has_missed_outcomes(self, state: State, comparison: Comparison) -> Bool {
-  missed = state.transactions
-    .all_by(it => it.last_report)
-    .from(@next_event)
-    .limit(max_outcomes_to_check + 1)
-    .values()
-  missed.size > max_outcomes_to_check
-    or missed.any(
-      transaction => @would_cover(transaction) and comparison.actions(transaction).differ()
-    )
+  claim result
+    == (count_reported_since(state, @next_event) > 10_000
+      or not @is_up_to_date(state.transactions.contents(), comparison))
+
+  if count_reported_since(state, @next_event) > max_outcomes_to_check { return true }
+  missed = state.transactions.all_by(it => it.last_report).from(@next_event).values()
+  prove every row in missed { @came_before(row.last_reported) }
+  prove every id: Text {
+    if state.transactions.row(id) is some(row) and @came_before(row.last_reported) {
+      missed.has(row)
+    }
+  }
+
+  missed.any(transaction => @would_cover(transaction) and comparison.actions(transaction).differ())
+}
+
+fn count_reported_since(state: State, event: Int) -> Size {
+  state.transactions.all_by(it => it.last_report).from(event).count()
+}
+
+// Whether it saw the last report on each purchase that it rests on and the change decides
+// differently.
+pub spec fn Replay.is_up_to_date(
+  self,
+  rows: SpecMap<Text, Transaction>,
+  comparison: Comparison,
+) -> Bool {
+  every id: Text {
+    if rows.get(id) is some(row)
+        and is_evidence(row, @trial_start)
+        and @came_before(row.last_reported) {
+      decide(comparison.without_change, row.purchase, row.facts).action
+        == decide(comparison.with_change, row.purchase, row.facts).action
+    }
+  }
+}
+
+spec fn Replay.came_before(self, event: Int?) -> Bool {
+  event is some(number) and number >= @next_event
 }
 
 fn Replay.would_cover(self, transaction: Transaction) -> Bool {
@@ -196,21 +267,16 @@ fn Replay.would_cover(self, transaction: Transaction) -> Bool {
 
 // An emergency rule is in the list already, so it's judged against the list without it.
 fn comparison_for(state: State, id: Str, proposal: Proposal, now: Moment) -> Comparison {
-  spec live = state.live_rules(now)
-  spec others = live.filter(entry => entry.id != id)
+  spec live = state.rules_that_apply(now)
 
   claim succeeds
     == if proposal.stage is :emergency {
       proposal.should_apply(now)
     } else {
-      proposal.change.applied_to(others, id) is not none
+      proposal.change.can_apply_to(live.filter(entry => entry.id != id))
     }
 
-  claim if succeeds { identical(result.without_change, others) }
-  claim if succeeds and proposal.stage is :emergency { identical(result.with_change, live) }
-  claim if succeeds and proposal.stage is not :emergency {
-    proposal.change.turns(others, id, result.with_change)
-  }
+  claim if succeeds { judges(result, live, id, proposal) }
 
   without_change = state.live_rules(now).filter(entry => entry.id != id)
   with_change = if proposal.stage is :emergency {
@@ -221,4 +287,14 @@ fn comparison_for(state: State, id: Str, proposal: Proposal, now: Moment) -> Com
   }
 
   Comparison { without_change, with_change }
+}
+
+// Whether the two lists are the `live` one without the proposal's change, and with it.
+spec fn judges(comparison: Comparison, live: [Entry], id: Str, proposal: Proposal) -> Bool {
+  identical(comparison.without_change, live.filter(entry => entry.id != id))
+    and if proposal.stage is :emergency {
+      identical(comparison.with_change, live)
+    } else {
+      proposal.change.turns(comparison.without_change, id, comparison.with_change)
+    }
 }

@@ -62,7 +62,7 @@ pub fn Change.old_rule_id(self) -> Text? {
 // Returns the list as the proposal `id` would leave it, or none if the change names a rule that
 // isn't in the list.
 pub fn Change.applied_to(self, list: [Entry], id: Str) -> List<Entry>? {
-  claim (result is none) == (@named_id() is some(named) and list.all(entry => entry.id != named))
+  claim (result is not none) == @can_apply_to(list)
   claim if result is some(changed) { @turns(list, id, changed) }
   claim if result is some(changed) {
     @turns_ids(list.map(entry => entry.id), id, changed.map(entry => entry.id))
@@ -90,6 +90,10 @@ spec fn Change.named_id(self) -> Text? {
     :replace(replacement) => replacement.rule_id
     :remove(removal) => removal.rule_id
   }
+}
+
+pub spec fn Change.can_apply_to(self, list: [Entry]) -> Bool {
+  if @named_id() is some(named) { list.any(entry => entry.id == named) }
 }
 
 // Whether `changed` is `list` with just this change made, at the rule that it names.

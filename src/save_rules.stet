@@ -13,6 +13,23 @@ fn is_from_feed(before: State, after: State, tx: Tx) -> Bool {
   after.transactions.all_changes(before.transactions, (_, _, _) => tx.role == Role.feed.number)
 }
 
+// These numbers are how a trial tells its own purchases, and an approval the reports that its
+// replay didn't see.
+inline fn numbers_events(before: State, after: State) -> Bool {
+  (first, end) = (before.next_event, after.next_event)
+  first <= end and after.transactions.all_changes(before.transactions, (_, was, now) => {
+    row = now else return true
+    is_arrival_right = was is not none or first <= row.arrived < end
+    is_report_right = if row.reports.size == (was?.reports.size else 0) {
+      row.last_reported == was?.last_reported
+    } else {
+      row.last_reported is some(event) and first <= event < end
+    }
+
+    is_arrival_right and is_report_right
+  })
+}
+
 // ## Proposals
 
 fn keeps_text(before: State, after: State) -> Bool {
@@ -63,6 +80,13 @@ fn expires_on_time(before: State, after: State, tx: Tx) -> Bool {
   })
 }
 
+inline fn keeps_trial_starts(before: State, after: State) -> Bool {
+  after.proposals.all_changes(before.proposals, (_, was, now) => {
+    now?.trial_start
+      == if enters(:trial, was, now) { some(after.next_event) } else { was?.trial_start }
+  })
+}
+
 // A live rule can only go on to be retired, so this is its one way out of the list.
 inline fn retires_rightly(before: State, after: State) -> Bool {
   after.proposals.all_changes(before.proposals, (id, was, now) => {
@@ -103,6 +127,42 @@ fn is_own(tx: Tx, role: Role, was: Signature?, now: Signature?) -> Bool {
   now is none
     or now == was
     or (now == Signature { by: tx.user_id, at: tx.now } and tx.role == role.number)
+}
+
+// Each approval, and each step that approvals complete, rests on that stage's results, and they're
+// fresh at that moment.
+spec fn approves_only_fresh(before: State, after: State, time: Moment) -> Bool {
+  every id: Text {
+    if before.proposals.row(id) is some(was)
+        and after.proposals.row(id) is some(now)
+        and is_approval(was, now) {
+      was.review_to_approve() is some(review)
+        and review.replay.is_fresh_in(before, id, was, time)
+        and approves_same_results(was, now)
+    }
+  }
+}
+
+spec fn is_approval(was: Proposal, now: Proposal) -> Bool {
+  enters(:trial, was, now)
+    or is_promotion(was, now)
+    or gains_approval(was.backtest, now.backtest)
+    or gains_approval(was.trial, now.trial)
+}
+
+spec fn approves_same_results(was: Proposal, now: Proposal) -> Bool {
+  if was.stage is :trial {
+    now.trial?.replay == was.trial?.replay and now.backtest == was.backtest
+  } else {
+    now.backtest?.replay == was.backtest?.replay and now.trial == was.trial
+  }
+}
+
+// An approval that is carried over to other results counts as a new one.
+spec fn gains_approval(was: Review?, now: Review?) -> Bool {
+  is_same_replay = was?.replay == now?.replay
+  (now?.peer is not none and not (is_same_replay and now?.peer == was?.peer))
+    or (now?.manager is not none and not (is_same_replay and now?.manager == was?.manager))
 }
 
 // ## The list

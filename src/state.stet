@@ -4,7 +4,9 @@ part save_rules
 import error
 import server/saved_state { Tx }
 import server/store
-import ./proposal { Proposal, Signature, Stage }
+import ./proposal { Actor, Proposal, Signature, Stage }
+import ./replay
+import ./review { Review }
 import ./role { Role }
 import ./rule_list { Change, Entry }
 import ./transaction { Transaction }
@@ -55,6 +57,7 @@ pub fn State.proposal(self, id: Str) -> Proposal { error.found(@proposals.get(id
 
 // The rules that decide real purchases, in order.
 pub fn State.live_rules(self, now: Moment) -> List<Entry> {
+  claim identical(result, @rules_that_apply(now))
   claim result.map(entry => entry.id) == @ids_that_apply(now)
   claim every entry in result {
     @proposals.row(entry.id) is some(proposal)
@@ -65,6 +68,17 @@ pub fn State.live_rules(self, now: Moment) -> List<Entry> {
   @order.filter_map(id => {
     proposal = @listed_proposal(id)
     if proposal.is_in_force(now) { entry_for(id, proposal) } else { none }
+  })
+}
+
+pub spec fn State.rules_that_apply(self, now: Moment) -> [Entry] {
+  @order.filter_map(id => {
+    proposal = try @proposals.row(id)
+    if proposal.should_apply(now) {
+      Entry { id, rule: try proposal.change.new_rule() }
+    } else {
+      none
+    }
   })
 }
 
@@ -86,6 +100,15 @@ pub fn State.add_proposal(edit self, id: Str, take proposal: Proposal) {
 
 // Saves a proposal that has taken a step, and brings the rule list into line with it.
 pub fn State.save_proposal(edit self, id: Str, take proposal: Proposal) {
+  claim identical(@proposals.row(id), some(old proposal))
+  claim every other: Text {
+    if other != id
+        and (old @proposals).row(other) is some(was)
+        and @proposals.row(other) is some(now) {
+      not is_approval(was, now)
+    }
+  }
+
   if @proposals.get(id)?.stage == Stage.trial and proposal.stage is :live {
     @promote(id, proposal.change)
   } else if not proposal.is_listed() {
@@ -93,6 +116,19 @@ pub fn State.save_proposal(edit self, id: Str, take proposal: Proposal) {
   }
 
   @proposals.put(id, proposal)
+}
+
+// Saves an approval, and the step that it completes, if any.
+pub fn State.approve(edit self, id: Str, actor: Actor, replay_id: Str) {
+  claim if succeeds { approves_only_fresh(old self, self, actor.now) }
+
+  var proposal = @proposal(id)
+  spec was = proposal
+  proposal.approve(actor, replay_id, replay.present_for(self, id, proposal, actor.now))
+  prove was.review_to_approve() is some(review)
+    and review.replay.is_fresh_in(self, id, was, actor.now)
+  prove approves_same_results(was, proposal)
+  @save_proposal(id, proposal)
 }
 
 fn State.promote(edit self, id: Str, change: Change) {
@@ -162,6 +198,12 @@ pub State is saved_state.Stored {
 
     tx.guard_rule("only the feed changes transactions", is_from_feed(before, after, tx))
 
+    kept_numbers = tx.keeps_rule(
+      "each purchase and report gets a new event number",
+      numbers_events(before, after),
+    )
+    proved require kept_numbers
+
     kept_text =
       tx.keeps_rule("a proposal keeps its change and its author", keeps_text(before, after))
     proved require kept_text
@@ -183,6 +225,12 @@ pub State is saved_state.Stored {
     proved require kept_deadline
 
     tx.guard_rule("an emergency rule doesn't expire early", expires_on_time(before, after, tx))
+
+    kept_start = tx.keeps_rule(
+      "a trial starts with the next event, and its start never moves",
+      keeps_trial_starts(before, after),
+    )
+    proved require kept_start
 
     kept_live = tx.keeps_rule(
       "a promotion retires the rule that it names, and nothing else does",
@@ -206,6 +254,7 @@ pub State is saved_state.Stored {
 
     if not tx.skips_proof {
       proved require places_rightly(before, after)
+      proved require approves_only_fresh(before, after, tx.now)
     }
 
     tx.guard_rule("rules that stay in the list keep their order", keeps_order(before, after))

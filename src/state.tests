@@ -21,19 +21,25 @@ fn broken_rule(
 
 const report = Report { outcome: :fraud, known_at: Moment.epoch() }
 
-fn sample_transaction() -> Transaction {
-  Transaction { ..samples.transaction(), reports: [report] }
+fn State.add_sample(edit self, id: Str) {
+  var transaction = Transaction { ..samples.transaction(), arrived: @new_event() }
+  transaction.add_report(report, @new_event())
+  @transactions.insert(id, transaction)
 }
 
 fn with_transaction() -> State {
   var state = State {}
-  state.transactions.insert("t1", sample_transaction())
+  state.add_sample("t1")
   state
 }
 
 fn broken_by_feed(make_edit: fn(edit Transaction)) -> Text? {
   broken_rule(with_transaction(), :feed, state => {
-    _ = state.transactions.update("t1", make_edit)
+    event = state.new_event()
+    _ = state.transactions.update("t1", row => {
+      row.last_reported = event
+      make_edit(edit row)
+    })
   })
 }
 
@@ -52,16 +58,30 @@ test "a transaction has at most 100 reports" {
   expect broken_by_feed(row => row.reports.grow_to(101, report)) is not none
 }
 
+test "each purchase and report gets a new event number" {
+  rule = "each purchase and report gets a new event number"
+  arrived = each(1, 2, 3)
+  broken = broken_rule(with_transaction(), :feed, state => {
+    expect state.new_event() == 2
+    state.transactions.insert("t2", Transaction { ..samples.transaction(), arrived })
+  })
+
+  expect broken == if arrived == 2 { none } else { some(rule) }
+  expect broken_by_feed(row => row.add_report(report, 1)) == rule
+  expect broken_by_feed(row => { row.last_reported = none }) == rule
+  expect broken_rule(with_transaction(), :feed, state => { state.next_event = 0 }) == rule
+}
+
 test "only the feed changes transactions" {
   role = each(Role.all)
-  broken = broken_rule(State {}, role, state => state.transactions.put("t1", sample_transaction()))
+  broken = broken_rule(State {}, role, state => state.add_sample("t1"))
   expect broken == if role is :feed { none } else { some("only the feed changes transactions") }
 }
 
 test "a card has at most 10,000 transactions" {
   count = each(10_000, 10_001)
   broken = broken_rule(State {}, :feed, state => {
-    for id in 0..count { state.transactions.insert("{id}", samples.transaction()) }
+    for id in 0..count { state.add_sample("{id}") }
   })
 
   expect (broken is none) == (count == 10_000)
@@ -125,6 +145,22 @@ test "a proposal takes its steps in order" {
     :analyst,
     state => state.add_proposal("p", samples.on_trial(samples.adding(:decline))),
   ) == "a proposal takes its steps in order"
+}
+
+test "a trial can't take in purchases from before it began" {
+  var before = with_transaction(), approved = samples.proposal()
+  approved.record_replay("r", samples.replay(approved))
+  approved.approve(samples.actor(:analyst), "r", samples.present)
+  before.add_proposal("p", approved)
+
+  next_event = each(0, 2)
+  approved.approve(samples.actor(:manager), "r", review.Present { ..samples.present, next_event })
+  expect broken_rule(before, :manager, state => state.save_proposal("p", approved))
+    == if next_event == 2 {
+      none
+    } else {
+      some("a trial starts with the next event, and its start never moves")
+    }
 }
 
 test "an emergency rule's deadline is a day away" {
