@@ -40,6 +40,8 @@ const familiar_after = 24h
 
 // `history` is the card's other transactions, in any order. It may go on past `at`.
 pub fn known_at(at: Moment, purchase: Purchase, history: [Transaction]) -> Facts {
+  claim result.follow_from(at, purchase, history)
+
   is_unfamiliar_shop = not history.any(
     other => at - other.at >= familiar_after and other.purchase.shop == purchase.shop
   )
@@ -60,6 +62,12 @@ pub fn known_at(at: Moment, purchase: Purchase, history: [Transaction]) -> Facts
 }
 
 fn Activity.plus_recent(self, history: [Transaction], at: Moment, window: Window) -> Activity {
+  spec others = recent(history, at, window.length)
+
+  claim result.purchases == @purchases + others.purchases
+  claim result.unfamiliar_purchases == @unfamiliar_purchases + others.unfamiliar_purchases
+  claim result.cents == @cents + others.cents
+
   Activity {
     purchases: @purchases + history.count(other => window.holds(other.at, at)),
     unfamiliar_purchases: @unfamiliar_purchases
@@ -70,6 +78,67 @@ fn Activity.plus_recent(self, history: [Transaction], at: Moment, window: Window
 }
 
 fn Window.holds(self, time: Moment, end: Moment) -> Bool { time <= end and end - time < @length }
+
+// Whether these are the facts of a purchase at `at`, given its card's other transactions.
+pub spec fn Facts.follow_from(
+  self,
+  at: Moment,
+  purchase: Purchase,
+  history: [Transaction],
+) -> Bool {
+  opaque
+  @is_unfamiliar_shop
+      == history.all(other => other.purchase.shop != purchase.shop or at - other.at < 24h)
+    and @has_known_fraud
+      == history.any(other => other.at <= at and other.outcome_before(at) is :fraud)
+    and @counts(@ten_minutes, purchase, recent(history, at, 10m))
+    and @counts(@hour, purchase, recent(history, at, 1h))
+    and @counts(@day, purchase, recent(history, at, 24h))
+    and @counts(@week, purchase, recent(history, at, 168h))
+}
+
+spec data Totals { purchases: Int, unfamiliar_purchases: Int, cents: Int }
+
+spec fn recent(history: [Transaction], at: Moment, length: Duration) -> Totals {
+  opaque
+  inside = history.filter(other => other.at <= at and at - other.at < length)
+  Totals {
+    purchases: inside.size,
+    unfamiliar_purchases: inside.count(other => other.facts.is_unfamiliar_shop),
+    cents: inside.sum(other => other.purchase.cents),
+  }
+}
+
+spec fn Facts.counts(self, activity: Activity, purchase: Purchase, others: Totals) -> Bool {
+  activity.purchases == others.purchases + 1
+    and activity.unfamiliar_purchases
+      == others.unfamiliar_purchases + (if @is_unfamiliar_shop { 1 } else { 0 })
+    and activity.cents == others.cents + purchase.cents
+}
+
+// The order of the history makes no difference.
+pub proof fn order_is_unseen(
+  facts: Facts,
+  at: Moment,
+  purchase: Purchase,
+  one: [Transaction],
+  other: [Transaction],
+) {
+  require is_permutation(one, other) and facts.follow_from(at, purchase, one)
+  claim facts.follow_from(at, purchase, other)
+
+  permutation_has_same_items(one, other)
+  prove every length: Duration { recent(one, at, length) == recent(other, at, length) } by {
+    same_recent(one, other, at, length)
+  }
+}
+
+proof fn same_recent(one: [Transaction], other: [Transaction], at: Moment, length: Duration) {
+  require is_permutation(one, other)
+  claim recent(one, at, length) == recent(other, at, length)
+
+  permutation_filter(one, other, it => it.at <= at and at - it.at < length)
+}
 
 // A purchase that is made later changes nothing, wherever it comes in the history.
 pub proof fn later_purchase_is_unseen(

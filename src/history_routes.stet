@@ -60,6 +60,8 @@ fn PastTransaction.check_times(self, now: Moment) {
 
 // `batch` is one card's transactions, oldest first.
 fn load_card(edit state: State, card: Str, batch: [PastTransaction]) {
+  require batch.all(past => past.purchase.card == card)
+
   var history = state.card_history(card)
 
   // Facts are never rewritten, so the later transaction's would silently lack this batch. That's
@@ -71,6 +73,8 @@ fn load_card(edit state: State, card: Str, batch: [PastTransaction]) {
   }
 
   for past in batch {
+    invariant is_permutation(history, state.on_card(card))
+
     state.check_id_is_free(past.id) catch e { fail past.blame(e) }
     var transaction = Transaction {
       purchase: past.purchase,
@@ -81,7 +85,14 @@ fn load_card(edit state: State, card: Str, batch: [PastTransaction]) {
     }
 
     if past.report is some(report) { transaction.add_report(report, state.new_event()) }
-    state.transactions.insert(past.id, transaction)
+    proof facts.order_is_unseen(
+      transaction.facts,
+      past.at,
+      past.purchase,
+      history,
+      state.on_card(card),
+    )
+    state.record(past.id, transaction)
     history.push(transaction)
   }
 }

@@ -9,7 +9,7 @@ import ./replay
 import ./review { Review }
 import ./role { Role }
 import ./rule_list { Change, Entry }
-import ./transaction { Transaction }
+import ./transaction { Report, Transaction }
 
 pub data TransactionIndexes {
   card: store.Index<Text>,
@@ -45,7 +45,8 @@ pub type State {
   // The rule list, as the ids of the proposals that brought its rules.
   pub order: List<Text> = [],
   pub proposals: store.Table<Text, Proposal, store.InMemory, ProposalIndexes> = store.Table(),
-  pub transactions: store.Table<Text, Transaction, store.InMemory, TransactionIndexes> =
+  // `record` is the only way to add one.
+  pub readonly transactions: store.Table<Text, Transaction, store.InMemory, TransactionIndexes> =
     store.Table(),
 }
 
@@ -174,7 +175,60 @@ pub fn State.new_event(edit self) -> Int {
 }
 
 pub fn State.card_history(self, card: Str) -> List<Transaction> {
-  @transactions.all_with_key(it => it.card, card).values()
+  claim identical(result, @on_card(card))
+
+  spec stored = @transactions.entries().filter(entry => entry.1.purchase.card == card)
+  spec var found: List<(Text, Transaction)> = []
+  var history = List<Transaction>()
+  for row in @transactions.all_with_key(it => it.card, card) {
+    invariant identical(history, found.map(entry => entry.1))
+    invariant every (id, value) in found {
+      identical(@transactions.row(id), some(value)) and value.purchase.card == card
+    }
+
+    invariant every entry in stored { found.has(entry) or _rest.rows_left().has(entry.0) }
+    invariant every entry in found {
+      every id: Text {
+        if _rest.rows_left().has(id) { entry.0 < id }
+      }
+    }
+
+    invariant found.strictly_sorted((a, b) => a.0 < b.0)
+
+    (id, value) = (row.key(), row.value())
+    spec found = found + [(id, value)]
+    history.push(value)
+  }
+
+  prove identical(found, stored) by { same_members_sorted(found, stored, (a, b) => a.0 < b.0) }
+  history
+}
+
+pub spec fn State.on_card(self, card: Str) -> [Transaction] {
+  @transactions.entries().filter(entry => entry.1.purchase.card == card).map(entry => entry.1)
+}
+
+// Saves a new transaction. Every caller has to prove that its facts come from its own card's stored
+// transactions, as they stood at its own time.
+pub fn State.record(edit self, id: Str, transaction: Transaction) {
+  spec card = transaction.purchase.card
+
+  proved require transaction.facts.follow_from(transaction.at, transaction.purchase, @on_card(card))
+  claim is_permutation(@on_card(card), (old self).on_card(card) + [transaction])
+
+  @transactions.insert(id, transaction)
+}
+
+// Saves what is now known of how a purchase turned out, if that's news.
+pub fn State.report(edit self, id: Str, report: Report) {
+  claim succeeds == ((old @transactions).row(id) is not none)
+  claim if succeeds { @transactions.row(id)?.outcome() == report.outcome }
+
+  var transaction = error.found(@transactions.get(id))
+  if transaction.outcome() != report.outcome {
+    transaction.add_report(report, @new_event())
+    @transactions.put(id, transaction)
+  }
 }
 
 pub fn State.check_id_is_free(self, transaction_id: Str) {

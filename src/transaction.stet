@@ -42,6 +42,13 @@ pub fn Transaction.add_report(edit self, report: Report, event: Int) {
 
 // What was believed just before `time`.
 pub fn Transaction.outcome_before(self, time: Moment) -> Outcome {
+  claim if @reports.all(report => report.known_at >= time) { result is :unknown }
+  claim every i, report in @reports {
+    if report.known_at < time and every j in i + 1..@reports.size { @reports[j].known_at >= time } {
+      result == report.outcome
+    }
+  }
+
   @reports.last_where(report => report.known_at < time)?.outcome else :unknown
 }
 

@@ -33,7 +33,7 @@ fn submit(feed: Feed, request: Request, new: NewTransaction) -> Response {
     known = facts.known_at(tx.now, new.purchase, state.card_history(new.purchase.card))
     decision = rule_list.decide(state.live_rules(tx.now), new.purchase, known)
     arrived = state.new_event()
-    state.transactions.insert(new.id, Transaction {
+    state.record(new.id, Transaction {
       purchase: new.purchase,
       at: tx.now,
       facts: known,
@@ -49,12 +49,7 @@ data NewOutcome is Json { outcome: Outcome }
 
 fn report_outcome(feed: Feed, request: Request, id: Str, new: NewOutcome) -> Response {
   database.write(request, feed.caller, (state, tx) => {
-    var transaction = error.found(state.transactions.get(id))
-    if transaction.outcome() != new.outcome {
-      transaction.add_report(Report { outcome: new.outcome, known_at: tx.now }, state.new_event())
-      state.transactions.put(id, transaction)
-    }
-
+    state.report(id, Report { outcome: new.outcome, known_at: tx.now })
     http.empty(204)
   })
 }
