@@ -22,9 +22,19 @@ pub fn decide(list: [Entry], purchase: Purchase, facts: Facts) -> Decision {
     }
   }
 
+  claim result.follows_from(list, purchase, facts)
+
   match list.find_where(entry => entry.rule.matches(purchase, facts)) {
     some(at) => Decision { action: list[at].rule.action, rule_id: list[at].id }
     none => Decision { action: :allow, rule_id: none }
+  }
+}
+
+pub spec fn Decision.follows_from(self, list: [Entry], purchase: Purchase, facts: Facts) -> Bool {
+  opaque
+  match list.filter(entry => entry.rule.matches(purchase, facts)).first() {
+    some(first) => @action == first.rule.action and @rule_id == some(first.id)
+    none => @action is :allow and @rule_id is none
   }
 }
 

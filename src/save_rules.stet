@@ -30,6 +30,26 @@ inline fn numbers_events(before: State, after: State) -> Bool {
   })
 }
 
+// A backdated report would let a replayed decision see an outcome before it was known.
+inline fn dates_news_now(before: State, after: State, tx: Tx) -> Bool {
+  after.transactions.all_changes(before.transactions, (_, was, now) => {
+    row = now else return true
+    seen = was?.reports.size
+      else return row.source is :loaded or (row.at == tx.now and row.reports.is_empty())
+    every i in seen..row.reports.size { row.reports[i].known_at == tx.now }
+  })
+}
+
+fn dates_history_rightly(before: State, after: State, tx: Tx) -> Bool {
+  after.transactions.all_changes(before.transactions, (_, was, now) => {
+    if was is none and now is some(row) {
+      row.at <= tx.now and row.reports.all(report => row.at <= report.known_at <= tx.now)
+    } else {
+      true
+    }
+  })
+}
+
 // ## Proposals
 
 fn keeps_text(before: State, after: State) -> Bool {

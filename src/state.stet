@@ -209,11 +209,20 @@ pub spec fn State.on_card(self, card: Str) -> [Transaction] {
 }
 
 // Saves a new transaction. Every caller has to prove that its facts come from its own card's stored
-// transactions, as they stood at its own time.
+// transactions, as they stood at its own time, and that a live one was decided by just the rules
+// that applied then.
 pub fn State.record(edit self, id: Str, transaction: Transaction) {
   spec card = transaction.purchase.card
 
   proved require transaction.facts.follow_from(transaction.at, transaction.purchase, @on_card(card))
+  proved require if transaction.source is :live(decision) {
+    decision.follows_from(
+      @rules_that_apply(transaction.at),
+      transaction.purchase,
+      transaction.facts,
+    )
+  }
+
   claim is_permutation(@on_card(card), (old self).on_card(card) + [transaction])
 
   @transactions.insert(id, transaction)
@@ -257,6 +266,17 @@ pub State is saved_state.Stored {
       numbers_events(before, after),
     )
     proved require kept_numbers
+
+    kept_dates = tx.keeps_rule(
+      "a live purchase or a new report is dated now",
+      dates_news_now(before, after, tx),
+    )
+    proved require kept_dates
+
+    tx.guard_rule(
+      "history is in the past, and no outcome is known before its purchase",
+      dates_history_rightly(before, after, tx),
+    )
 
     kept_text =
       tx.keeps_rule("a proposal keeps its change and its author", keeps_text(before, after))

@@ -19,10 +19,10 @@ fn broken_rule(
   tx.broken_rule.map(broken => "{broken.text()}")
 }
 
-const report = Report { outcome: :fraud, known_at: Moment.epoch() }
+const report = Report { outcome: :fraud, known_at: samples.start }
 
 fn State.add_sample(edit self, id: Str) {
-  var transaction = Transaction { ..samples.transaction(), arrived: @new_event() }
+  var transaction = Transaction { ..samples.transaction(), source: :loaded, arrived: @new_event() }
   transaction.add_report(report, @new_event())
   @transactions.insert(id, transaction)
 }
@@ -70,6 +70,32 @@ test "each purchase and report gets a new event number" {
   expect broken_by_feed(row => row.add_report(report, 1)) == rule
   expect broken_by_feed(row => { row.last_reported = none }) == rule
   expect broken_rule(with_transaction(), :feed, state => { state.next_event = 0 }) == rule
+}
+
+test "a live purchase or a new report is dated now" {
+  rule = "a live purchase or a new report is dated now"
+  at = samples.start + each(-1ms, 1ms)
+  expect broken_by_feed(row => row.reports.push(Report { ..report, known_at: at })) == rule
+  expect broken_by_adding(samples.transaction(at: at)) == rule
+  expect broken_by_adding(samples.transaction()) is none
+}
+
+fn broken_by_adding(transaction: Transaction) -> Text? {
+  broken_rule(State {}, :feed, state => {
+    _ = state.new_event()
+    state.transactions.insert("t1", transaction)
+  })
+}
+
+test "history is in the past, and no outcome is known before its purchase" {
+  rule = "history is in the past, and no outcome is known before its purchase"
+  (known_after, is_right) = each((-61m, false), (-1h, true), (0s, true), (1ms, false))
+  var loaded = Transaction { ..samples.transaction(at: samples.start + 1ms), source: :loaded }
+  expect broken_by_adding(loaded) == rule
+
+  loaded.at = samples.start - 1h
+  loaded.add_report(Report { ..report, known_at: samples.start + known_after }, 0)
+  expect broken_by_adding(loaded) == if is_right { none } else { some(rule) }
 }
 
 test "only the feed changes transactions" {
