@@ -44,4 +44,5 @@ SPEC.md is a brief, so these were decided here. The owner may want other answers
   needn't start again when the list changes. History that is loaded meanwhile is no part of it.
 - A proposal can't be edited. If the rule that it names leaves the list, it has to be proposed anew.
 - Results also go stale once more than 10,000 transactions of any kind have had an outcome reported.
-- When someone's role changes, their approvals that are still waiting for a partner are discarded.
+- When someone's role changes, their approvals that are still waiting for a partner are discarded,
+  and a write of theirs that is still under way is refused.

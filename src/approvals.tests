@@ -1,5 +1,7 @@
+import sim
 import tasks
-import server/scenarios { move_clock }
+import server/scenarios { move_clock, Reply }
+import ./role { Role }
 import ./samples { adding, past }
 import ./scenes { approve, declare, load, propose, Team, with_team }
 
@@ -96,5 +98,51 @@ test "a waiting approval ends with its giver's role, so nobody is both peer and 
     _ = scenes.set_role(scenes.admin(), peer_id, :manager)
     approved = approve(each(team.pat, team.mia), id, replay)
     expect approved.text_at("stage") == "proposed" and not approved.contains("peer_approval")
+  })
+}
+
+// Lets either of two requests come first, or land partway through the other.
+fn after_a_moment(send: fn() -> Reply) -> Reply {
+  _ = tasks.sleep(100us * Sim.below(20))
+  send()
+}
+
+test "an approval that races with the end of its giver's role doesn't stay" {
+  with_team(team => {
+    (id, replay) = backtested(team)
+    (root, sam) = (scenes.admin(), scenes.join("sam"))
+    _ = scenes.set_role(root, sam.id, :analyst)
+    (new_role, refusal) = each((Role.unassigned, 403), (Role.manager, 409))
+    (approved, changed) = simulate(
+      only: [],
+      () => tasks.all(
+        () => after_a_moment(() => approve(sam.client, id, replay)).status(),
+        () => after_a_moment(() => scenes.set_role(root, sam.id, new_role)).status(),
+      ),
+    )
+
+    expect changed == 200 and (approved == 200 or approved == refusal)
+    expect not team.ann.get("/proposals/{id}").contains("peer_approval")
+  })
+}
+
+test "an outcome that races with a replay is either counted, or makes the results stale" {
+  with_team(team => {
+    (id, _) = backtested(team)
+    _ = team.large_purchase("t1")
+    (replayed, _) = simulate(
+      only: [],
+      () => tasks.all(
+        () => after_a_moment(() => team.replay(id)),
+        () => after_a_moment(() => scenes.report(team.feed, "t1", :honest)),
+      ),
+    )
+
+    approved = approve(team.pat, id, replayed.text_at("backtest.replay_id"))
+    if replayed.int_at("backtest.impact.honest_blocked.count") == 1 {
+      expect approved.status() == 200
+    } else {
+      expect approved.text_at("error") == "outcomes_changed"
+    }
   })
 }

@@ -1,6 +1,16 @@
 // What each of the rules in `State.rules` asks of a change.
 part of state
 
+// `tx.role` was read as the request arrived. The library refuses the write if the role's number has
+// gone down since, but not if it has gone up, and here a higher role doesn't include a lower one. A
+// test's Tx has no members, so it's a race in approvals.tests that breaks this rule.
+fn is_in_present_role(before: State, after: State, tx: Tx) -> Bool {
+  caller = tx.members.get(tx.user_id) else return true
+  caller.role == tx.role
+    or (after.transactions.all_changes(before.transactions, (_, _, _) => false)
+      and after.proposals.all_changes(before.proposals, (_, _, _) => false))
+}
+
 // ## Transactions
 
 fn keeps_past(before: State, after: State) -> Bool {

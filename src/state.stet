@@ -256,6 +256,12 @@ pub State is saved_state.Stored {
     // A new table has to be listed here.
     State { next_event: _, order: _, proposals: _, transactions: _ } = after
 
+    tx.guard_rule(
+      "a change is made in its caller's present role",
+      is_in_present_role(before, after, tx),
+      message: "Your role has just changed.",
+    )
+
     kept_past = tx.keeps_rule("a transaction is never rewritten", keeps_past(before, after))
     proved require kept_past
 
