@@ -177,6 +177,7 @@ pub fn State.new_event(edit self) -> Int {
 pub fn State.card_history(self, card: Str) -> List<Transaction> {
   claim identical(result, @on_card(card))
 
+  // The walk and the table both go in order of id, so it's enough that they have the same rows.
   spec stored = @transactions.entries().filter(entry => entry.1.purchase.card == card)
   spec var found: List<(Text, Transaction)> = []
   var history = List<Transaction>()
@@ -251,7 +252,7 @@ pub State is saved_state.Stored {
 
   // This runs after every change, whichever route or job made it. If a rule is broken, nothing is
   // saved. state.tests breaks each one on purpose. A `proved require` also shows that no route or
-  // job could break it.
+  // job could break it. A rule's function is `inline` where that proof has to see into it.
   fn rules(before: State, after: State, edit tx: Tx) {
     // A new table has to be listed here.
     State { next_event: _, order: _, proposals: _, transactions: _ } = after
@@ -328,16 +329,14 @@ pub State is saved_state.Stored {
       "the list has each live and emergency rule once, and no other",
       keeps_list_whole(before, after),
     )
+    tx.guard_rule("rules that stay in the list keep their order", keeps_order(before, after))
+    guard_limits(before, after, edit tx)
+
+    // These speak of every row, so they're proved and never run.
     if not tx.skips_proof {
       proved require if before.has_whole_list() { after.has_whole_list() }
-    }
-
-    if not tx.skips_proof {
       proved require places_rightly(before, after)
       proved require approves_only_fresh(before, after, tx.now)
     }
-
-    tx.guard_rule("rules that stay in the list keep their order", keeps_order(before, after))
-    guard_limits(before, after, edit tx)
   }
 }

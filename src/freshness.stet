@@ -1,0 +1,105 @@
+// Whether a replay's results can still be trusted, given what has been stored since.
+part of replay
+
+// Finds what an approval needs to know to tell whether the proposal's results are still fresh.
+pub fn present_for(state: State, id: Str, proposal: Proposal, now: Moment) -> Present {
+  claim if succeeds {
+    result.live_rule_ids == state.ids_that_apply(now) and result.next_event == state.next_event
+  }
+
+  claim if succeeds
+      and not result.has_new_outcomes
+      and proposal.review_to_approve() is some(review) {
+    review.replay.has_seen_outcomes(
+      state.transactions.contents(),
+      state.rules_that_apply(now),
+      id,
+      proposal,
+    )
+  }
+
+  Present {
+    live_rule_ids: state.live_rule_ids(now),
+    next_event: state.next_event,
+    has_new_outcomes: proposal.review_to_approve() is some(review)
+      and review.replay.has_missed_outcomes(state, comparison_for(state, id, proposal, now)),
+  }
+}
+
+// Whether an approval may rest on these results, with the stored data as it is now.
+pub spec fn Replay.is_fresh_in(
+  self,
+  state: State,
+  id: Str,
+  proposal: Proposal,
+  now: Moment,
+) -> Bool {
+  now - @at < 24h
+    and @live_rule_ids == state.ids_that_apply(now)
+    and @has_seen_outcomes(state.transactions.contents(), state.rules_that_apply(now), id, proposal)
+}
+
+spec fn Replay.has_seen_outcomes(
+  self,
+  rows: SpecMap<Text, Transaction>,
+  live: [Entry],
+  id: Str,
+  proposal: Proposal,
+) -> Bool {
+  opaque
+  any comparison: Comparison {
+    judges(comparison, live, id, proposal) and @is_up_to_date(rows, comparison)
+  }
+}
+
+// Other writers wait while an approval looks through new outcomes. Past this many, it asks for
+// another replay instead.
+const max_outcomes_to_check = 10_000
+
+// Outcomes come in all the time, so only those that bear on the change make its results stale.
+fn Replay.has_missed_outcomes(self, state: State, comparison: Comparison) -> Bool {
+  claim result
+    == (count_reported_since(state, @next_event) > 10_000
+      or not @is_up_to_date(state.transactions.contents(), comparison))
+
+  if count_reported_since(state, @next_event) > max_outcomes_to_check { return true }
+  missed = state.transactions.all_by(it => it.last_report).from(@next_event).values()
+  prove every row in missed { @came_before(row.last_reported) }
+  prove every id: Text {
+    if state.transactions.row(id) is some(row) and @came_before(row.last_reported) {
+      missed.has(row)
+    }
+  }
+
+  missed.any(transaction => @would_cover(transaction) and comparison.actions(transaction).differ())
+}
+
+fn count_reported_since(state: State, event: Int) -> Size {
+  state.transactions.all_by(it => it.last_report).from(event).count()
+}
+
+// Whether it saw the last report on each purchase that it rests on and the change decides
+// differently.
+pub spec fn Replay.is_up_to_date(
+  self,
+  rows: SpecMap<Text, Transaction>,
+  comparison: Comparison,
+) -> Bool {
+  every id: Text {
+    if rows.get(id) is some(row)
+        and is_evidence(row, @trial_start)
+        and @came_before(row.last_reported) {
+      decide(comparison.without_change, row.purchase, row.facts).action
+        == decide(comparison.with_change, row.purchase, row.facts).action
+    }
+  }
+}
+
+spec fn Replay.came_before(self, event: Int?) -> Bool {
+  event is some(number) and number >= @next_event
+}
+
+fn Replay.would_cover(self, transaction: Transaction) -> Bool {
+  start = @trial_start else return true
+  transaction.source is :live(_) and transaction.arrived >= start
+}
