@@ -196,8 +196,8 @@ pub fn State.card_history(self, card: Str) -> List<Transaction> {
 
     invariant found.strictly_sorted((a, b) => a.0 < b.0)
 
-    (id, value) = (row.key(), row.value())
-    spec found = found + [(id, value)]
+    value = row.value()
+    spec found = found + [(row.key(), value)]
     history.push(value)
   }
 
