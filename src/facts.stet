@@ -127,7 +127,6 @@ pub proof fn order_is_unseen(
   require is_permutation(one, other) and facts.follow_from(at, purchase, one)
   claim facts.follow_from(at, purchase, other)
 
-  permutation_has_same_items(one, other)
   prove every length: Duration { recent(one, at, length) == recent(other, at, length) } by {
     same_recent(one, other, at, length)
   }

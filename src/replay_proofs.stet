@@ -18,7 +18,6 @@ pub proof fn stopped_fraud_earns_nothing(
 
   comparison = comparison_for(state, id, proposal, now)
   figure = Figure.extra_fraud_caught(:purchases)
-  prove replay.impact.value_of(figure) == rows.sum(row => figure.share_of(comparison, row.value))
   sum_le(
     rows,
     row => figure.share_of(comparison, row.value),

@@ -124,11 +124,7 @@ pub fn State.approve(edit self, id: Str, actor: Actor, replay_id: Str) {
   claim if succeeds { approves_only_fresh(old self, self, actor.now) }
 
   var proposal = @proposal(id)
-  spec was = proposal
   proposal.approve(actor, replay_id, replay.present_for(self, id, proposal, actor.now))
-  prove was.review_to_approve() is some(review)
-    and review.replay.is_fresh_in(self, id, was, actor.now)
-  prove approves_same_results(was, proposal)
   @save_proposal(id, proposal)
 }
 
@@ -144,7 +140,6 @@ fn State.promote(edit self, id: Str, change: Change) {
   }
 
   listed = @order.map(rule_id => entry_for(rule_id, @listed_proposal(rule_id)))
-  prove listed.map(entry => entry.id) == @order
   changed = change.applied_to(listed, id) else panic("it was just replayed against these rules")
   @order = changed.map(entry => entry.id)
   if change.old_rule_id() is some(old_id) {
