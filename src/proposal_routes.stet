@@ -83,6 +83,8 @@ fn run_replay(reviewer: Reviewer, request: Request, id: Str) -> Response {
     }
   }
 
+  claim before State.save_proposal(_, saved_id, _) { saved_id == id }
+
   now = Clock.now()
   results = database.read(
     request,
