@@ -16,6 +16,8 @@ SPEC.md is a brief, so these were decided here. The owner may want other answers
   same rule again, and it may have any action, including `allow`.
 - **Is the admin trusted?** Yes. They can't approve anything, but they hand out the roles, and the
   service can't tell if two accounts belong to one person.
+- **Is the machine's clock trusted?** Yes. If it's set back, results stay fresh, and an emergency
+  rule that hasn't yet expired stays in force, for that much longer.
 
 ## What must always hold
 1. A replayed decision never uses anything that happened, or became known, after the purchase.
@@ -26,6 +28,7 @@ SPEC.md is a brief, so these were decided here. The owner may want other answers
 5. A change is promoted only on fresh results from its own trial.
 6. A rule that is only proposed or on trial never affects a real purchase.
 7. An emergency rule applies at once, and stops at its deadline unless a second manager ratified it.
+8. A live rule stays in the list, in its place, until a change that names it is promoted.
 
 ## Other rules
 - A window includes the purchase being decided and declined attempts, but not a purchase that is
@@ -33,8 +36,8 @@ SPEC.md is a brief, so these were decided here. The owner may want other answers
 - Purchases at the same instant see those that were recorded before them. An outcome that became
   known at the very instant of a purchase isn't seen by it.
 - A purchase that is sent again with the same id and details gets its first answer.
-- A batch of history is saved whole or not at all. Within a batch, order doesn't matter, but across
-  batches each card's history has to come oldest first.
+- A batch of history is saved whole or not at all. Within a batch, order matters only for purchases
+  at the same instant. Across batches, each card's history has to come oldest first.
 - History that is loaded after a live purchase doesn't change that purchase's facts.
 - An emergency rule goes to the top of the list, and stays there if it's ratified. Until then its
   author can withdraw it, and any other manager can reject it.

@@ -100,22 +100,46 @@ The list holds 200 rules, a rule 10 conditions, and a condition 100 values. A ca
 transactions, and a transaction 100 reports. A replay has two minutes.
 
 ## What's proved, and what's tested
-Proved, for every input:
-- The facts that rules see don't depend on any later purchase, or on any outcome that became known
-  later. A replayed decision depends only on the purchase and those facts.
-- The first rule that matches decides.
-- As a purchase is counted, fraud that the existing list stops earns no credit, and an unknown
-  outcome moves no count of fraud or of honest purchases.
-- A proposal is on trial, or live, only with two approvals for each step, from two people other than
-  its author. The exception is an emergency rule that someone else ratified before its deadline.
-- An approval is accepted only from an analyst or a manager, for the latest replay at that stage,
-  while that's under 24 hours old. It's refused if the list or the outcomes were found to have changed.
-- The list that decides real purchases has only live rules, and emergency rules under 24 hours old.
+The proofs take the store's and the HTTP library's word for what they do, and believe the machine's
+clock. They cover calls that return, and say nothing of rows saved before a rule was written.
 
-Checked at every save: transactions aren't rewritten and only the feed changes them, an approval is
-given in person and in the right role, and the list has just the live and emergency rules.
+**Proved,** for every input and through every route:
+- A purchase is saved with the facts that follow from all of its own card's stored transactions, at
+  its own time. They don't depend on a later purchase, or on an outcome that became known later, and
+  are never rewritten. A live purchase, and a report on a stored one, can't be backdated.
+- A live purchase is saved with the decision of the first rule that matches. The rules are every
+  live one, and every emergency one before its deadline, in the list's order, and no others.
+- A live rule leaves the list only when a change that names it is promoted. A promoted change lands
+  where it said that it would, and an emergency rule goes to the top.
+- A replay compares the live list with and without the change, and decides from just the purchase
+  and its saved facts. Each figure counts every stored transaction once, or on trial, every live
+  purchase since the trial began, and nothing else. Those are the results that the proposal keeps.
+- Over a whole replay, fraud that the rest of the list stops earns no credit, and unknown outcomes
+  move no figure about fraud or honest purchases.
+- A proposal takes its steps in order, and keeps its change. It's on trial, or live, only with two
+  approvals for each step, given in person by an analyst and a manager, neither of them its author.
+  The exception is an emergency rule that a second manager ratified before its deadline.
+- An approval is saved only for the proposal's latest replay at that stage. That replay is under 24
+  hours old, ran against the list that is live now, and saw the last report on each of the stage's
+  purchases that the change decides differently.
+- Only a manager declares an emergency rule, and its deadline is 24 hours away and never moves. Only
+  the author withdraws a proposal, only someone else rejects it, and for an emergency rule that has
+  to be a manager.
 
-Only tested: the values of the facts and what each condition means, which transactions and lists a
-replay uses, finding out whether the list or the outcomes have changed, where a change lands in the
-list, who may call each route, and what survives races and crashes. Replays are also compared with a
-plain model.
+**Checked as the server runs,** where a failure saves nothing:
+- Only the feed changes transactions, and the caller still has the role that they were let in with.
+- Loaded history isn't in the future, and has no outcome from before its purchase.
+- An emergency rule isn't marked as expired early, and rules that stay in the list keep their order.
+- A trial's replay meets no purchase twice. The proof that it counts each once relies on this.
+- The limits on the list, on a card's transactions and on reports.
+
+**Only tested:**
+- What each condition means, and that valid requests are accepted.
+- That what's saved is what was sent, that a batch is recorded oldest first, and that replies show
+  what's saved. A replay's `examples` are among those replies.
+- That an expired rule is marked as such, and that a change of role discards waiting approvals.
+- Who may call each route, and what survives races and crashes.
+
+Random journeys also take the server and a plain model through purchases, batches, corrections,
+trials, each kind of promotion, emergencies and crashes. They compare every decision, fact, figure
+and refusal.
