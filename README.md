@@ -112,8 +112,8 @@ clock. They cover calls that return, and say nothing of rows saved before a rule
 - A live rule leaves the list only when a change that names it is promoted. A promoted change lands
   where it said that it would, and an emergency rule goes to the top.
 - A replay compares the live list with and without the change, and decides from just the purchase
-  and its saved facts. Each figure counts every stored transaction once, or on trial, every live
-  purchase since the trial began, and nothing else. Those are the results that the proposal keeps.
+  and its saved facts. It takes each stored transaction once, or on trial, each live purchase since
+  the trial began, and no others. The figures that the proposal keeps are the totals over those.
 - Over a whole replay, fraud that the rest of the list stops earns no credit, and unknown outcomes
   move no figure about fraud or honest purchases.
 - A proposal takes its steps in order, and keeps its change. It's on trial, or live, only with two
