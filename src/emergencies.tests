@@ -51,6 +51,19 @@ test "the newest emergency rule comes first, until a manager ends it" {
   })
 }
 
+test "an author who is no longer a manager can't withdraw their emergency rule" {
+  with_team(team => {
+    id = declare(team.mia, rule(:decline))
+    author_id = team.ann.get("/proposals/{id}").text_at("proposed.by")
+    _ = scenes.set_role(scenes.admin(), author_id, :analyst)
+
+    refused = team.mia.post("/proposals/{id}/withdraw", "")
+    expect refused.status() == 403 and refused.text_at("error") == "not_manager"
+    expect team.large_purchase("t1") == "decline"
+    expect team.max.post("/proposals/{id}/reject", "").text_at("stage") == "rejected"
+  })
+}
+
 test "if a rule is ratified and withdrawn at once, only one of those happens" {
   with_team(team => {
     id = declare(team.mia, rule(:decline))
