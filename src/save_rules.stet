@@ -197,6 +197,18 @@ spec fn gains_approval(was: Review?, now: Review?) -> Bool {
 
 // ## The list
 
+// Whatever step it takes, nobody but a manager changes how real purchases are decided on their own
+// word. Other rules tie a promotion to its approvals, a retirement to a promotion, and an expiry to
+// its deadline.
+inline fn changes_list_with_authority(before: State, after: State, tx: Tx) -> Bool {
+  after.proposals.all_changes(before.proposals, (_, was, now) => {
+    (was?.is_listed() else false) == (now?.is_listed() else false)
+      or tx.role == Role.manager.number
+      or is_promotion(was, now)
+      or now?.stage is some(:retired | :expired)
+  })
+}
+
 fn keeps_list_whole(before: State, after: State) -> Bool {
   after.proposals.all_changes(before.proposals, (id, _, _) => after.lists_rightly(id))
     and (after.order == before.order

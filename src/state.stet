@@ -320,6 +320,12 @@ pub State is saved_state.Stored {
     )
     proved require kept_in_person
 
+    kept_authority = tx.keeps_rule(
+      "only a manager, a promotion or a deadline changes the list",
+      changes_list_with_authority(before, after, tx),
+    )
+    proved require kept_authority
+
     tx.guard_rule(
       "the list has each live and emergency rule once, and no other",
       keeps_list_whole(before, after),

@@ -161,6 +161,15 @@ test "an emergency rule is ended only by its author or another manager" {
     == "a proposal is made and ended only by those who may"
 }
 
+test "only a manager, a promotion or a deadline changes the list" {
+  var before = State {}, withdrawn = samples.emergency("pat")
+  before.add_proposal("e", withdrawn)
+  withdrawn.withdraw(proposal.Actor { id: "pat", role: :manager, now: samples.start })
+  role = each(Role.unassigned, :feed, :analyst, :admin)
+  expect broken_rule(before, role, state => state.save_proposal("e", withdrawn))
+    == "only a manager, a promotion or a deadline changes the list"
+}
+
 test "a proposal takes its steps in order" {
   var before = with_emergencies(1)
   _ = before.proposals.update("0", proposal => proposal.expire())
