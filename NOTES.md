@@ -29,6 +29,7 @@ SPEC.md is a brief, so these were decided here. The owner may want other answers
 6. A rule that is only proposed or on trial never affects a real purchase.
 7. An emergency rule applies at once, and stops at its deadline unless a second manager ratified it.
 8. A live rule stays in the list, in its place, until a change that names it is promoted.
+9. Nobody but a manager changes the live list on their own word.
 
 ## Other rules
 - A window includes the purchase being decided and declined attempts, but not a purchase that is
@@ -40,7 +41,8 @@ SPEC.md is a brief, so these were decided here. The owner may want other answers
   at the same instant. Across batches, each card's history has to come oldest first.
 - History that is loaded after a live purchase doesn't change that purchase's facts.
 - An emergency rule goes to the top of the list, and stays there if it's ratified. Until then its
-  author can withdraw it, and any other manager can reject it.
+  author can withdraw it while they're a manager, and any other manager can reject it. It doesn't
+  end with its author's role.
 - The peer and the manager may approve in either order. A new replay discards an approval that was
   waiting for its partner, so both always approve the same results.
 - A trial's results come from replaying its live purchases against the list as it is now, so a trial

@@ -123,8 +123,8 @@ clock. They cover calls that return, and say nothing of rows saved before a rule
   hours old, ran against the list that is live now, and saw the last report on each of the stage's
   purchases that the change decides differently.
 - Only a manager declares an emergency rule, and its deadline is 24 hours away and never moves. Only
-  the author withdraws a proposal, only someone else rejects it, and for an emergency rule that has
-  to be a manager.
+  the author withdraws a proposal, and only someone else rejects it.
+- A rule joins or leaves the list only by a manager's own request, a promotion or an expiry.
 
 **Checked as the server runs,** where a failure saves nothing:
 - Only the feed changes transactions, and the caller still has the role that they were let in with.

@@ -222,15 +222,20 @@ pub fn Proposal.retire(edit self, by_proposal: Str) {
 
 pub fn Proposal.withdraw(edit self, actor: Actor) {
   if actor.id != @proposed.by { fail Refusal.not_author }
-  if not @is_open() { fail Refusal.wrong_stage }
-  @stage = :withdrawn
-  @ended = actor.signature()
+  @end(actor, :withdrawn)
 }
 
 pub fn Proposal.reject(edit self, actor: Actor) {
   if actor.id == @proposed.by { fail Refusal.own_proposal }
+  @end(actor, :rejected)
+}
+
+// Ending an emergency rule changes real decisions, so it takes someone who is a manager today.
+inline fn Proposal.end(edit self, actor: Actor, stage: Stage) {
+  require stage is :withdrawn | :rejected
+
   if not @is_open() { fail Refusal.wrong_stage }
   if @stage is :emergency and actor.role is not :manager { fail Refusal.not_manager }
-  @stage = :rejected
+  @stage = stage
   @ended = actor.signature()
 }
