@@ -1,7 +1,8 @@
 import tasks
-import server/scenarios { kill, start, wait }
+import server/scenarios { kill, move_clock, start, wait }
 import ./samples { purchase }
 import ./scenes { buy, hire, report, with_server }
+import ./rule
 
 with scenarios
 
@@ -70,5 +71,24 @@ test "a purchase keeps the facts that its own card had at the time" {
     expect second.int_at("facts.hour.purchases") == 2
     expect second.json_at("facts.has_known_fraud") == "false"
     expect ann.get("/transactions/t3").json_at("facts.has_known_fraud") == "true"
+  })
+}
+
+// The store's time stands still through a small step back, so these requests share one instant, as
+// they often do on a fast disk. It follows a large step.
+test "a live purchase knows of an outcome that was just saved, whatever the clock says" {
+  with_server(() => {
+    (feed, mia) = (hire("feed", :feed), hire("mia", :manager))
+    stolen = rule.Rule { name: "stolen card", when: [:known_fraud_on_card], action: :decline }
+    _ = scenes.declare(mia, stolen)
+    _ = buy(feed, "first", purchase())
+
+    step_back = each(-10s, -2h)
+    for (outcome, action) in [(Outcome.fraud, "decline"), (Outcome.honest, "allow")] {
+      wait(1m)
+      expect report(feed, "first", outcome).status() == 204
+      move_clock(step_back)
+      expect buy(feed, "after-{outcome}", purchase()).text_at("decision.action") == action
+    }
   })
 }
