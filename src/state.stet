@@ -211,6 +211,12 @@ pub fn State.record(edit self, id: Str, transaction: Transaction) {
   spec card = transaction.purchase.card
 
   proved require transaction.facts.follow_from(transaction.at, transaction.purchase, @on_card(card))
+
+  // Whatever the dates say, all that has been reported so far came before a live purchase.
+  proved require if transaction.source is :live(_) {
+    transaction.facts.has_known_fraud == @on_card(card).any(other => other.outcome() is :fraud)
+  }
+
   proved require if transaction.source is :live(decision) {
     decision.follows_from(
       @rules_that_apply(transaction.at),
