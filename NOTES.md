@@ -34,8 +34,9 @@ SPEC.md is a brief, so these were decided here. The owner may want other answers
 ## Other rules
 - A window includes the purchase being decided and declined attempts, but not a purchase that is
   exactly the window's length old. A declined attempt also counts as a visit to its shop.
-- Purchases at the same instant see those that were recorded before them. An outcome that became
-  known at the very instant of a purchase isn't seen by it.
+- Purchases at the same instant see those that were recorded before them. A live purchase sees
+  every outcome that was saved before it. A loaded one sees only those dated before it, and not one
+  that became known at its very instant.
 - A purchase that is sent again with the same id and details gets its first answer.
 - A batch of history is saved whole or not at all. Within a batch, order matters only for purchases
   at the same instant. Across batches, each card's history has to come oldest first.

@@ -105,8 +105,9 @@ clock. They cover calls that return, and say nothing of rows saved before a rule
 
 **Proved,** for every input and through every route:
 - A purchase is saved with the facts that follow from all of its own card's stored transactions, at
-  its own time. They don't depend on a later purchase, or on an outcome that became known later, and
-  are never rewritten. A live purchase, and a report on a stored one, can't be backdated.
+  its own time, and they're never rewritten. A loaded purchase's don't depend on a later purchase, or
+  on an outcome that became known later. A live one knows of every outcome that was saved before it.
+  A live purchase, and a report on a stored one, can't be backdated.
 - A live purchase is saved with the decision of the first rule that matches. The rules are every
   live one, and every emergency one before its deadline, in the list's order, and no others.
 - A live rule leaves the list only when a change that names it is promoted. A promoted change lands

@@ -61,6 +61,18 @@ pub fn known_at(at: Moment, purchase: Purchase, history: [Transaction]) -> Facts
   }
 }
 
+// The same for a purchase that is happening now. It comes after every report in `history`, though
+// their dates may not show it: two changes can share a millisecond, and the clock can be set back.
+pub fn known_now(now: Moment, purchase: Purchase, history: [Transaction]) -> Facts {
+  claim result.describe_spending(now, purchase, history)
+  claim result.has_known_fraud == history.any(other => other.outcome() is :fraud)
+
+  Facts {
+    ..known_at(now, purchase, history),
+    has_known_fraud: history.any(other => other.outcome() is :fraud),
+  }
+}
+
 fn Activity.plus_recent(self, history: [Transaction], at: Moment, window: Window) -> Activity {
   spec others = recent(history, at, window.length)
 
@@ -79,8 +91,21 @@ fn Activity.plus_recent(self, history: [Transaction], at: Moment, window: Window
 
 fn Window.holds(self, time: Moment, end: Moment) -> Bool { time <= end and end - time < @length }
 
-// Whether these are the facts of a purchase at `at`, given its card's other transactions.
+// Whether these are the facts of a past purchase at `at`, given its card's other transactions.
 pub spec fn Facts.follow_from(
+  self,
+  at: Moment,
+  purchase: Purchase,
+  history: [Transaction],
+) -> Bool {
+  opaque
+  @describe_spending(at, purchase, history)
+    and @has_known_fraud
+      == history.any(other => other.at <= at and other.outcome_before(at) is :fraud)
+}
+
+// The same of every fact but `has_known_fraud`, for a past purchase or a live one.
+pub spec fn Facts.describe_spending(
   self,
   at: Moment,
   purchase: Purchase,
@@ -89,8 +114,6 @@ pub spec fn Facts.follow_from(
   opaque
   @is_unfamiliar_shop
       == history.all(other => other.purchase.shop != purchase.shop or at - other.at < 24h)
-    and @has_known_fraud
-      == history.any(other => other.at <= at and other.outcome_before(at) is :fraud)
     and @counts(@ten_minutes, purchase, recent(history, at, 10m))
     and @counts(@hour, purchase, recent(history, at, 1h))
     and @counts(@day, purchase, recent(history, at, 24h))

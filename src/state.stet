@@ -210,11 +210,14 @@ pub spec fn State.on_card(self, card: Str) -> [Transaction] {
 pub fn State.record(edit self, id: Str, transaction: Transaction) {
   spec card = transaction.purchase.card
 
-  proved require transaction.facts.follow_from(transaction.at, transaction.purchase, @on_card(card))
+  proved require if transaction.source is :loaded {
+    transaction.facts.follow_from(transaction.at, transaction.purchase, @on_card(card))
+  }
 
   // Whatever the dates say, all that has been reported so far came before a live purchase.
   proved require if transaction.source is :live(_) {
-    transaction.facts.has_known_fraud == @on_card(card).any(other => other.outcome() is :fraud)
+    transaction.facts.describe_spending(transaction.at, transaction.purchase, @on_card(card))
+      and transaction.facts.has_known_fraud == @on_card(card).any(other => other.outcome() is :fraud)
   }
 
   proved require if transaction.source is :live(decision) {

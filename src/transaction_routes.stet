@@ -30,7 +30,7 @@ fn submit(feed: Feed, request: Request, new: NewTransaction) -> Response {
     }
 
     state.check_id_is_free(new.id)
-    known = facts.known_at(tx.now, new.purchase, state.card_history(new.purchase.card))
+    known = facts.known_now(tx.now, new.purchase, state.card_history(new.purchase.card))
     decision = rule_list.decide(state.live_rules(tx.now), new.purchase, known)
     arrived = state.new_event()
     state.record(new.id, Transaction {
