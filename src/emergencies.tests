@@ -79,3 +79,20 @@ test "if a rule is ratified and withdrawn at once, only one of those happens" {
       | (409, 200, "allow")
   })
 }
+
+test "an emergency rule starts even if the list is full of live rules" {
+  set_time_limit(120s)
+  with_team(team => {
+    for _ in 0..200 {
+      lasting = declare(team.mia, rule(:review))
+      expect team.max.post("/proposals/{lasting}/ratify", "").status() == 200
+    }
+
+    id = declare(team.mia, rule(:decline))
+    expect team.large_purchase("t1") == "decline"
+
+    // It can't take a lasting place until one is free, but it stays in force meanwhile.
+    expect team.max.post("/proposals/{id}/ratify", "").status() == 409
+    expect team.large_purchase("t2") == "decline"
+  })
+}
