@@ -217,7 +217,8 @@ pub fn State.record(edit self, id: Str, transaction: Transaction) {
   // Whatever the dates say, all that has been reported so far came before a live purchase.
   proved require if transaction.source is :live(_) {
     transaction.facts.describe_spending(transaction.at, transaction.purchase, @on_card(card))
-      and transaction.facts.has_known_fraud == @on_card(card).any(other => other.outcome() is :fraud)
+      and transaction.facts.has_known_fraud
+        == @on_card(card).any(other => other.outcome() is :fraud)
   }
 
   proved require if transaction.source is :live(decision) {

@@ -253,6 +253,18 @@ fn with_emergencies(count: Int) -> State {
   state
 }
 
+// The first `live` of its emergency rules have been ratified.
+fn with_rules(live: Int, waiting: Int) -> State {
+  var state = with_emergencies(live + waiting)
+  for id in 0..live {
+    _ = state.proposals.update("{id}", proposal => {
+      proposal.ratify(samples.actor(:manager)) catch _ { panic("it's in time") }
+    })
+  }
+
+  state
+}
+
 test "the list has each live and emergency rule once, and no other" {
   rule = "the list has each live and emergency rule once, and no other"
   var before = with_emergencies(2)
@@ -277,6 +289,13 @@ test "the list has at most 200 rules" {
     state => state.add_proposal("e", samples.emergency()),
   )
   expect (broken is none) == (count == 199)
+}
+
+// So if one is ever refused, a manager can make room for it at once, by ending another.
+test "no save rule refuses an emergency rule while fewer than 20 others wait" {
+  before = with_rules(live: each(0, 180, 181, 199, 200), waiting: each(0..20))
+  expect broken_rule(before, :manager, state => state.add_proposal("e", samples.emergency()))
+    is none
 }
 
 test "an emergency rule stops at its deadline, even before it's marked as expired" {
