@@ -44,6 +44,7 @@ SPEC.md is a brief, so these were decided here. The owner may want other answers
 - An emergency rule goes to the top of the list, and stays there if it's ratified. Until then its
   author can withdraw it while they're a manager, and any other manager can reject it. It doesn't
   end with its author's role.
+- With 200 live rules, an emergency rule still starts, but can't be ratified until one is removed.
 - The peer and the manager may approve in either order. A new replay discards an approval that was
   waiting for its partner, so both always approve the same results.
 - A trial's results come from replaying its live purchases against the list as it is now, so a trial

@@ -96,8 +96,9 @@ opposites `fraud_let_through`, `honest_unblocked` and `reviews_saved`. It also c
 `honest` and `unknown` purchases that it covered, and as `unknown_changed` the unknown ones that the
 change decides differently. `examples` has up to 20 changed decisions.
 
-The list holds 200 rules, a rule 10 conditions, and a condition 100 values. A card may have 10,000
-transactions, and a transaction 100 reports. A replay has two minutes.
+The list holds 200 live rules, and 220 with the emergency rules that are waiting to be ratified. A
+rule holds 10 conditions, and a condition 100 values. A card may have 10,000 transactions, and a
+transaction 100 reports. A replay has two minutes.
 
 ## What's proved, and what's tested
 The proofs take the store's and the HTTP library's word for what they do, and believe the machine's

@@ -279,9 +279,12 @@ fn guard_limits(before: State, after: State, edit tx: Tx) {
     few_reports,
     message: "That outcome has been changed too many times.",
   )
+
+  // Taking out a live rule needs a trial, so live rules may not use up the room for emergencies.
+  waiting = after.proposals.count_by(it => it.stage, Stage.emergency.name)
   tx.guard_rule(
-    "the list has at most 200 rules",
-    after.order.size <= 200,
+    "the list has at most 200 live rules, and 220 in all",
+    after.order.size - waiting <= 200 and after.order.size <= 220,
     message: "The rule list is full.",
   )
 }

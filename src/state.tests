@@ -281,14 +281,23 @@ test "rules that stay in the list keep their order" {
     == "rules that stay in the list keep their order"
 }
 
-test "the list has at most 200 rules" {
-  count = each(199, 200)
+test "the list has at most 200 live rules" {
+  live = each(199, 200)
+  var ratified = samples.emergency("zoe")
+  ratified.ratify(samples.actor(:manager))
+  broken =
+    broken_rule(with_rules(live, 1), :manager, state => state.save_proposal("{live}", ratified))
+  expect (broken is none) == (live == 199)
+}
+
+test "the list has at most 220 rules in all" {
+  (live, count) = (each(0, 200), each(219, 220))
   broken = broken_rule(
-    with_emergencies(count),
+    with_rules(live, count - live),
     :manager,
     state => state.add_proposal("e", samples.emergency()),
   )
-  expect (broken is none) == (count == 199)
+  expect (broken is none) == (count == 219)
 }
 
 // So if one is ever refused, a manager can make room for it at once, by ending another.

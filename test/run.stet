@@ -116,7 +116,7 @@ fn main() {
   (feed, mia) = (hire("feed", "feed"), hire("mia", "manager"))
   (ann, pat) = (hire("ann", "analyst"), hire("pat", "analyst"))
   load_frauds(feed, 9997)
-  declare_largest_rules(mia, 199)
+  declare_largest_rules(mia, 219)
 
   burst = Rule {
     name: "burst",
