@@ -109,8 +109,10 @@ fn Sale.decided_by(self, rules: [Entry]) -> Decision {
 
 pub fn Model.buy(edit self, id: Str, at: Moment, purchase: Purchase) -> Decision {
   var sale = Sale { id, at, purchase, facts: @facts(at, purchase), is_live: true }
-  sale.facts.has_known_fraud =
-    @sales.filter(other => other.outcome() is :fraud).map(other => other.purchase.card).has(purchase.card)
+  sale.facts.has_known_fraud = @sales
+    .filter(other => other.outcome() is :fraud)
+    .map(other => other.purchase.card)
+    .has(purchase.card)
   @sales.push(sale)
   sale.decided_by(@rules)
 }
