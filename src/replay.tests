@@ -59,3 +59,14 @@ test "a change can't be proposed or replayed once the rule that it names has gon
     expect team.ann.post("/proposals", again).text_at("error") == "no_such_rule"
   })
 }
+
+// A replay runs on a snapshot and is saved afterward, so two of them can finish in either order.
+test "a replay that is overtaken doesn't replace the newer results, or their approval" {
+  var proposed = each(samples.proposal(), samples.on_trial(adding(:decline)))
+  older = samples.replay(proposed)
+  proposed.record_replay("newer", Replay { ..older, next_event: 1 })
+  proposed.approve(samples.actor(:analyst), "newer", samples.present)
+
+  expect proposed.record_replay("older", older) fails Refusal.not_latest_replay
+  expect proposed.review_to_approve()?.replay_id == "newer" and proposed.waiting_approver() == "pat"
+}
