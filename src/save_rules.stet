@@ -117,6 +117,17 @@ inline fn keeps_trial_starts(before: State, after: State) -> Bool {
   })
 }
 
+inline fn keeps_newer_results(before: State, after: State) -> Bool {
+  after.proposals.all_changes(before.proposals, (_, was, now) => {
+    has_seen_as_much(now?.backtest, was?.backtest) and has_seen_as_much(now?.trial, was?.trial)
+  })
+}
+
+fn has_seen_as_much(now: Review?, was: Review?) -> Bool {
+  earlier = was else return true
+  now is some(later) and later.replay.next_event >= earlier.replay.next_event
+}
+
 // A live rule can only go on to be retired, so this is its one way out of the list.
 inline fn retires_rightly(before: State, after: State) -> Bool {
   after.proposals.all_changes(before.proposals, (id, was, now) => {

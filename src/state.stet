@@ -318,6 +318,10 @@ pub State is saved_state.Stored {
     )
     proved require kept_start
 
+    kept_results =
+      tx.keeps_rule("results never give way to older ones", keeps_newer_results(before, after))
+    proved require kept_results
+
     kept_live = tx.keeps_rule(
       "a promotion retires the rule that it names, and nothing else does",
       retires_rightly(before, after),

@@ -198,6 +198,20 @@ test "a trial can't take in purchases from before it began" {
     }
 }
 
+test "results never give way to older ones" {
+  unreplayed = each(samples.proposal(), samples.on_trial(samples.adding(:decline)))
+  var before = State {}, first = copy unreplayed, second = copy unreplayed
+  first.record_replay("first", replay.Replay { ..samples.replay(first), next_event: 1 })
+  before.add_proposal("p", first)
+
+  rule = "results never give way to older ones"
+  next_event = each(0, 1, 2)
+  second.record_replay("second", replay.Replay { ..samples.replay(second), next_event })
+  expect broken_rule(before, :analyst, state => state.save_proposal("p", second))
+    == if next_event == 0 { some(rule) } else { none }
+  expect broken_rule(before, :analyst, state => state.save_proposal("p", unreplayed)) == rule
+}
+
 test "an emergency rule's deadline is a day away" {
   expect broken_rule(
     State {},
