@@ -47,6 +47,7 @@ SPEC.md is a brief, so these were decided here. The owner may want other answers
 - With 200 live rules, an emergency rule still starts, but can't be ratified until one is removed.
 - The peer and the manager may approve in either order. A new replay discards an approval that was
   waiting for its partner, so both always approve the same results.
+- Of two replays that overlap, the slower is refused if the other saw more purchases or outcomes.
 - A trial's results come from replaying its live purchases against the list as it is now, so a trial
   needn't start again when the list changes. History that is loaded meanwhile is no part of it.
 - A proposal can't be edited. If the rule that it names leaves the list, it has to be proposed anew.

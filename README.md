@@ -123,7 +123,8 @@ clock. They cover calls that return, and say nothing of rows saved before a rule
   The exception is an emergency rule that a second manager ratified before its deadline.
 - An approval is saved only for the proposal's latest replay at that stage. That replay is under 24
   hours old, ran against the list that is live now, and saw the last report on each of the stage's
-  purchases that the change decides differently.
+  purchases that the change decides differently. It's never replaced by one that saw fewer purchases
+  or reports.
 - Only a manager declares an emergency rule, and its deadline is 24 hours away and never moves. Only
   the author withdraws a proposal, and only someone else rejects it.
 - A rule joins or leaves the list only by a manager's own request, a promotion or an expiry.

@@ -145,15 +145,22 @@ pub fn Proposal.expire(edit self) {
 
 pub fn Proposal.is_open(self) -> Bool { @stage is :proposed | :trial | :emergency }
 
-// This is refused if the trial began while the replay was running.
+// This is refused if, while the replay was running, the trial began or a newer replay was saved.
 pub fn Proposal.record_replay(edit self, replay_id: Str, take replay: Replay) {
-  claim succeeds == ((old self).is_open() and replay.trial_start == old @trial_start)
+  spec previous = if old @stage is :trial { old @trial } else { old @backtest }
+
+  claim succeeds == ((old self).is_open() and replay.trial_start == old @trial_start
+    and (if previous is some(review) { review.replay.next_event <= replay.next_event }))
   claim if succeeds {
     (if @stage is :trial { @trial } else { @backtest }) == Review { replay_id, replay: old replay }
   }
 
   if not @is_open() or replay.trial_start != @trial_start { fail Refusal.wrong_stage }
   edit latest = if @stage is :trial { @trial } else { @backtest }
+  if latest is some(review) and review.replay.next_event > replay.next_event {
+    fail Refusal.not_latest_replay
+  }
+
   latest = Review { replay_id, replay }
 }
 
