@@ -1,4 +1,5 @@
-import server/scenarios
+import json
+import server/scenarios { move_clock }
 import ./samples { adding }
 import ./scenes { hire, with_server }
 
@@ -28,5 +29,20 @@ test "proposals are listed newest first, by stage and in pages" {
     expect first.text_at("items.0.id") == ids[2]
     rest = ann.get("/proposals?stage=proposed&cursor={first.text_at("next")}")
     expect rest.int_at("items.size") == 1 and rest.text_at("items.0.id") == ids[0]
+  })
+}
+
+test "one reviewer can make 1,000 proposals in a day, but can't go on until memory is full" {
+  set_time_limit(120s)
+  with_server(() => {
+    (mia, ann) = (hire("mia", :manager), hire("ann", :analyst))
+    body = json.object().put("change", adding(:decline)).put("reason", "a test").finish()
+    for _ in 0..1000 { expect mia.post("/proposals", body).status() == 201 }
+    expect mia.post("/proposals", body).status() == 409
+
+    _ = scenes.declare(mia, samples.rule(:decline))
+    expect ann.post("/proposals", body).status() == 201
+    move_clock(24h)
+    expect mia.post("/proposals", body).status() == 201
   })
 }
