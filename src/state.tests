@@ -314,6 +314,19 @@ test "the list has at most 220 rules in all" {
   expect (broken is none) == (count == 219)
 }
 
+// A withdrawn proposal takes as much room as an open one.
+test "whatever route adds them, a person makes at most 1,000 ordinary proposals in a day" {
+  (count, age, is_withdrawn) = (each(999, 1000), each(0s, 24h - 1ms, 24h), each(false, true))
+  pat = samples.actor(:analyst)
+  var before = State {}, earlier = Proposal(pat, samples.adding(:decline), "a test")
+  if is_withdrawn { earlier.withdraw(pat) }
+  for id in 0..count { before.add_proposal("{id}", earlier) }
+
+  another = Proposal(Actor { ..pat, now: pat.now + age }, samples.adding(:decline), "a test")
+  broken = broken_rule(before, :analyst, state => state.add_proposal("p", another), age)
+  expect (broken is none) == (count < 1000 or age == 24h)
+}
+
 // So if one is ever refused, a manager can make room for it at once, by ending another.
 test "no save rule refuses an emergency rule while fewer than 20 others wait" {
   before = with_rules(live: each(0, 180, 181, 199, 200), waiting: each(0..20))
