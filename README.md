@@ -98,7 +98,8 @@ change decides differently. `examples` has up to 20 changed decisions.
 
 The list holds 200 live rules, and 220 with the emergency rules that are waiting to be ratified. A
 rule holds 10 conditions, and a condition 100 values. A card may have 10,000 transactions, and a
-transaction 100 reports. A replay has two minutes.
+transaction 100 reports. A person may make 1,000 proposals in 24 hours, not counting emergency
+rules. A replay has two minutes.
 
 ## What's proved, and what's tested
 The proofs take the store's and the HTTP library's word for what they do, and believe the machine's
@@ -134,7 +135,7 @@ clock. They cover calls that return, and say nothing of rows saved before a rule
 - Loaded history isn't in the future, and has no outcome from before its purchase.
 - An emergency rule isn't marked as expired early, and rules that stay in the list keep their order.
 - A trial's replay meets no purchase twice. The proof that it counts each once relies on this.
-- The limits on the list, on a card's transactions and on reports.
+- The limits on the list, on a card's transactions, on reports and on a person's proposals.
 
 **Only tested:**
 - What each condition means, and that valid requests are accepted.

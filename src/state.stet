@@ -29,6 +29,7 @@ pub data ProposalIndexes {
   stage: store.Index<Text>,
   deadline: store.Due,
   waiting_approver: store.Index<Text>,
+  author_and_time: store.Index<(Text, Moment)>,  // leaves out emergency rules
 }
 
 pub ProposalIndexes is store.Indexes<Text, Proposal> {
@@ -36,6 +37,9 @@ pub ProposalIndexes is store.Indexes<Text, Proposal> {
     @stage.add(proposal.stage.name)
     @deadline.add(proposal.deadline())
     if proposal.waiting_approver() is some(member_id) { @waiting_approver.add(member_id) }
+    if proposal.emergency is none {
+      @author_and_time.add((proposal.proposed.by, proposal.proposed.at))
+    }
   }
 }
 
