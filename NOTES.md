@@ -10,14 +10,34 @@ SPEC.md is a brief, so these were decided here. The owner may want other answers
   the list that is live now, and no outcome has come in since for a purchase that the change decides
   differently. For promotion they cover only purchases made during the trial.
 - **How good must results be?** That is left to the approvers. The service asks only that the replay
-  covers at least one known outcome. A trial has no minimum length.
+  covered one known outcome, which may be for a purchase that the change doesn't touch, and may have
+  been taken back since. So a rule can go live though none of the purchases that it would block has
+  a known outcome. A trial has no minimum length. The service could insist on either.
+- **Does an unratified emergency rule count as already running?** Yes. So a proposal that it covers
+  shows no honest purchases blocked, can be promoted on that, and goes on blocking them once the
+  emergency rule has gone. Replays could leave such rules out, or show both sets of figures.
 - **Who is a peer?** An analyst other than the author. A manager can't stand in for one.
 - **How long does an emergency rule last?** 24 hours. Nothing stops a manager from declaring the
-  same rule again, and it may have any action, including `allow`.
+  same rule again, even just after it was rejected, and it may have any action, including `allow`.
+  So one manager can keep any rule in force for good. A small edit would get around a ban on repeats,
+  but a manager could be made to wait after a rule of theirs has expired or been rejected.
+- **What happens to a card's 10,001st transaction?** It gets 409 and no decision, and so does every
+  later one, even under an emergency rule. Declined attempts count, so an attack can bring that
+  about, and the feed has to choose what to do. Lifting the limit means keeping a summary of each
+  card, since each purchase now reads all of its card's history.
+- **How long is data kept?** For good, in memory. Once that's three quarters full, purchases and
+  emergency rules get 507. A reviewer's proposals can add about 120 MB a day. Nothing limits the
+  feed or a manager's emergency rules, and anyone may add 600 accounts an hour from one address.
+- **How long may a live purchase wait?** There's no target. It waits for other writes, which took
+  0.7 s for a batch whose cards had 2 million transactions, and 1.2 s for an approval, even a refused
+  one, with 200 of the largest rules and 10,000 new outcomes.
 - **Is the admin trusted?** Yes. They can't approve anything, but they hand out the roles, and the
-  service can't tell if two accounts belong to one person.
+  service can't tell if two accounts belong to one person, or that two names look alike. No password
+  can be changed, and no admin removed: a new `ADMIN_PASSWORD` is ignored, and a new `ADMIN_NAME`
+  adds a second admin. So a leaked admin password can't be shut out.
 - **Is the machine's clock trusted?** Yes. If it's set back, results stay fresh, and an emergency
-  rule that hasn't yet expired stays in force, for that much longer.
+  rule that hasn't yet expired stays in force, for that much longer. If it's set back by over a
+  minute, a card's windows also miss its earlier purchases until the clock catches up with them.
 
 ## What must always hold
 1. A replayed decision never uses anything that happened, or became known, after the purchase.

@@ -103,7 +103,8 @@ rules. A replay has two minutes.
 
 ## What's proved, and what's tested
 The proofs take the store's and the HTTP library's word for what they do, and believe the machine's
-clock. They cover calls that return, and say nothing of rows saved before a rule was written.
+clock. They cover calls that return, and say nothing of rows saved before a rule was written. Those
+about a purchase's facts and decision rely on `State.record` being the only code that adds one.
 
 **Proved,** for every input and through every route:
 - A purchase is saved with the facts that follow from all of its own card's stored transactions, at
@@ -138,7 +139,8 @@ clock. They cover calls that return, and say nothing of rows saved before a rule
 - The limits on the list, on a card's transactions, on reports and on a person's proposals.
 
 **Only tested:**
-- What each condition means, and that valid requests are accepted.
+- What each condition means, that a rule needs all of its conditions, and that valid requests are
+  accepted.
 - That what's saved is what was sent, that a batch is recorded oldest first, and that replies show
   what's saved. A replay's `examples` are among those replies.
 - That an expired rule is marked as such, and that a change of role discards waiting approvals.
