@@ -149,8 +149,10 @@ pub fn Proposal.is_open(self) -> Bool { @stage is :proposed | :trial | :emergenc
 pub fn Proposal.record_replay(edit self, replay_id: Str, take replay: Replay) {
   spec previous = if old @stage is :trial { old @trial } else { old @backtest }
 
-  claim succeeds == ((old self).is_open() and replay.trial_start == old @trial_start
-    and (if previous is some(review) { review.replay.next_event <= replay.next_event }))
+  claim succeeds
+    == ((old self).is_open()
+      and replay.trial_start == old @trial_start
+      and (if previous is some(review) { review.replay.next_event <= replay.next_event }))
   claim if succeeds {
     (if @stage is :trial { @trial } else { @backtest }) == Review { replay_id, replay: old replay }
   }
