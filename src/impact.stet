@@ -52,6 +52,10 @@ pub data Impact is Json {
 
   // The purchases that are decided differently, but can't be judged yet.
   unknown_changed: Int = 0,
+
+  // The purchases, whatever their outcome, that are decided the same only because of emergency
+  // rules that nobody has ratified.
+  hidden_by_emergency: Int = 0,
 }
 
 // Counts one purchase, and returns what each list did with it. A decline or a review stops fraud,

@@ -9,7 +9,7 @@ import ./impact { Impact }
 import ./model { Model, Person, Request }
 import ./purchase { Purchase }
 import ./rule { Action, Condition, Rule, Threshold }
-import ./rule_list { Addition, Change, Decision, Entry }
+import ./rule_list { Addition, Change, Decision, Entry, Removal, Replacement }
 import ./samples
 import ./scenes { Team, with_team }
 import ./transaction { Outcome, Report }
@@ -289,5 +289,62 @@ test "a replay of one batch agrees with the plain model" (
     }
 
     journey.replay(journey.propose(:ann, :add(change)))
+  })
+}
+
+// ## One trial
+// Each rule here matches a range of amounts, so a change and an emergency rule often overlap.
+
+table Amount | cents: Int {
+  small      | 1000
+  medium     | 2000
+  large      | 3000
+}
+
+data Limit { from: Amount, action: Action }
+data Listed { limit: Limit, is_ratified: Bool }
+type Listing = List<Listed> where 1 <= it.size <= 4
+
+fn Limit.to_rule(self) -> Rule { samples.rule(@action, from_cents: @from.cents) }
+
+type Place = at_end | before | instead | removing
+
+test "a trial among emergency rules agrees with the plain model" (
+  listing: Listing,
+  proposed: Limit,
+  place: Place,
+  named: u8,
+  small_outcome: Outcome,
+  large_outcome: Outcome,
+) {
+  set_time_limit(120s)
+  with_team(team => {
+    var journey = Journey { team }
+    ids = listing.map(listed => journey.declare(:mia, listed.limit.to_rule()))
+    for i, listed in listing {
+      if listed.is_ratified { journey.ratify(ids[i], :max) }
+    }
+
+    (rule, rule_id) = (proposed.to_rule(), ids[Int(named) % ids.size])
+    id = journey.propose(:ann, match place {
+      :at_end => :add(Addition { rule })
+      :before => :add(Addition { rule, before: rule_id })
+      :instead => :replace(Replacement { rule_id, rule })
+      :removing => :remove(Removal { rule_id })
+    })
+
+    // Once for the backtest, and once for the trial.
+    for _ in 0..2 {
+      for i, outcome in [small_outcome, :honest, large_outcome] {
+        journey.buy(samples.purchase(cents: Amount.all[i].cents))
+        journey.report("t{journey.model.sales.size - 1}", outcome)
+      }
+
+      for replayed in ids + [id] { journey.replay(replayed) }
+      for approver in [Person.pat, :max] { journey.approve(id, approver) }
+    }
+
+    journey.compare_rules()
+    journey.compare_stages()
   })
 }

@@ -34,6 +34,7 @@ pub data Results {
   at: Moment,
   rules: List<Entry>,
   sales: List<Sale>,
+  hides_changes: Bool,
   approvers: List<Person> = [],
 }
 
@@ -220,7 +221,16 @@ fn Model.lists(self, request: Request) -> (List<Entry>, List<Entry>)? {
 
 pub fn Model.impact(self, id: Str) -> Impact {
   (without_change, with_change) = @lists(@request(id)) else panic("it can be replayed")
-  impact_on(@evidence(@request(id)), without_change, with_change)
+  sales = @evidence(@request(id))
+  waiting = @requests.filter(it => it.stage is :emergency and it.id != id).map(it => it.id)
+  lasting_without = without_change.filter(entry => not waiting.has(entry.id))
+  lasting_with = with_change.filter(entry => not waiting.has(entry.id))
+  hidden_by_emergency = sales.count(sale => {
+    sale.decided_by(without_change).action == sale.decided_by(with_change).action
+      and sale.decided_by(lasting_without).action != sale.decided_by(lasting_with).action
+  })
+
+  Impact { ..impact_on(sales, without_change, with_change), hidden_by_emergency }
 }
 
 // ## A proposal's life
@@ -285,7 +295,8 @@ pub fn Model.replay_refusals(self, id: Str) -> List<Text> {
 }
 
 pub fn Model.record_replay(edit self, id: Str, replay_id: Str, at: Moment) {
-  results = Results { id: replay_id, at, rules: @rules, sales: @evidence(@request(id)) }
+  (sales, hides_changes) = (@evidence(@request(id)), @impact(id).hidden_by_emergency > 0)
+  results = Results { id: replay_id, at, rules: @rules, sales, hides_changes }
   @request(id).results = results
 }
 
@@ -299,13 +310,16 @@ fn Model.approval_refusals(self, request: Request, person: Person, now: Moment) 
       and sale.decided_by(without_change).action != sale.decided_by(with_change).action
   })
 
-  codes([
+  refusals = codes([
     ("results_too_old", now >= results.at + 24h),
     ("rules_changed", results.rules != @rules),
     ("outcomes_changed", has_news),
     ("no_known_outcomes", results.sales.all(sale => sale.outcome() is :unknown)),
     ("already_approved", results.approvers.any(other => other.is_manager == person.is_manager)),
   ])
+
+  if not refusals.is_empty() { return refusals }
+  codes([("hidden_by_emergency", request.stage is :trial and results.hides_changes)])
 }
 
 // The approval is for the request's latest replay.

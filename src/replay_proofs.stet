@@ -55,6 +55,40 @@ pub proof fn unknown_never_counts(
   }
 }
 
+// If the count is 0, then each decision that the change will alter once the unratified emergency
+// rules have gone is one that these results already show as changed.
+pub proof fn nothing_is_hidden_uncounted(
+  state: State,
+  id: Str,
+  proposal: Proposal,
+  now: Moment,
+  replay: Replay,
+) {
+  require run(state, id, proposal, now) returns found and found == replay
+  require replay.impact.hidden_by_emergency <= 0
+
+  spec comparison = comparison_for(state, id, proposal, now)
+  spec lasting_without = lasting(comparison.without_change, state, id)
+  spec lasting_with = lasting(comparison.with_change, state, id)
+  claim every row in evidence(state, proposal.trial_start).entry_list() {
+    if disagree(lasting_without, lasting_with, row.value) {
+      disagree(comparison.without_change, comparison.with_change, row.value)
+    }
+  }
+}
+
+// The list without its unratified emergency rules, other than the proposal `id`.
+spec fn lasting(list: [Entry], state: State, id: Str) -> [Entry] {
+  list.filter(
+    entry => entry.id == id or state.proposals.row(entry.id)?.stage is not some(:emergency)
+  )
+}
+
+spec fn disagree(one: [Entry], other: [Entry], transaction: Transaction) -> Bool {
+  decide(one, transaction.purchase, transaction.facts).action
+    != decide(other, transaction.purchase, transaction.facts).action
+}
+
 proof fn total_without(
   rows: SpecMap<Text, Transaction>,
   figure: Figure,

@@ -144,6 +144,13 @@ inline fn retires_rightly(before: State, after: State) -> Bool {
   })
 }
 
+inline fn promotes_nothing_hidden(before: State, after: State) -> Bool {
+  after.proposals.all_changes(before.proposals, (_, was, now) => {
+    not is_promotion(was, now)
+      or (was?.trial is some(review) and review.replay.impact.hidden_by_emergency <= 0)
+  })
+}
+
 fn enters(stage: Stage, was: Proposal?, now: Proposal?) -> Bool {
   was?.stage != stage and now?.stage == stage
 }

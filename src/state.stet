@@ -332,6 +332,12 @@ pub State is saved_state.Stored {
     )
     proved require kept_live
 
+    kept_in_view = tx.keeps_rule(
+      "nothing is promoted on results that an emergency rule hid changes from",
+      promotes_nothing_hidden(before, after),
+    )
+    proved require kept_in_view
+
     kept_in_person = tx.keeps_rule(
       "an approval is given in person, and in the right role",
       is_signed_in_person(before, after, tx),

@@ -261,6 +261,23 @@ test "a promotion retires the rule that it names, and nothing else does" {
     }
 }
 
+test "nothing is promoted on results that an emergency rule hid changes from" {
+  rule = "nothing is promoted on results that an emergency rule hid changes from"
+  var before = State {}, on_trial = samples.on_trial(samples.adding(:decline))
+  var promoted = copy on_trial, results = samples.replay(on_trial)
+  promoted.record_replay("r", results)
+  for role in [Role.analyst, :manager] {
+    promoted.approve(samples.actor(role), "r", samples.present)
+  }
+
+  hidden = each(0, 1)
+  results.impact.hidden_by_emergency = hidden
+  on_trial.record_replay("r", results)
+  before.add_proposal("p", on_trial)
+  broken = broken_rule(before, :manager, state => state.save_proposal("p", promoted))
+  expect (broken == rule) == (hidden > 0)
+}
+
 fn with_emergencies(count: Int) -> State {
   var state = State {}
   for id in 0..count { state.add_proposal("{id}", samples.emergency("zoe")) }
