@@ -13,9 +13,10 @@ SPEC.md is a brief, so these were decided here. The owner may want other answers
   covered one known outcome, which may be for a purchase that the change doesn't touch, and may have
   been taken back since. So a rule can go live though none of the purchases that it would block has
   a known outcome. A trial has no minimum length. The service could insist on either.
-- **Does an unratified emergency rule count as already running?** Yes. So a proposal that it covers
-  shows no honest purchases blocked, can be promoted on that, and goes on blocking them once the
-  emergency rule has gone. Replays could leave such rules out, or show both sets of figures.
+- **What if only some of the waiting emergency rules last?** `hidden_by_emergency` leaves them all
+  out at once, so it misses a decision that changes only if one is ratified and another goes. Say
+  that one allows Brazil, one below it declines Brazil, and a change allows Brazil between the two.
+  The count is 0, yet the change matters once the first has gone and the second is ratified.
 - **Who is a peer?** An analyst other than the author. A manager can't stand in for one.
 - **How long does an emergency rule last?** 24 hours. Nothing stops a manager from declaring the
   same rule again, even just after it was rejected, and it may have any action, including `allow`.
@@ -50,6 +51,8 @@ SPEC.md is a brief, so these were decided here. The owner may want other answers
 7. An emergency rule applies at once, and stops at its deadline unless a second manager ratified it.
 8. A live rule stays in the list, in its place, until a change that names it is promoted.
 9. Nobody but a manager changes the live list on their own word.
+10. No change is promoted on results in which an unratified emergency rule hid a decision that it
+    changes.
 
 ## Other rules
 - A window includes the purchase being decided and declined attempts, but not a purchase that is
@@ -70,6 +73,8 @@ SPEC.md is a brief, so these were decided here. The owner may want other answers
 - Of two replays that overlap, the slower is refused if the other saw more purchases or outcomes.
 - A trial's results come from replaying its live purchases against the list as it is now, so a trial
   needn't start again when the list changes. History that is loaded meanwhile is no part of it.
+- `hidden_by_emergency` refuses an approval only if there's no other reason to distrust the replay.
+  Results that were saved before there was such a count show 0, and can be approved while fresh.
 - A proposal can't be edited. If the rule that it names leaves the list, it has to be proposed anew.
 - Results also go stale once more than 10,000 transactions of any kind have had an outcome reported.
 - When someone's role changes, their approvals that are still waiting for a partner are discarded,

@@ -96,6 +96,13 @@ opposites `fraud_let_through`, `honest_unblocked` and `reviews_saved`. It also c
 `honest` and `unknown` purchases that it covered, and as `unknown_changed` the unknown ones that the
 change decides differently. `examples` has up to 20 changed decisions.
 
+Those figures take emergency rules as part of the list, though one may be gone tomorrow. So
+`hidden_by_emergency` counts the purchases, whatever their outcome, that get the same action with and
+without the change, but wouldn't if the unratified emergency rules were left out of both lists. An
+emergency rule's own replay leaves out only the others. If a trial's count is above 0, approving it
+gets 409 `hidden_by_emergency`: replay again once the emergency rule has been ratified or has gone.
+The count never holds up starting a trial or ratifying.
+
 The list holds 200 live rules, and 220 with the emergency rules that are waiting to be ratified. A
 rule holds 10 conditions, and a condition 100 values. A card may have 10,000 transactions, and a
 transaction 100 reports. A person may make 1,000 proposals in 24 hours, not counting emergency
@@ -120,6 +127,8 @@ about a purchase's facts and decision rely on `State.record` being the only code
   the trial began, and no others. The figures that the proposal keeps are the totals over those.
 - Over a whole replay, fraud that the rest of the list stops earns no credit, and unknown outcomes
   move no figure about fraud or honest purchases.
+- A replay counts every decision that the unratified emergency rules, taken together, hid from it,
+  and no change is promoted unless its trial's count is 0.
 - A proposal takes its steps in order, and keeps its change. It's on trial, or live, only with two
   approvals for each step, given in person by an analyst and a manager, neither of them its author.
   The exception is an emergency rule that a second manager ratified before its deadline.

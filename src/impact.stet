@@ -7,7 +7,11 @@ import ./rule_list { decide, Entry }
 import ./transaction { Transaction }
 
 // The two lists that a replay compares.
-pub data Comparison { without_change: List<Entry>, with_change: List<Entry> }
+pub data Comparison {
+  without_change: List<Entry>,
+  with_change: List<Entry>,
+  unratified: Set<Text> = Set(),  // the ids of their emergency rules, other than the change itself
+}
 
 // What each of them does with one purchase.
 pub data Actions is Json { without_change: Action, with_change: Action }
@@ -20,6 +24,28 @@ pub fn Comparison.actions(self, transaction: Transaction) -> Actions {
 }
 
 pub fn Actions.differ(self) -> Bool { @without_change != @with_change }
+
+// What one of the lists does with a purchase, and what it would do without the unratified rules.
+fn Comparison.actions_of(self, list: [Entry], transaction: Transaction) -> (Action, Action) {
+  claim result.0 == decide(list, transaction.purchase, transaction.facts).action
+  claim result.1 == decide(@lasting(list), transaction.purchase, transaction.facts).action
+
+  (purchase, facts) = (transaction.purchase, transaction.facts)
+  decision = decide(list, purchase, facts)
+
+  // Only a purchase that one of those rules decided has to go through the list again.
+  if not (decision.rule_id is some(id) and @unratified.has(id)) {
+    return (decision.action, decision.action)
+  }
+
+  next =
+    list.first_where(entry => entry.rule.matches(purchase, facts) and not @unratified.has(entry.id))
+  (decision.action, next?.rule.action else :allow)
+}
+
+pub spec fn Comparison.lasting(self, list: [Entry]) -> [Entry] {
+  list.filter(entry => not @unratified.has(entry.id))
+}
 
 // Hindsight never changes a replayed decision.
 pub proof fn outcome_is_unseen(comparison: Comparison, one: Transaction, other: Transaction) {
@@ -67,6 +93,7 @@ pub fn Impact.add(edit self, comparison: Comparison, transaction: Transaction) -
   spec is_honest = transaction.outcome() is :honest
   spec cents = transaction.purchase.cents
 
+  claim result == comparison.actions(transaction)
   claim grew(
     old @extra_fraud_caught,
     @extra_fraud_caught,
@@ -111,11 +138,13 @@ pub fn Impact.add(edit self, comparison: Comparison, transaction: Transaction) -
       unknown_changed: @unknown_changed,
       reviews_added: @reviews_added,
       reviews_saved: @reviews_saved,
+      hidden_by_emergency: @hidden_by_emergency,
     }
   }
 
-  actions = comparison.actions(transaction)
-  Actions { without_change, with_change } = actions
+  (without_change, lasting_without) = comparison.actions_of(comparison.without_change, transaction)
+  (with_change, lasting_with) = comparison.actions_of(comparison.with_change, transaction)
+  actions = Actions { without_change, with_change }
   amount = transaction.purchase.cents
   match transaction.outcome() {
     :fraud => {
@@ -136,6 +165,7 @@ pub fn Impact.add(edit self, comparison: Comparison, transaction: Transaction) -
 
   if actions.differ() and with_change is :review { @reviews_added += 1 }
   if actions.differ() and without_change is :review { @reviews_saved += 1 }
+  if not actions.differ() and lasting_without != lasting_with { @hidden_by_emergency += 1 }
   actions
 }
 
@@ -160,6 +190,7 @@ pub type Figure =
   | reviews_added
   | reviews_saved
   | unknown_changed
+  | hidden_by_emergency
 
 pub type Unit = purchases | cents
 
@@ -175,6 +206,7 @@ pub spec fn Impact.value_of(self, figure: Figure) -> Int {
     :reviews_added => @reviews_added
     :reviews_saved => @reviews_saved
     :unknown_changed => @unknown_changed
+    :hidden_by_emergency => @hidden_by_emergency
   }
 }
 
@@ -202,6 +234,19 @@ pub spec fn Figure.share_of(self, comparison: Comparison, transaction: Transacti
       | (:reviews_added, _, :allow | :decline, :review)
       | (:reviews_saved, _, :review, :allow | :decline) => 1
     (:unknown_changed, :unknown, _, _) => one_if(was != now)
+    (:hidden_by_emergency, _, _, _) => one_if(
+      was == now
+        and disagree(
+          comparison.lasting(comparison.without_change),
+          comparison.lasting(comparison.with_change),
+          transaction,
+        )
+    )
     else => 0
   }
+}
+
+pub spec fn disagree(one: [Entry], other: [Entry], transaction: Transaction) -> Bool {
+  decide(one, transaction.purchase, transaction.facts).action
+    != decide(other, transaction.purchase, transaction.facts).action
 }

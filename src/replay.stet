@@ -2,7 +2,7 @@
 part freshness, replay_proofs
 
 import json { Json }
-import ./impact { Actions, Comparison, Figure, Impact, one_if }
+import ./impact { Actions, Comparison, disagree, Figure, Impact, one_if }
 import ./proposal { Proposal }
 import ./refusal { Refusal }
 import ./review { Present }
@@ -176,6 +176,11 @@ fn comparison_for(state: State, id: Str, proposal: Proposal, now: Moment) -> Com
     }
 
   claim if succeeds { judges(result, live, id, proposal) }
+  claim if succeeds {
+    every other: Text {
+      result.unratified.has(other) == (other != id and state.is_unratified(other))
+    }
+  }
 
   without_change = state.live_rules(now).filter(entry => entry.id != id)
   with_change = if proposal.stage is :emergency {
@@ -185,7 +190,8 @@ fn comparison_for(state: State, id: Str, proposal: Proposal, now: Moment) -> Com
     proposal.change.applied_to(without_change, id) else fail Refusal.no_such_rule
   }
 
-  Comparison { without_change, with_change }
+  unratified = Set.of(state.unratified_ids().filter(other => other != id))
+  Comparison { without_change, with_change, unratified }
 }
 
 // Whether the two lists are the `live` one without the proposal's change, and with it.

@@ -30,6 +30,7 @@ test "a rule is credited only with what the live list lets through" {
       extra_fraud_caught: impact.Tally { count: 1, cents: 3000 },
       honest_blocked: impact.Tally { count: 1, cents: 2000 },
       unknown_changed: 1,
+      hidden_by_emergency: 1,  // the purchase that the live rule stops, as nobody has ratified it
     }
 
     expect replayed.int_at("backtest.examples.size") == 3

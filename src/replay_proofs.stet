@@ -42,6 +42,7 @@ pub proof fn unknown_never_counts(
 ) {
   require run(state, id, proposal, now) returns found and found == replay
   require figure is not :unknown | :unknown_changed | :reviews_added | :reviews_saved
+  require figure is not :hidden_by_emergency
 
   spec comparison = comparison_for(state, id, proposal, now)
   spec rows = evidence(state, proposal.trial_start).entry_list()
@@ -68,25 +69,26 @@ pub proof fn nothing_is_hidden_uncounted(
   require replay.impact.hidden_by_emergency <= 0
 
   spec comparison = comparison_for(state, id, proposal, now)
+  spec rows = evidence(state, proposal.trial_start).entry_list()
   spec lasting_without = lasting(comparison.without_change, state, id)
   spec lasting_with = lasting(comparison.with_change, state, id)
-  claim every row in evidence(state, proposal.trial_start).entry_list() {
+  claim every row in rows {
     if disagree(lasting_without, lasting_with, row.value) {
       disagree(comparison.without_change, comparison.with_change, row.value)
     }
   }
+
+  figure = Figure.hidden_by_emergency
+  prove identical(lasting_without, comparison.lasting(comparison.without_change))
+  prove identical(lasting_with, comparison.lasting(comparison.with_change))
+  prove replay.impact.value_of(figure) == rows.sum(row => figure.share_of(comparison, row.value))
+  prove every row in rows { figure.share_of(comparison, row.value) >= 0 }
+  prove every row in rows { figure.share_of(comparison, row.value) == 0 }
 }
 
 // The list without its unratified emergency rules, other than the proposal `id`.
 spec fn lasting(list: [Entry], state: State, id: Str) -> [Entry] {
-  list.filter(
-    entry => entry.id == id or state.proposals.row(entry.id)?.stage is not some(:emergency)
-  )
-}
-
-spec fn disagree(one: [Entry], other: [Entry], transaction: Transaction) -> Bool {
-  decide(one, transaction.purchase, transaction.facts).action
-    != decide(other, transaction.purchase, transaction.facts).action
+  list.filter(entry => entry.id == id or not state.is_unratified(entry.id))
 }
 
 proof fn total_without(

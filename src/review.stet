@@ -58,6 +58,10 @@ fn Review.reason_not_to_trust(self, replay_id: Str, now: Moment, present: Presen
   if present.live_rule_ids != @replay.live_rule_ids { return :rules_changed }
   if present.has_new_outcomes { return :outcomes_changed }
   if @replay.impact.fraud <= 0 and @replay.impact.honest <= 0 { return :no_known_outcomes }
+  if @replay.trial_start is not none and @replay.impact.hidden_by_emergency > 0 {
+    return :hidden_by_emergency
+  }
+
   none
 }
 
@@ -67,6 +71,7 @@ pub spec fn Review.is_fresh(self, replay_id: Str, now: Moment, present: Present)
     and present.live_rule_ids == @replay.live_rule_ids
     and not present.has_new_outcomes
     and (@replay.impact.fraud > 0 or @replay.impact.honest > 0)
+    and (@replay.trial_start is none or @replay.impact.hidden_by_emergency <= 0)
 }
 
 pub spec fn Review.is_independent_of(self, author: Str) -> Bool {

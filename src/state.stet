@@ -97,6 +97,17 @@ pub fn State.live_rule_ids(self, now: Moment) -> List<Text> {
   @live_rules(now).map(entry => entry.id)
 }
 
+// The emergency rules that are waiting for a second manager.
+pub fn State.unratified_ids(self) -> List<Text> {
+  claim every id: Text { result.has(id) == @is_unratified(id) }
+
+  @proposals.all_with_key(it => it.stage, Stage.emergency.name).keys()
+}
+
+pub spec fn State.is_unratified(self, id: Text) -> Bool {
+  @proposals.row(id) is some(proposal) and proposal.stage is :emergency
+}
+
 // Saves a new proposal. An emergency rule goes to the top, where no other rule can get in its way.
 pub fn State.add_proposal(edit self, id: Str, take proposal: Proposal) {
   if proposal.is_listed() { @order.insert(0, id) }
