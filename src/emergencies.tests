@@ -1,7 +1,8 @@
 import tasks
 import server/scenarios { kill, move_clock, start, wait }
+import ./role { Role }
 import ./samples { rule }
-import ./scenes { declare, with_team }
+import ./scenes { declare, Team, try_to_declare, with_team }
 
 with scenarios
 
@@ -94,5 +95,58 @@ test "an emergency rule starts even if the list is full of live rules" {
     // It can't take a lasting place until one is free, but it stays in force meanwhile.
     expect team.max.post("/proposals/{id}/ratify", "").status() == 409
     expect team.large_purchase("t2") == "decline"
+  })
+}
+
+fn Team.expect_mia_to_wait(self) {
+  before = @ann.get("/proposals").body
+  for another in [rule(:allow), rule(:decline)] {
+    refused = try_to_declare(@mia, another)
+    expect refused.status() == 409 and refused.text_at("error") == "recently_rejected"
+  }
+
+  expect @ann.get("/proposals").body == before
+}
+
+test "a manager declares nothing for 24 hours after their emergency rule is rejected" {
+  with_team(team => {
+    (a, b) = (declare(team.mia, rule(:allow)), declare(team.mia, rule(:review)))
+    move_clock(1h)
+    mia_id = team.max.post("/proposals/{a}/reject", "").text_at("proposed.by")
+    team.expect_mia_to_wait()
+    expect team.rule_ids() == [b]
+
+    kill()
+    start([])
+    team.expect_mia_to_wait()
+    for role in [Role.analyst, :manager] {
+      expect scenes.set_role(scenes.admin(), mia_id, role).status() == 200
+    }
+
+    team.expect_mia_to_wait()
+    c = declare(team.max, rule(:decline))
+    expect team.mia.post("/proposals/{c}/ratify", "").text_at("stage") == "live"
+
+    move_clock(24h - 1m)
+    wait(3s)  // for the job that marks B as expired
+    team.expect_mia_to_wait()
+    move_clock(1m)
+    expect try_to_declare(team.mia, rule(:allow)).status() == 201
+  })
+}
+
+test "a withdrawal, an expiry or an ordinary rejection makes nobody wait" {
+  with_team(team => {
+    withdrawn = declare(team.mia, rule(:decline))
+    expect team.mia.post("/proposals/{withdrawn}/withdraw", "").status() == 200
+    expired = declare(team.mia, rule(:decline))
+
+    wait(24h + 3s)
+    expect team.stage_of(expired) == "expired"
+    expect try_to_declare(team.mia, rule(:decline)).status() == 201
+
+    ordinary = scenes.propose(team.mia, samples.adding(:decline))
+    expect team.max.post("/proposals/{ordinary}/reject", "").status() == 200
+    expect try_to_declare(team.mia, rule(:decline)).status() == 201
   })
 }

@@ -53,10 +53,13 @@ pub fn propose(author: TestClient, change: Change) -> Text {
   author.post("/proposals", body).text_at("id")
 }
 
+pub fn try_to_declare(manager: TestClient, rule: Rule) -> Reply {
+  manager.post("/emergencies", json.object().put("rule", rule).put("reason", "a test").finish())
+}
+
 // Returns the new emergency rule's id.
 pub fn declare(manager: TestClient, rule: Rule) -> Text {
-  body = json.object().put("rule", rule).put("reason", "a test").finish()
-  manager.post("/emergencies", body).text_at("id")
+  try_to_declare(manager, rule).text_at("id")
 }
 
 // One person in each role, and a second analyst and manager.
