@@ -74,11 +74,19 @@ fn Journey.pass_time(edit self, time: Duration) {
   @model.expire(Clock.now())
 }
 
-fn Journey.declare(edit self, author: Person, rule: Rule) -> Text {
+fn Journey.try_to_declare(edit self, author: Person, rule: Rule) -> Text? {
   sent = Clock.now()
-  id = scenes.declare(@client(author), rule)
+  reply = scenes.try_to_declare(@client(author), rule)
+  @compare_refusal(reply, @model.declaration_refusals(author, sent))
+  if error_in(reply) is not none { return none }
+
+  id = reply.text_at("id")
   @model.declare(id, author, rule, time_in(@team.ann.get("/proposals/{id}"), "proposed.at", sent))
   id
+}
+
+fn Journey.declare(edit self, author: Person, rule: Rule) -> Text {
+  @try_to_declare(author, rule) else panic("none of theirs was rejected")
 }
 
 fn Journey.propose(edit self, author: Person, change: Change) -> Text {
@@ -113,7 +121,12 @@ fn Journey.ratify(edit self, id: Str, person: Person) {
 
 fn Journey.drop(edit self, id: Str, person: Person) {
   step = if person == @model.request(id).author { "withdraw" } else { "reject" }
-  @compare_refusal(@client(person).post("/proposals/{id}/{step}", ""), @model.drop(id, person))
+  sent = Clock.now()
+  reply = @client(person).post("/proposals/{id}/{step}", "")
+  @compare_refusal(reply, @model.drop(id, person))
+  if error_in(reply) is none {
+    @model.request(id).dropped_at = time_in(reply, "ended.at", sent)
+  }
 }
 
 fn Journey.compare_rules(self) {
@@ -194,7 +207,7 @@ fn Journey.take_random_step(edit self, edit rng: Rng) {
       kill()
       start([])
     }
-    (:declare, _) => if person.is_manager { _ = @declare(person, draws.rule(edit rng)) }
+    (:declare, _) => if person.is_manager { _ = @try_to_declare(person, draws.rule(edit rng)) }
     (:propose, _) | (_, none) => if @model.requests.count(it => it.is_open()) < 3 {
       _ = @propose(person, draws.change(edit rng, @model.rules.map(entry => entry.id)))
     }
@@ -346,5 +359,37 @@ test "a trial among emergency rules agrees with the plain model" (
 
     journey.compare_rules()
     journey.compare_stages()
+  })
+}
+
+// ## Emergencies alone
+// A long journey has few rejections. Here both managers declare and end rules as the hours pass.
+
+data Turn { is_mia: Bool, hours_later: Pause, ends: u8? }
+
+table Pause | hours: Int {
+  at_once   | 0
+  soon      | 1
+  next_day  | 23
+}
+
+type Turns = List<Turn> where 1 <= it.size <= 30
+
+test "declarations among withdrawals and rejections agree with the plain model" (turns: Turns) {
+  set_time_limit(120s)
+  with_team(team => {
+    var journey = Journey { team }
+    for turn in turns {
+      journey.pass_time(1h * turn.hours_later.hours)
+      person: Person = if turn.is_mia { :mia } else { :max }
+      open = journey.model.requests.filter(it => it.is_open())
+      if turn.ends is some(choice) and not open.is_empty() {
+        journey.drop(open[Int(choice) % open.size].id, person)
+      } else {
+        _ = journey.try_to_declare(person, samples.rule(:allow))
+      }
+
+      journey.compare_rules()
+    }
   })
 }

@@ -44,6 +44,7 @@ pub data Request {
   change: Change,
   stage: Stage = :proposed,
   declared_at: Moment? = none,
+  dropped_at: Moment? = none,
   sales_before_trial: Int? = none,
   results: Results? = none,
 }
@@ -242,6 +243,13 @@ fn codes(reasons: [(Str, Bool)]) -> List<Text> {
 
 pub fn Model.request(self, id: Str) -> edit Request {
   @requests.first_where(request => request.id == id) else panic("it was proposed")
+}
+
+pub fn Model.declaration_refusals(self, author: Person, now: Moment) -> List<Text> {
+  rejected_at = @requests
+    .filter(it => it.author == author and it.declared_at is not none and it.stage is :rejected)
+    .filter_map(it => it.dropped_at)
+  codes([("recently_rejected", rejected_at.any(at => now < at + 24h))])
 }
 
 pub fn Model.declare(edit self, id: Str, author: Person, rule: Rule, at: Moment) {

@@ -110,6 +110,36 @@ fn expires_on_time(before: State, after: State, tx: Tx) -> Bool {
   })
 }
 
+inline fn dates_rejections_now(before: State, after: State, tx: Tx) -> Bool {
+  after.proposals.all_changes(before.proposals, (_, was, now) => {
+    if enters(:rejected, was, now) {
+      now?.ended?.at == tx.now
+    } else {
+      was?.stage != Stage.rejected or now?.ended == was?.ended
+    }
+  })
+}
+
+// Whatever it says, no emergency rule starts within a day of the rejection of one by its author.
+spec fn waits_after_rejections(before: State, after: State, time: Moment) -> Bool {
+  every id: Text {
+    if after.proposals.row(id) is some(now) and enters(:emergency, before.proposals.row(id), now) {
+      not before.has_rejection_in_day(now.proposed.by, time)
+    }
+  }
+}
+
+spec fn State.has_rejection_in_day(self, author: Text, time: Moment) -> Bool {
+  any id: Text {
+    @proposals.row(id) is some(proposal)
+      and proposal.proposed.by == author
+      and proposal.emergency is not none
+      and proposal.stage is :rejected
+      and proposal.ended is some(rejection)
+      and time - rejection.at < 24h
+  }
+}
+
 inline fn keeps_trial_starts(before: State, after: State) -> Bool {
   after.proposals.all_changes(before.proposals, (_, was, now) => {
     now?.trial_start

@@ -327,6 +327,12 @@ pub State is saved_state.Stored {
 
     tx.guard_rule("an emergency rule doesn't expire early", expires_on_time(before, after, tx))
 
+    kept_rejections = tx.keeps_rule(
+      "a rejection is dated now, and its date never moves",
+      dates_rejections_now(before, after, tx),
+    )
+    proved require kept_rejections
+
     kept_start = tx.keeps_rule(
       "a trial starts with the next event, and its start never moves",
       keeps_trial_starts(before, after),
@@ -373,6 +379,7 @@ pub State is saved_state.Stored {
       proved require if before.has_whole_list() { after.has_whole_list() }
       proved require places_rightly(before, after)
       proved require approves_only_fresh(before, after, tx.now)
+      proved require waits_after_rejections(before, after, tx.now)
     }
   }
 }

@@ -234,6 +234,18 @@ test "an emergency rule doesn't expire early" {
   ) == rule
 }
 
+test "a rejection is dated now, and its date never moves" {
+  rule = "a rejection is dated now, and its date never moves"
+  var before = with_emergencies(1), rejected = samples.emergency("zoe"), backdated = copy rejected
+  rejected.reject(samples.actor(:manager))
+  backdated.reject(Actor { ..samples.actor(:manager), now: samples.start - 1ms })
+  expect broken_rule(before, :manager, state => state.save_proposal("0", rejected)) is none
+  expect broken_rule(before, :manager, state => state.save_proposal("0", backdated)) == rule
+
+  before.save_proposal("0", rejected)
+  expect broken_rule(before, :manager, state => state.save_proposal("0", backdated)) == rule
+}
+
 test "a promotion retires the rule that it names, and nothing else does" {
   var before = with_emergencies(2), removal = samples.on_trial(:remove(Removal { rule_id: "0" }))
   removal.record_replay("r", samples.replay(removal))
