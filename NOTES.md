@@ -18,10 +18,6 @@ SPEC.md is a brief, so these were decided here. The owner may want other answers
   that one allows Brazil, one below it declines Brazil, and a change allows Brazil between the two.
   The count is 0, yet the change matters once the first has gone and the second is ratified.
 - **Who is a peer?** An analyst other than the author. A manager can't stand in for one.
-- **How long does an emergency rule last?** 24 hours. Nothing stops a manager from declaring the
-  same rule again, even just after it was rejected, and it may have any action, including `allow`.
-  So one manager can keep any rule in force for good. A small edit would get around a ban on repeats,
-  but a manager could be made to wait after a rule of theirs has expired or been rejected.
 - **What happens to a card's 10,001st transaction?** It gets 409 and no decision, and so does every
   later one, even under an emergency rule. Declined attempts count, so an attack can bring that
   about, and the feed has to choose what to do. Lifting the limit means keeping a summary of each
@@ -53,6 +49,7 @@ SPEC.md is a brief, so these were decided here. The owner may want other answers
 9. Nobody but a manager changes the live list on their own word.
 10. No change is promoted on results in which an unratified emergency rule hid a decision that it
     changes.
+11. A manager starts no emergency rule within 24 hours of having one rejected.
 
 ## Other rules
 - A window includes the purchase being decided and declined attempts, but not a purchase that is
@@ -67,6 +64,10 @@ SPEC.md is a brief, so these were decided here. The owner may want other answers
 - An emergency rule goes to the top of the list, and stays there if it's ratified. Until then its
   author can withdraw it while they're a manager, and any other manager can reject it. It doesn't
   end with its author's role.
+- An emergency rule may have any action, including `allow`.
+- Each rejection of an emergency rule starts its own 24 hours, and at exactly 24 hours its author may
+  declare again. Neither a restart nor a change of role ends the wait. Their other emergency rules
+  stay in force, and they can do everything else that a manager can.
 - With 200 live rules, an emergency rule still starts, but can't be ratified until one is removed.
 - The peer and the manager may approve in either order. A new replay discards an approval that was
   waiting for its partner, so both always approve the same results.

@@ -103,6 +103,10 @@ emergency rule's own replay leaves out only the others. If a trial's count is ab
 gets 409 `hidden_by_emergency`: replay again once the emergency rule has been ratified or has gone.
 The count never holds up starting a trial or ratifying.
 
+When an emergency rule is rejected, its author gets 409 `recently_rejected` on declaring any other
+for the next 24 hours. Withdrawal and expiry start no wait, since an attack can outlast a day with
+one manager on duty. So a manager can keep renewing a rule until another rejects it.
+
 The list holds 200 live rules, and 220 with the emergency rules that are waiting to be ratified. A
 rule holds 10 conditions, and a condition 100 values. A card may have 10,000 transactions, and a
 transaction 100 reports. A person may make 1,000 proposals in 24 hours, not counting emergency
@@ -138,6 +142,7 @@ about a purchase's facts and decision rely on `State.record` being the only code
   or reports.
 - Only a manager declares an emergency rule, and its deadline is 24 hours away and never moves. Only
   the author withdraws a proposal, and only someone else rejects it.
+- No manager starts an emergency rule within 24 hours of having one rejected.
 - A rule joins or leaves the list only by a manager's own request, a promotion or an expiry.
 
 **Checked as the server runs,** where a failure saves nothing:

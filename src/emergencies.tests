@@ -1,3 +1,4 @@
+import json
 import tasks
 import server/scenarios { kill, move_clock, start, wait }
 import ./role { Role }
@@ -148,5 +149,40 @@ test "a withdrawal, an expiry or an ordinary rejection makes nobody wait" {
     ordinary = scenes.propose(team.mia, samples.adding(:decline))
     expect team.max.post("/proposals/{ordinary}/reject", "").status() == 200
     expect try_to_declare(team.mia, rule(:decline)).status() == 201
+  })
+}
+
+test "a manager who has to wait can do everything but declare" {
+  with_team(team => {
+    (rejected, other) = (declare(team.mia, rule(:allow)), declare(team.mia, rule(:review, 9999)))
+    _ = team.max.post("/proposals/{rejected}/reject", "")
+    _ = team.promote(samples.adding(:decline))  // on Mia's approvals
+    _ = scenes.propose(team.mia, samples.adding(:review))
+    expect team.mia.post("/proposals/{other}/withdraw", "").status() == 200
+    expect team.mia.post("/proposals/{declare(team.max, rule(:allow))}/reject", "").status() == 200
+    team.expect_mia_to_wait()
+  })
+}
+
+test "a declaration that races with a rejection either comes first, or is refused" {
+  with_team(team => {
+    id = declare(team.mia, rule(:allow))
+    (rejected, declared) = simulate(
+      only: [],
+      () => tasks.all(
+        () => team.max.post("/proposals/{id}/reject", ""),
+        () => try_to_declare(team.mia, rule(:allow)),
+      ),
+    )
+
+    if declared.status() == 201 {
+      expect json.decode<Moment>(declared.json_at("proposed.at"))
+        <= json.decode<Moment>(rejected.json_at("ended.at"))
+      expect team.rule_ids() == [declared.text_at("id")]
+    } else {
+      expect declared.text_at("error") == "recently_rejected" and team.rule_ids().is_empty()
+    }
+
+    team.expect_mia_to_wait()
   })
 }

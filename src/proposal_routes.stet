@@ -131,6 +131,7 @@ data NewEmergency is Json { rule: Rule, reason: Reason }
 
 fn declare_emergency(manager: Manager, request: Request, new: NewEmergency) -> Response {
   database.write(request, manager.caller, (state, tx) => {
+    if state.was_recently_rejected(tx.user_id, tx.now) { fail Refusal.recently_rejected.to_error() }
     id = tx.new_id()
     declared = proposal.declare_emergency(access.actor(tx), new.rule, new.reason) catch refused {
       fail refused.to_error()

@@ -8,6 +8,7 @@ pub table Refusal     | status: u16 | message: error.Sentence {
   not_reviewer        | 403         | "Only an analyst or a risk manager can do that."
   wrong_stage         | 409         | "That can't be done at this stage."
   too_late            | 409         | "The emergency rule has expired."
+  recently_rejected   | 409         | "An emergency rule of yours was rejected in the last 24 hours."
   no_such_rule        | 409         | "The change names a rule that isn't live."
   already_approved    | 409         | "You, or someone in your role, already approved."
   not_replayed        | 409         | "Replay the proposal at this stage first."

@@ -130,14 +130,16 @@ spec fn waits_after_rejections(before: State, after: State, time: Moment) -> Boo
 }
 
 spec fn State.has_rejection_in_day(self, author: Text, time: Moment) -> Bool {
-  any id: Text {
-    @proposals.row(id) is some(proposal)
-      and proposal.proposed.by == author
-      and proposal.emergency is not none
-      and proposal.stage is :rejected
-      and proposal.ended is some(rejection)
-      and time - rejection.at < 24h
-  }
+  any id: Text { @is_rejected_after(id, author, time - 24h) }
+}
+
+spec fn State.is_rejected_after(self, id: Text, author: Text, time: Moment) -> Bool {
+  @proposals.row(id) is some(proposal)
+    and proposal.proposed.by == author
+    and proposal.emergency is not none
+    and proposal.stage is :rejected
+    and proposal.ended is some(rejection)
+    and rejection.at > time
 }
 
 inline fn keeps_trial_starts(before: State, after: State) -> Bool {

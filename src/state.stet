@@ -30,6 +30,7 @@ pub data ProposalIndexes {
   deadline: store.Due,
   waiting_approver: store.Index<Text>,
   author_and_time: store.Index<(Text, Moment)>,  // leaves out emergency rules
+  emergency_rejected_at: store.Index<Moment>,
 }
 
 pub ProposalIndexes is store.Indexes<Text, Proposal> {
@@ -39,6 +40,8 @@ pub ProposalIndexes is store.Indexes<Text, Proposal> {
     if proposal.waiting_approver() is some(member_id) { @waiting_approver.add(member_id) }
     if proposal.emergency is none {
       @author_and_time.add((proposal.proposed.by, proposal.proposed.at))
+    } else if proposal.stage is :rejected and proposal.ended is some(rejection) {
+      @emergency_rejected_at.add(rejection.at)
     }
   }
 }
@@ -112,6 +115,22 @@ pub spec fn State.is_unratified(self, id: Text) -> Bool {
 pub fn State.add_proposal(edit self, id: Str, take proposal: Proposal) {
   if proposal.is_listed() { @order.insert(0, id) }
   @proposals.insert(id, proposal)
+}
+
+const wait_after_rejection = 24h
+
+// Whether a manager still has to wait, because an emergency rule of theirs was rejected. A
+// rejection that seems to be in the future counts too, since the clock can be set back.
+pub fn State.was_recently_rejected(self, author: Text, now: Moment) -> Bool {
+  claim result == @has_rejection_in_day(author, now)
+
+  since = now - wait_after_rejection
+  ids = @proposals.all_by(it => it.emergency_rejected_at).after(since).keys()
+  prove every id: Text {
+    if @is_rejected_after(id, author, since) { ids.has(id) }
+  }
+
+  ids.any(id => @proposals.read(id, proposal => proposal.proposed.by == author) == true)
 }
 
 // Saves a proposal that has taken a step, and brings the rule list into line with it.

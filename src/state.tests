@@ -368,6 +368,19 @@ test "an emergency rule stops at its deadline, even before it's marked as expire
   expect with_emergencies(1).live_rules(samples.start + 24h).is_empty()
 }
 
+test "each rejection starts a wait of exactly 24 hours, for its rule's author alone" {
+  var state = with_emergencies(2)
+  for i in 0..2 {
+    var rejected = state.proposal("{i}")
+    rejected.reject(Actor { ..samples.actor(:manager), now: samples.start + 1h * i })
+    state.save_proposal("{i}", rejected)
+  }
+
+  age = each(-48h, 0s, 24h, 25h - 1ms, 25h)
+  expect state.was_recently_rejected("zoe", samples.start + age) == (age < 25h)
+  expect not state.was_recently_rejected(each("mia", "zo", "zoey"), samples.start + age)
+}
+
 test "results go stale after more than 10,000 outcomes, even if none bears on the change" {
   var state = State {}, proposal = samples.proposal()
   proposal.record_replay("r", replay.run(state, "p", proposal, samples.start))
