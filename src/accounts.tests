@@ -1,4 +1,6 @@
+import server/saved_state
 import server/scenarios { anonymous, as_user, start, TestClient }
+import ./main
 import ./samples { purchase }
 import ./scenes { admin, buy, with_server, with_team }
 
@@ -39,10 +41,13 @@ fn logged_in(name: Str) -> TestClient {
     .with_login(anonymous().post("/login", "name={name}&password={name}+password", :form))
 }
 
+fn members_seen(by: TestClient) -> List<MemberView> {
+  json.decode<List<MemberView>>(by.get("/members").json_at("items"))
+}
+
 // Each member's name and role, in the order that they joined.
 fn roles(by: TestClient) -> Text {
-  listed = json.decode<List<MemberView>>(by.get("/members").json_at("items"))
-  listed.map(member => "{member.name}={member.role.name}").join(" ")
+  members_seen(by).map(member => "{member.name}={member.role.name}").join(" ")
 }
 
 test "a new admin replaces the old one, for good" {
@@ -64,5 +69,94 @@ test "a new admin replaces the old one, for good" {
 
     expect scenes.set_role(logged_in("root2"), sam.id, :manager).status() == 200
     expect team.large_purchase("t1") == "allow"
+  })
+}
+
+type Name = root | ada | bea | cyd
+type Event = start_as(Name?) | join(Name) | promote(Name)
+type Events = List<Event> where 1 <= it.size <= 8
+
+test "whatever starts there have been, only the last admin to be added can hand out a role" (
+  events: Events,
+) {
+  set_time_limit(120s)
+  with_server(() => {
+    sam = scenes.join("sam")
+    var clients = Map.of_pairs([(Name.root, admin())]), newest = Name.root
+    var expected = Map.of_pairs([(Name.root, Role.admin)])
+    for event in events {
+      match event {
+        :start_as(name) => {
+          start_with_admin(name?.name else "")
+          if name is some(new) and not clients.has(new) {
+            (expected[newest], expected[new]) = (Role.unassigned, Role.admin)
+            clients[new] = logged_in(new.name)
+            newest = new
+          }
+        }
+        :join(name) => if not clients.has(name) {
+          clients[name] = scenes.join(name.name).client
+          expected[name] = :unassigned
+        }
+        :promote(name) => if clients.has(name) and name != newest {
+          id = members_seen(clients[newest]).first_where(it => it.name == name.name)?.id
+            else panic("they joined")
+          expect scenes.set_role(clients[newest], id, :manager).status() == 200
+          expected[name] = :manager
+        }
+      }
+
+      for name, client in clients {
+        expect scenes.set_role(client, sam.id, :feed).status()
+          == if name == newest { 200 } else { 403 }
+      }
+
+      shown = members_seen(clients[newest]).filter(it => it.name != "sam")
+      expect shown.map(it => it.role) == expected.values()
+    }
+  })
+}
+
+// This runs many times, with a crash, a power loss, a full disk or a failed sync at each write.
+test "whatever fails as an admin is replaced, there's one admin" {
+  set_time_limit(120s)
+  with_server(() => {
+    root = admin()
+    simulate(() => start_with_admin("root2"))
+
+    start_with_admin("")
+    if root.get("/members").status() == 200 {
+      expect roles(root) == "root=admin"
+    } else {
+      expect roles(logged_in("root2")) == "root=unassigned root2=admin"
+    }
+
+    start_with_admin("root2")
+    expect roles(logged_in("root2")) == "root=unassigned root2=admin"
+  })
+}
+
+// Data from an earlier release can have several admins.
+fn main_after_adding_admin() -> u8 {
+  {
+    with saved_state.Store = database.open() {
+      members.add_admin_from_env("EARLIER_NAME", "EARLIER_PASSWORD", database, Role.admin.number)
+    }
+
+    main.main()
+  } catch _ {
+    1
+  }
+}
+
+test "several earlier admins stay until a new one is added, who replaces them all" {
+  settings = ["EARLIER_NAME=root", "EARLIER_PASSWORD=root password"]
+  scenarios.run(main_after_adding_admin, settings: settings, () => {
+    start(["EARLIER_NAME=root2", "EARLIER_PASSWORD=root2 password"])
+    start_with_admin("root2")
+    expect roles(admin()) == "root=admin root2=admin"
+
+    start_with_admin("root3")
+    expect roles(logged_in("root3")) == "root=unassigned root2=unassigned root3=admin"
   })
 }
