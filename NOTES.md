@@ -30,8 +30,7 @@ SPEC.md is a brief, so these were decided here. The owner may want other answers
   one, with 200 of the largest rules and 10,000 new outcomes.
 - **Is the admin trusted?** Yes. They can't approve anything, but they hand out the roles, and the
   service can't tell if two accounts belong to one person, or that two names look alike. No password
-  can be changed, and no admin removed: a new `ADMIN_PASSWORD` is ignored, and a new `ADMIN_NAME`
-  adds a second admin. So a leaked admin password can't be shut out.
+  can be changed, so a new `ADMIN_PASSWORD` is ignored unless `ADMIN_NAME` is new too.
 - **Is the machine's clock trusted?** Yes. If it's set back, results stay fresh, and an emergency
   rule that hasn't yet expired stays in force, for that much longer. If it's set back by over a
   minute, a card's windows also miss its earlier purchases until the clock catches up with them.
@@ -50,6 +49,7 @@ SPEC.md is a brief, so these were decided here. The owner may want other answers
 10. No change is promoted on results in which an unratified emergency rule hid a decision that it
     changes.
 11. A manager starts no emergency rule within 24 hours of having one rejected.
+12. Once a new admin has been added, no earlier admin can hand out a role.
 
 ## Other rules
 - A window includes the purchase being decided and declined attempts, but not a purchase that is
@@ -80,3 +80,4 @@ SPEC.md is a brief, so these were decided here. The owner may want other answers
 - Results also go stale once more than 10,000 transactions of any kind have had an outcome reported.
 - When someone's role changes, their approvals that are still waiting for a partner are discarded,
   and a write of theirs that is still under way is refused.
+- Data from an earlier release can have several admins. They all stay until a start adds a new one.

@@ -55,6 +55,15 @@ replay_and_approve  # trial, live
 buy t3              # decline
 ```
 
+### Replacing the admin
+If the admin's password leaks or is lost, restart with a new `ADMIN_PASSWORD`, and an `ADMIN_NAME`
+that no admin or member has had. Every earlier admin then becomes `unassigned`, and their tokens lose
+the admin's powers. If the name is unset or isn't new, or the password is refused, the server starts
+with nobody's role changed. So log in as the new admin to be sure.
+
+Other members keep their roles, including any that a thief handed out. So the new admin should then
+check everyone's role in `GET /members`.
+
 ## Routes
 Anyone may `POST /join`, `/login` and `/logout`, but can do nothing else until the admin gives them a
 role. A reviewer is an `analyst` or a `manager`. An error has an `error` code and a `message`. A list
@@ -158,6 +167,7 @@ about a purchase's facts and decision rely on `State.record` being the only code
 - That what's saved is what was sent, that a batch is recorded oldest first, and that replies show
   what's saved. A replay's `examples` are among those replies.
 - That an expired rule is marked as such, and that a change of role discards waiting approvals.
+- That adding an admin takes the role from every earlier one, in the same save.
 - Who may call each route, and what survives races and crashes.
 
 Random journeys also take the server and a plain model through purchases, batches, corrections,

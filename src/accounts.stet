@@ -5,6 +5,7 @@ import error
 import json { Json }
 import server/http { Anyone, NoLimit, Request, Response, SignedIn, Staff }
 import server/members
+import server/saved_state { Draft }
 import server/verbs { Verbs }
 import ./paging
 import ./role { Role }
@@ -20,6 +21,26 @@ pub fn add_routes(edit router: http.Router<Text>) {
     group.write("POST /join", join)
     group.write("POST /login", log_in)
   })
+}
+
+// Adds the admin that the settings name, if that name is new. The same change takes the role from
+// every earlier admin, which is how a leaked password is shut out.
+pub fn set_up_admin() {
+  members.add_admin_from_env_with(
+    "ADMIN_NAME",
+    "ADMIN_PASSWORD",
+    database,
+    role: Role.admin.number,
+    (Draft { tx, .. }, added) => {
+      for member in tx.members.list().items {
+        if member.role == Role.admin.number and member.id != added.id {
+          // `as_staff` wouldn't do, since one admin doesn't outrank another.
+          permission = members.allowed_by_app()
+          members.set_role(edit tx, member.id, Role.unassigned.number, permission, database)
+        }
+      }
+    },
+  )
 }
 
 // server/members limits the rate of these two itself.

@@ -1,4 +1,3 @@
-import server/saved_state
 import server/scenarios { anonymous, as_user, start, TestClient }
 import ./main
 import ./samples { purchase }
