@@ -1,39 +1,41 @@
 # Notes
 
 ## Open questions
-SPEC.md is a brief, so these were decided here. The owner may want other answers.
-
-- **Does a review stop fraud?** Yes: the reviewer is assumed to get it right. Fraud sent to review
-  counts as caught, and an honest purchase sent to review counts as work, not as blocked. So turning
-  a review into a decline earns no credit for fraud.
-- **What makes results fresh?** They are the proposal's latest replay, under 24 hours old, against
-  the list that is live now, and no outcome has come in since for a purchase that the change decides
-  differently. For promotion they cover only purchases made during the trial.
-- **How good must results be?** That is left to the approvers. The service asks only that the replay
-  covered one known outcome, which may be for a purchase that the change doesn't touch, and may have
-  been taken back since. So a rule can go live though none of the purchases that it would block has
-  a known outcome. A trial has no minimum length. The service could insist on either.
 - **What if only some of the waiting emergency rules last?** `hidden_by_emergency` leaves them all
   out at once, so it misses a decision that changes only if one is ratified and another goes. Say
   that one allows Brazil, one below it declines Brazil, and a change allows Brazil between the two.
   The count is 0, yet the change matters once the first has gone and the second is ratified.
-- **Who is a peer?** An analyst other than the author. A manager can't stand in for one.
-- **What happens to a card's 10,001st transaction?** It gets 409 and no decision, and so does every
-  later one, even under an emergency rule. Declined attempts count, so an attack can bring that
-  about, and the feed has to choose what to do. Lifting the limit means keeping a summary of each
-  card, since each purchase now reads all of its card's history.
-- **How long is data kept?** For good, in memory. Once that's three quarters full, purchases and
-  emergency rules get 507. A reviewer's proposals can add about 120 MB a day. Nothing limits the
-  feed or a manager's emergency rules, and anyone may add 600 accounts an hour from one address.
-- **How long may a live purchase wait?** There's no target. It waits for other writes, which took
+
+## Decided
+SPEC.md is a brief, and the owner has settled these.
+
+- **A review stops fraud.** The reviewer is assumed to get it right. Fraud sent to review counts as
+  caught, and an honest purchase sent to review counts as work, not as blocked. So turning a review
+  into a decline earns no credit for fraud.
+- **A peer is an analyst** other than the author. A manager can't stand in for one.
+- **Results are fresh** if they are the proposal's latest replay, under 24 hours old, against the
+  list that is live now, and no outcome has come in since for a purchase that the change decides
+  differently. For promotion they cover only purchases made during the trial.
+- **The approvers judge whether results are good enough.** The service asks only that the replay
+  covered one known outcome, which may be for a purchase that the change doesn't touch, and may have
+  been taken back since. So a rule can go live though none of the purchases that it would block has
+  a known outcome. A trial has no minimum length.
+- **The admin is trusted.** They can't approve anything, but they hand out the roles, and the service
+  can't tell if two accounts belong to one person, or that two names look alike.
+- **The machine's clock is trusted.** If it's set back, results stay fresh, an emergency rule that
+  hasn't yet expired stays in force, and a manager waits after a rejection, for that much longer. If
+  it's set back by over a minute, a card's windows also miss its earlier purchases until the clock
+  catches up with them.
+- **Passwords can't be changed.** A new `ADMIN_PASSWORD` is ignored unless `ADMIN_NAME` is new too.
+- **Data is kept for good,** in memory. Once that's three quarters full, purchases and emergency
+  rules get 507. A reviewer's proposals can add about 120 MB a day. Nothing limits the feed or a
+  manager's emergency rules, and anyone may add 600 accounts an hour from one address.
+- **There's no target for how long a live purchase waits.** It waits for other writes, which took
   0.7 s for a batch whose cards had 2 million transactions, and 1.2 s for an approval, even a refused
   one, with 200 of the largest rules and 10,000 new outcomes.
-- **Is the admin trusted?** Yes. They can't approve anything, but they hand out the roles, and the
-  service can't tell if two accounts belong to one person, or that two names look alike. No password
-  can be changed, so a new `ADMIN_PASSWORD` is ignored unless `ADMIN_NAME` is new too.
-- **Is the machine's clock trusted?** Yes. If it's set back, results stay fresh, and an emergency
-  rule that hasn't yet expired stays in force, for that much longer. If it's set back by over a
-  minute, a card's windows also miss its earlier purchases until the clock catches up with them.
+- **A card keeps its limit of 10,000 transactions.** The next gets 409 and no decision, and so does
+  every later one, even under an emergency rule. Declined attempts count, so an attack can bring that
+  about.
 
 ## What must always hold
 1. A replayed decision never uses anything that happened, or became known, after the purchase.

@@ -121,6 +121,9 @@ rule holds 10 conditions, and a condition 100 values. A card may have 10,000 tra
 transaction 100 reports. A person may make 1,000 proposals in 24 hours, not counting emergency
 rules. A replay has two minutes.
 
+Once a card has 10,000 transactions, each new one gets 409, "That card has too many transactions.",
+and no decision. The feed should treat that refusal as a decline, and have the card replaced.
+
 ## What's proved, and what's tested
 The proofs take the store's and the HTTP library's word for what they do, and believe the machine's
 clock. They cover calls that return, and say nothing of rows saved before a rule was written. Those
