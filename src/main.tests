@@ -24,7 +24,8 @@ fn set_up(name: Str) -> Customer {
   _ = scenes.buy(team.feed, name, Purchase { ..samples.purchase(), channel: :online })
   live = team.promote(adding(:decline))
   _ = team.max.post("/proposals/{declare(team.mia, rule)}/ratify", "")
-  _ = team.mia.post("/proposals/{declare(team.max, rule)}/reject", "")
+  waiting = scenes.hire("{name}-zoe", :manager)  // so that Mia and Max can both still declare
+  _ = team.max.post("/proposals/{declare(waiting, rule)}/reject", "")
   _ = declare(team.mia, rule)
   _ = propose(team.ann, :add(Addition { rule, before: live }))
   on_trial = team.start_trial(:replace(Replacement { rule_id: live, rule }))
