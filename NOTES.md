@@ -1,10 +1,7 @@
 # Notes
 
 ## Open questions
-- **What if only some of the waiting emergency rules last?** `hidden_by_emergency` leaves them all
-  out at once, so it misses a decision that changes only if one is ratified and another goes. Say
-  that one allows Brazil, one below it declines Brazil, and a change allows Brazil between the two.
-  The count is 0, yet the change matters once the first has gone and the second is ratified.
+None.
 
 ## Decided
 SPEC.md is a brief, and the owner has settled these.
@@ -16,16 +13,19 @@ SPEC.md is a brief, and the owner has settled these.
 - **Results are fresh** if they are the proposal's latest replay, under 24 hours old, against the
   list that is live now, and no outcome has come in since for a purchase that the change decides
   differently. For promotion they cover only purchases made during the trial.
-- **The approvers judge whether results are good enough.** The service asks only that the replay
-  covered one known outcome, which may be for a purchase that the change doesn't touch, and may have
-  been taken back since. So a rule can go live though none of the purchases that it would block has
-  a known outcome. A trial has no minimum length.
+- **The approvers judge whether results are good enough,** and a proposal's terms are how they agree
+  on that beforehand. Beyond any terms, the service asks only that the replay covered one known
+  outcome, which may be for a purchase that the change doesn't touch, and may have been taken back
+  since. So without terms, a trial has no minimum length, and a rule can go live though none of the
+  purchases that it would block has a known outcome.
+- **`hidden_by_emergency` leaves out all the waiting emergency rules at once,** and stays that way.
+  So it misses a decision that changes only if one of them is ratified and another goes.
 - **The admin is trusted.** They can't approve anything, but they hand out the roles, and the service
   can't tell if two accounts belong to one person, or that two names look alike.
 - **The machine's clock is trusted.** If it's set back, results stay fresh, an emergency rule that
   hasn't yet expired stays in force, and a manager waits after a rejection, for that much longer. If
   it's set back by over a minute, a card's windows also miss its earlier purchases until the clock
-  catches up with them.
+  catches up with them. A trial's hours go by the clock too, and are 0 while it's behind the start.
 - **Passwords can't be changed.** A new `ADMIN_PASSWORD` is ignored unless `ADMIN_NAME` is new too.
 - **Data is kept for good,** in memory. Once that's three quarters full, purchases and emergency
   rules get 507. A reviewer's proposals can add about 120 MB a day. Nothing limits the feed or a
@@ -52,6 +52,11 @@ SPEC.md is a brief, and the owner has settled these.
     changes.
 11. A manager starts no emergency rule within 24 hours of having one rejected.
 12. Once a new admin has been added, no earlier admin can hand out a role.
+13. A change with terms is promoted only on a replay of its trial that meets them all, however that
+    replay's unknown outcomes turn out.
+14. A proposal's terms never change, so those approved for the trial are the ones that judge it.
+15. With nothing new in between, the list of changes holds exactly the purchases that a replay
+    decides differently, each once.
 
 ## Other rules
 - A window includes the purchase being decided and declined attempts, but not a purchase that is
@@ -76,8 +81,12 @@ SPEC.md is a brief, and the owner has settled these.
 - Of two replays that overlap, the slower is refused if the other saw more purchases or outcomes.
 - A trial's results come from replaying its live purchases against the list as it is now, so a trial
   needn't start again when the list changes. History that is loaded meanwhile is no part of it.
-- `hidden_by_emergency` refuses an approval only if there's no other reason to distrust the replay.
-  Results that were saved before there was such a count show 0, and can be approved while fresh.
+- `hidden_by_emergency` refuses an approval only if there's no other reason to distrust the replay,
+  and `terms_not_met` comes after that. Results that were saved before there was such a count show
+  0, and can be approved while fresh.
+- A null gets 400, as `terms` or as one of them, so that a client's slip can't drop a term unseen.
+- The list of changes starts again at its first page if it's given a cursor that it can't read, such
+  as one from before the trial began.
 - A proposal can't be edited. If the rule that it names leaves the list, it has to be proposed anew.
 - Results also go stale once more than 10,000 transactions of any kind have had an outcome reported.
 - When someone's role changes, their approvals that are still waiting for a partner are discarded,

@@ -112,6 +112,11 @@ emergency rule's own replay leaves out only the others. If a trial's count is ab
 gets 409 `hidden_by_emergency`: replay again once the emergency rule has been ratified or has gone.
 The count never holds up starting a trial or ratifying.
 
+The count leaves out all of those rules at once, so it misses a decision that changes only if one is
+ratified and another goes. Say that one allows Brazil, one below it declines Brazil, and a change
+allows Brazil between the two. The count is 0, yet the change matters once the first has gone and
+the second is ratified.
+
 When an emergency rule is rejected, its author gets 409 `recently_rejected` on declaring any other
 for the next 24 hours. Withdrawal and expiry start no wait, since an attack can outlast a day with
 one manager on duty. So a manager can keep renewing a rule until another rejects it.
