@@ -8,8 +8,18 @@ import ./rule { Categories, Condition, Countries, Rule }
 import ./rule_list { Addition, Replacement }
 import ./samples { adding }
 import ./scenes { admin, approve, declare, join, propose, with_server, with_team }
+import ./terms { Terms }
 
 with scenarios
+
+const easy_terms = Terms {
+  min_hours: 0,
+  min_purchases: 1,
+  min_fraud_caught: 0,
+  max_fraud_let_through_per_10k: 10_000,
+  max_honest_blocked_per_10k: 10_000,
+  max_reviews_added_per_10k: 10_000,
+}
 
 // Takes proposals through every step, and leaves some open, for the searches below to start from.
 fn set_up(name: Str) -> Customer {
@@ -28,7 +38,7 @@ fn set_up(name: Str) -> Customer {
   _ = team.max.post("/proposals/{declare(waiting, rule)}/reject", "")
   _ = declare(team.mia, rule)
   _ = propose(team.ann, :add(Addition { rule, before: live }))
-  on_trial = team.start_trial(:replace(Replacement { rule_id: live, rule }))
+  on_trial = team.start_trial(:replace(Replacement { rule_id: live, rule }), easy_terms)
   _ = approve(team.pat, on_trial, team.try_on_fraud(on_trial))
 
   Customer {

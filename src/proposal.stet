@@ -8,6 +8,7 @@ import ./review { Present, Review }
 import ./role { Role }
 import ./rule { Rule }
 import ./rule_list { Addition, Change }
+import ./terms { Terms }
 
 // A change goes from `proposed` to `trial` to `live`. A manager's emergency rule goes from
 // `emergency` to `live`, or else to `expired`. A rule that a later change takes out is `retired`.
@@ -28,10 +29,11 @@ const emergency_lasts = 24h
 
 pub data Emergency is Json { expires_at: Moment, ratified: Signature? = none }
 
-// The change can't be edited, so whatever is approved is what goes live.
+// The change and its terms can't be edited, so whatever is approved is what's tried and goes live.
 pub type Proposal {
   pub readonly change: Change,
   pub readonly reason: Reason,
+  pub readonly terms: Terms? = none,
   pub readonly proposed: Signature,
   pub readonly stage: Stage = :proposed,
   pub readonly backtest: Review? = none,
@@ -68,8 +70,13 @@ spec fn Proposal.was_ratified(self) -> Bool {
 
 pub Proposal is store.Row
 
-pub fn Proposal.new(author: Actor, take change: Change, take reason: Reason) -> Proposal {
-  Proposal { change, reason, proposed: author.signature() }
+pub fn Proposal.new(
+  author: Actor,
+  take change: Change,
+  take reason: Reason,
+  terms: Terms? = none,
+) -> Proposal {
+  Proposal { change, reason, terms, proposed: author.signature() }
 }
 
 pub fn declare_emergency(manager: Actor, take rule: Rule, take reason: Reason) -> Proposal {

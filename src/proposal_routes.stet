@@ -14,6 +14,7 @@ import ./replay
 import ./rule { Rule }
 import ./rule_list { Change, Entry }
 import ./state { database, State }
+import ./terms { AgreedTerms }
 
 pub fn add_routes(edit router: http.Router<Text>) {
   router.read("GET /rules", list_rules)
@@ -56,7 +57,8 @@ fn list(_: Reviewer, request: Request, search: Search) -> Page<ProposalView> {
 
 fn show(_: Reviewer, id: Str) -> ProposalView { view(id, database.state().proposal(id)) }
 
-data NewProposal is Json { change: Change, reason: Reason }
+data NewProposal { change: Change, reason: Reason, terms: AgreedTerms? = none }
+NewProposal is Json { null_is_none = false }
 
 fn propose(reviewer: Reviewer, request: Request, new: NewProposal) -> Response {
   database.write(request, reviewer.caller, (state, tx) => {
@@ -65,7 +67,7 @@ fn propose(reviewer: Reviewer, request: Request, new: NewProposal) -> Response {
       fail Refusal.no_such_rule.to_error()
     }
 
-    proposal = Proposal(access.actor(tx), new.change, new.reason)
+    proposal = Proposal(access.actor(tx), new.change, new.reason, new.terms)
     state.add_proposal(id, proposal)
     Created(view(id, proposal)).respond()
   })

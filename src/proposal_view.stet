@@ -5,12 +5,14 @@ import ./proposal { Emergency, Proposal, Signature, Stage }
 import ./replay { Example }
 import ./review { Review }
 import ./rule_list { Change }
+import ./terms { Terms }
 
 pub data ProposalView is Json {
   id: Text,
   stage: Stage,
   change: Change,
   reason: Text,
+  terms: Terms?,
   proposed: Signature,
   backtest: ReviewView?,
   trial: ReviewView?,
@@ -35,6 +37,7 @@ pub fn view(id: Str, proposal: Proposal) -> ProposalView {
     stage: proposal.stage,
     change: proposal.change,
     reason: proposal.reason,
+    terms: proposal.terms,
     proposed: proposal.proposed,
     backtest: proposal.backtest.map(view_review),
     trial: proposal.trial.map(view_review),

@@ -9,6 +9,7 @@ import ./review { Present }
 import ./role { Role }
 import ./rule { Action, Amount, Rule }
 import ./rule_list { Addition, Change, Decision }
+import ./terms { Terms }
 import ./transaction { Outcome, Report, Transaction }
 
 // Some weeks before a scene begins.
@@ -56,8 +57,8 @@ pub fn adding(action: Action, from_cents: Cents = 5000) -> Change {
 }
 
 // A new proposal of Ann's.
-pub fn proposal(action: Action = :decline) -> Proposal {
-  Proposal(Actor { id: "ann", role: :analyst, now: start }, adding(action), "a test")
+pub fn proposal(action: Action = :decline, terms: Terms? = none) -> Proposal {
+  Proposal(Actor { id: "ann", role: :analyst, now: start }, adding(action), "a test", terms)
 }
 
 // Mia is the manager, and Pat has any other role.

@@ -68,6 +68,12 @@ fn keeps_text(before: State, after: State) -> Bool {
   })
 }
 
+fn keeps_terms(before: State, after: State) -> Bool {
+  after.proposals.all_changes(before.proposals, (_, was, now) => {
+    was is none or was?.terms == now?.terms
+  })
+}
+
 inline fn keeps_stages_in_order(before: State, after: State) -> Bool {
   after.proposals.all_changes(before.proposals, (_, was, now) => match (was?.stage, now?.stage) {
     (none, some(:proposed | :emergency))

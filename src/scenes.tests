@@ -8,6 +8,7 @@ import ./role { Role }
 import ./rule { Rule }
 import ./rule_list { Change, Entry }
 import ./samples
+import ./terms { Terms }
 import ./transaction { Outcome }
 
 pub fn with_server(scene: fn()) {
@@ -48,9 +49,10 @@ pub fn load(feed: TestClient, batch: List<PastTransaction>) -> Reply {
 }
 
 // Returns the new proposal's id.
-pub fn propose(author: TestClient, change: Change) -> Text {
-  body = json.object().put("change", change).put("reason", "a test").finish()
-  author.post("/proposals", body).text_at("id")
+pub fn propose(author: TestClient, change: Change, terms: Terms? = none) -> Text {
+  var body = json.object().put("change", change).put("reason", "a test")
+  if terms is some(given) { body = body.put("terms", given) }
+  author.post("/proposals", body.finish()).text_at("id")
 }
 
 pub fn try_to_declare(manager: TestClient, rule: Rule) -> Reply {
@@ -105,8 +107,8 @@ fn Team.approve_both(self, id: Str, replay_id: Str) {
 }
 
 // Has Ann propose a change, and takes it as far as its trial. Returns its id.
-pub fn Team.start_trial(self, change: Change) -> Text {
-  id = propose(@ann, change)
+pub fn Team.start_trial(self, change: Change, terms: Terms? = none) -> Text {
+  id = propose(@ann, change, terms)
   _ = load(@feed, [samples.past("past-{id}", 0s, :honest)])
   @approve_both(id, @replay(id).text_at("backtest.replay_id"))
   id

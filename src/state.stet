@@ -328,6 +328,9 @@ pub State is saved_state.Stored {
       tx.keeps_rule("a proposal keeps its change and its author", keeps_text(before, after))
     proved require kept_text
 
+    kept_terms = tx.keeps_rule("a proposal's terms never change", keeps_terms(before, after))
+    proved require kept_terms
+
     kept_stages =
       tx.keeps_rule("a proposal takes its steps in order", keeps_stages_in_order(before, after))
     proved require kept_stages

@@ -3,6 +3,7 @@
 import ./replay
 import ./rule_list { Removal }
 import ./samples
+import ./terms { Terms }
 import ./transaction { Report }
 
 // Returns the name of the rule that this edit breaks, if any.
@@ -120,6 +121,18 @@ test "a proposal keeps its change and its author" {
   expect broken_rule(before, :analyst, state => state.proposals.remove("p")) == rule
   expect broken_rule(before, :analyst, state => state.proposals.put("p", samples.proposal(:allow)))
     == rule
+}
+
+test "a proposal's terms never change" {
+  choices: List<Terms?> = [none, Terms { min_hours: 48 }, Terms { min_hours: 47 }]
+  (was, now) = (each(choices), each(choices))
+  var before = State {}
+  before.proposals.insert("p", samples.proposal(terms: was))
+  expect broken_rule(
+    before,
+    :analyst,
+    state => state.proposals.put("p", samples.proposal(terms: now)),
+  ) == if was == now { none } else { some("a proposal's terms never change") }
 }
 
 test "an approval is given in person, and in the right role" {
