@@ -1,6 +1,7 @@
 // What a change adds to the rules that are already running: the purchases that the list decides
 // differently with it than without it.
 import json { Json }
+import server/store
 import ./purchase { Cents }
 import ./rule { Action }
 import ./rule_list { decide, Entry }
@@ -60,8 +61,16 @@ fn Tally.add(edit self, cents: Cents) {
   @cents += cents
 }
 
+// The unknown purchases that would add to each of these counts, if they turned out to be fraud or,
+// for the last, honest.
+pub data AtStake {
+  extra_fraud_caught: Int = 0,
+  fraud_let_through: Int = 0,
+  honest_blocked: Int = 0,
+}
+
 // Gains and losses are kept apart, so that one can't hide the other.
-pub data Impact is Json {
+pub data Impact {
   // Every replayed purchase is one of these three.
   fraud: Int = 0,
   honest: Int = 0,
@@ -78,11 +87,16 @@ pub data Impact is Json {
 
   // The purchases that are decided differently, but can't be judged yet.
   unknown_changed: Int = 0,
+  at_stake: AtStake = AtStake {},
 
   // The purchases, whatever their outcome, that are decided the same only because of emergency
   // rules that nobody has ratified.
   hidden_by_emergency: Int = 0,
 }
+
+// Clients see what's at stake only in a scorecard.
+pub Impact is Json { skip at_stake }
+pub Impact is store.Row
 
 // Counts one purchase, and returns what each list did with it. A decline or a review stops fraud,
 // but only a decline blocks an honest purchase.
@@ -136,6 +150,7 @@ pub fn Impact.add(edit self, comparison: Comparison, transaction: Transaction) -
       ..old self,
       unknown: @unknown,
       unknown_changed: @unknown_changed,
+      at_stake: @at_stake,
       reviews_added: @reviews_added,
       reviews_saved: @reviews_saved,
       hidden_by_emergency: @hidden_by_emergency,
@@ -160,6 +175,9 @@ pub fn Impact.add(edit self, comparison: Comparison, transaction: Transaction) -
     :unknown => {
       @unknown += 1
       if actions.differ() { @unknown_changed += 1 }
+      if actions.differ() and without_change is :allow { @at_stake.extra_fraud_caught += 1 }
+      if actions.differ() and with_change is :allow { @at_stake.fraud_let_through += 1 }
+      if actions.differ() and with_change is :decline { @at_stake.honest_blocked += 1 }
     }
   }
 
@@ -190,6 +208,9 @@ pub type Figure =
   | reviews_added
   | reviews_saved
   | unknown_changed
+  | could_be_caught
+  | could_be_let_through
+  | could_be_blocked
   | hidden_by_emergency
 
 pub type Unit = purchases | cents
@@ -206,6 +227,9 @@ pub spec fn Impact.value_of(self, figure: Figure) -> Int {
     :reviews_added => @reviews_added
     :reviews_saved => @reviews_saved
     :unknown_changed => @unknown_changed
+    :could_be_caught => @at_stake.extra_fraud_caught
+    :could_be_let_through => @at_stake.fraud_let_through
+    :could_be_blocked => @at_stake.honest_blocked
     :hidden_by_emergency => @hidden_by_emergency
   }
 }
@@ -231,6 +255,9 @@ pub spec fn Figure.share_of(self, comparison: Comparison, transaction: Transacti
     (:fraud, :fraud, _, _)
       | (:honest, :honest, _, _)
       | (:unknown, :unknown, _, _)
+      | (:could_be_caught, :unknown, :allow, :review | :decline)
+      | (:could_be_let_through, :unknown, :review | :decline, :allow)
+      | (:could_be_blocked, :unknown, :allow | :review, :decline)
       | (:reviews_added, _, :allow | :decline, :review)
       | (:reviews_saved, _, :review, :allow | :decline) => 1
     (:unknown_changed, :unknown, _, _) => one_if(was != now)

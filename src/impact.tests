@@ -34,9 +34,24 @@ test "an honest purchase is blocked only by a decline" {
   expect impact_of(:honest, :decline, :allow) == Impact { honest: 1, honest_unblocked: one }
 }
 
-test "an unknown outcome counts as review work, and as nothing else" {
-  expect impact_of(:unknown, :allow, :decline) == Impact { unknown: 1, unknown_changed: 1 }
+test "an unknown outcome counts as review work and as being at stake, and as nothing else" {
+  changed = Impact { unknown: 1, unknown_changed: 1 }
+  expect impact_of(:unknown, :allow, :decline)
+    == Impact { ..changed, at_stake: AtStake { extra_fraud_caught: 1, honest_blocked: 1 } }
   expect impact_of(:unknown, :allow, :review)
-    == Impact { unknown: 1, unknown_changed: 1, reviews_added: 1 }
+    == Impact { ..changed, at_stake: AtStake { extra_fraud_caught: 1 }, reviews_added: 1 }
   expect impact_of(:unknown, :review, :review) == Impact { unknown: 1 }
 }
+
+test "what's at stake on an unknown purchase is what it would add once it's known" {
+  (was, now) = (each(Action.all), each(Action.all))
+  (as_fraud, as_honest) = (impact_of(:fraud, was, now), impact_of(:honest, was, now))
+  expect as_fraud.at_stake == AtStake {} and as_honest.at_stake == AtStake {}
+  expect impact_of(:unknown, was, now).at_stake == AtStake {
+    extra_fraud_caught: as_fraud.extra_fraud_caught.count,
+    fraud_let_through: as_fraud.fraud_let_through.count,
+    honest_blocked: as_honest.honest_blocked.count,
+  }
+}
+
+expect not json.encode(Impact {}).contains("at_stake")

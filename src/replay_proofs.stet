@@ -42,6 +42,7 @@ pub proof fn unknown_never_counts(
 ) {
   require run(state, id, proposal, now) returns found and found == replay
   require figure is not :unknown | :unknown_changed | :reviews_added | :reviews_saved
+  require figure is not :could_be_caught | :could_be_let_through | :could_be_blocked
   require figure is not :hidden_by_emergency
 
   spec comparison = comparison_for(state, id, proposal, now)
