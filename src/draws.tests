@@ -5,6 +5,7 @@ import ./facts { Window }
 import ./purchase { Category, Cents, Channel, Code, Country, Purchase }
 import ./rule { Action, Amount, Categories, Condition, Countries, Rule, Shops, Threshold }
 import ./rule_list { Addition, Change, Removal, Replacement }
+import ./terms { Count, Rate, Terms }
 
 const cards: List<Code> = ["red", "blue"]
 const shops: List<Code> = ["grocer", "baker", "jeweler", "casino"]
@@ -70,4 +71,20 @@ pub fn change(edit rng: Rng, rule_ids: [Text]) -> Change {
   ]
 
   one_of(edit rng, changes)
+}
+
+// Most terms are left out, or few trials would meet them all.
+pub fn terms(edit rng: Rng) -> Terms? {
+  counts: List<Count?> = [none, none, none, none, none, 0, 1, 2]
+  rates: List<Rate?> = [none, none, none, none, none, 0, 2500, 5000]
+  drawn = Terms {
+    min_hours: one_of(edit rng, counts),
+    min_purchases: one_of(edit rng, counts),
+    min_fraud_caught: one_of(edit rng, counts),
+    max_fraud_let_through_per_10k: one_of(edit rng, rates),
+    max_honest_blocked_per_10k: one_of(edit rng, rates),
+    max_reviews_added_per_10k: one_of(edit rng, rates),
+  }
+
+  if drawn == Terms {} { none } else { drawn }
 }

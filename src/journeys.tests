@@ -1,5 +1,5 @@
 // Takes the same steps in the server and in the model of model.tests, and compares their answers.
-import json
+import json { Json }
 import random { Rng }
 import server/scenarios { kill, move_clock, Reply, start, TestClient, wait }
 import ./draws { one_of }
@@ -12,6 +12,8 @@ import ./rule { Action, Condition, Rule, Threshold }
 import ./rule_list { Addition, Change, Decision, Entry, Removal, Replacement }
 import ./samples
 import ./scenes { Team, with_team }
+import ./scorecard { Score }
+import ./terms { Terms }
 import ./transaction { Outcome, Report }
 
 with scenarios
@@ -89,11 +91,13 @@ fn Journey.declare(edit self, author: Person, rule: Rule) -> Text {
   @try_to_declare(author, rule) else panic("none of theirs was rejected")
 }
 
-fn Journey.propose(edit self, author: Person, change: Change) -> Text {
-  id = scenes.propose(@client(author), change)
-  @model.requests.push(Request { id, author, change })
+fn Journey.propose(edit self, author: Person, change: Change, terms: Terms? = none) -> Text {
+  id = scenes.propose(@client(author), change, terms)
+  @model.requests.push(Request { id, author, change, terms })
   id
 }
+
+data Scored is Json { scorecard: List<Score>? }
 
 fn Journey.replay(edit self, id: Str) {
   (sent, refusals) = (Clock.now(), @model.replay_refusals(id))
@@ -104,12 +108,19 @@ fn Journey.replay(edit self, id: Str) {
   part = if @model.request(id).stage is :trial { "trial" } else { "backtest" }
   expect json.decode<Impact>(reply.json_at("{part}.impact")) == @model.impact(id)
   at = time_in(reply, "{part}.replayed_at", sent)
+  expect json.decode<Scored>(reply.json_at(part)).scorecard == @model.scorecard(id, at)
   @model.record_replay(id, reply.text_at("{part}.replay_id"), at)
 }
 
 fn Journey.approve(edit self, id: Str, person: Person) {
+  (sent, is_backtest) = (Clock.now(), @model.request(id).stage is :proposed)
   reply = scenes.approve(@client(person), id, @model.request(id).results?.id else "made-up")
   @compare_refusal(reply, @model.approve(id, person, Clock.now()))
+  if is_backtest and @model.request(id).stage is :trial {
+    approval = if person.is_manager { "manager_approval" } else { "peer_approval" }
+    @model.request(id).tried_since = time_in(reply, "backtest.{approval}.at", sent)
+  }
+
   if reply.status() == 200 and reply.text_at("stage") == "live" {
     @met.add(reply.text_at("change.type"))
   }
@@ -209,7 +220,8 @@ fn Journey.take_random_step(edit self, edit rng: Rng) {
     }
     (:declare, _) => if person.is_manager { _ = @try_to_declare(person, draws.rule(edit rng)) }
     (:propose, _) | (_, none) => if @model.requests.count(it => it.is_open()) < 3 {
-      _ = @propose(person, draws.change(edit rng, @model.rules.map(entry => entry.id)))
+      change = draws.change(edit rng, @model.rules.map(entry => entry.id))
+      _ = @propose(person, change, if rng.chance(0.5) { draws.terms(edit rng) } else { none })
     }
     (:replay, some(chosen)) => @replay(chosen.id)
     (:approve, some(chosen)) => for approver in rng.sample(Person.all, rng.between(1, 4)) {

@@ -8,6 +8,8 @@ import ./proposal { Stage }
 import ./purchase { Purchase }
 import ./rule { Condition, Rule }
 import ./rule_list { Addition, Change, Decision, Entry }
+import ./scorecard { Score, Status }
+import ./terms { Term, Terms }
 import ./transaction { Outcome, Report }
 
 pub data Sale {
@@ -42,10 +44,12 @@ pub data Request {
   id: Text,
   author: Person,
   change: Change,
+  terms: Terms? = none,
   stage: Stage = :proposed,
   declared_at: Moment? = none,
   dropped_at: Moment? = none,
   sales_before_trial: Int? = none,
+  tried_since: Moment? = none,
   results: Results? = none,
 }
 
@@ -232,6 +236,66 @@ pub fn Model.impact(self, id: Str) -> Impact {
   })
 
   Impact { ..impact_on(sales, without_change, with_change), hidden_by_emergency }
+}
+
+// The sales as they'd be if every unknown one turned out this way.
+fn supposing(sales: [Sale], outcome: Outcome) -> List<Sale> {
+  sales.map(sale => {
+    if sale.outcome() is not :unknown { return sale }
+    Sale { ..sale, reports: [Report { outcome, known_at: sale.at }] }
+  })
+}
+
+pub fn Model.scorecard(self, id: Str, at: Moment) -> List<Score>? {
+  request = @request(id)
+  terms = try request.terms
+  (without_change, with_change) = @lists(request) else panic("it can be replayed")
+  sales = @evidence(request)
+  today = impact_on(sales, without_change, with_change)
+  all_fraud = impact_on(supposing(sales, :fraud), without_change, with_change)
+  all_honest = impact_on(supposing(sales, :honest), without_change, with_change)
+  hours = (at - (request.tried_since else at)).seconds() / 3600
+  rows: List<(Term, Int?, Int, Int)> = [
+    (:min_hours, if request.stage is :trial { terms.min_hours } else { none }, hours, hours),
+    (:min_purchases, terms.min_purchases, sales.size, sales.size),
+    (
+      :min_fraud_caught,
+      terms.min_fraud_caught,
+      today.extra_fraud_caught.count,
+      all_fraud.extra_fraud_caught.count,
+    ),
+    (
+      :max_fraud_let_through_per_10k,
+      terms.max_fraud_let_through_per_10k,
+      today.fraud_let_through.count,
+      all_fraud.fraud_let_through.count,
+    ),
+    (
+      :max_honest_blocked_per_10k,
+      terms.max_honest_blocked_per_10k,
+      today.honest_blocked.count,
+      all_honest.honest_blocked.count,
+    ),
+    (
+      :max_reviews_added_per_10k,
+      terms.max_reviews_added_per_10k,
+      today.reviews_added,
+      today.reviews_added,
+    ),
+  ]
+
+  rows.filter_map(((term, given, known, could_reach)) => {
+    limit = try given
+    times_held = [known, could_reach].count(count => {
+      if term.name.starts_with("min") {
+        limit <= count
+      } else {
+        count <= limit * sales.size / 10_000
+      }
+    })
+
+    Score { term, limit, known, could_reach, status: [Status.missed, :unsettled, :met][times_held] }
+  })
 }
 
 // ## A proposal's life

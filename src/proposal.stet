@@ -8,6 +8,7 @@ import ./review { Present, Review }
 import ./role { Role }
 import ./rule { Rule }
 import ./rule_list { Addition, Change }
+import ./scorecard { Score }
 import ./terms { Terms }
 
 // A change goes from `proposed` to `trial` to `live`. A manager's emergency rule goes from
@@ -37,7 +38,8 @@ pub type Proposal {
   pub readonly proposed: Signature,
   pub readonly stage: Stage = :proposed,
   pub readonly backtest: Review? = none,
-  pub readonly trial_start: Int? = none,  // the number of the first event in its trial
+  pub readonly trial_start: Int? = none,          // the number of the first event in its trial
+  pub readonly trial_started_at: Moment? = none,  // none if an earlier release started it
   pub readonly trial: Review? = none,
   pub readonly emergency: Emergency? = none,
   pub readonly ended: Signature? = none,  // who withdrew or rejected it
@@ -161,16 +163,22 @@ pub fn Proposal.record_replay(edit self, replay_id: Str, take replay: Replay) {
       and replay.trial_start == old @trial_start
       and (if previous is some(review) { review.replay.next_event <= replay.next_event }))
   claim if succeeds {
-    (if @stage is :trial { @trial } else { @backtest }) == Review { replay_id, replay: old replay }
+    (if @stage is :trial { @trial } else { @backtest })
+      == Review { replay_id, replay: old replay, scorecard: (old self).scorecard_for(old replay) }
   }
 
   if not @is_open() or replay.trial_start != @trial_start { fail Refusal.wrong_stage }
+  scores = @scorecard_for(replay)
   edit latest = if @stage is :trial { @trial } else { @backtest }
   if latest is some(review) and review.replay.next_event > replay.next_event {
     fail Refusal.not_latest_replay
   }
 
-  latest = Review { replay_id, replay }
+  latest = Review { replay_id, replay, scorecard: scores }
+}
+
+fn Proposal.scorecard_for(self, replay: Replay) -> List<Score>? {
+  scorecard.of(try @terms, replay.impact, @trial_started_at.map(start => replay.at - start))
 }
 
 pub fn Proposal.review_to_approve(self) -> Review? {
@@ -206,6 +214,7 @@ pub fn Proposal.approve(edit self, actor: Actor, replay_id: Str, present: Presen
     if review.is_complete() {
       @stage = :trial
       @trial_start = present.next_event
+      @trial_started_at = actor.now
     }
   } else if @stage is :trial {
     var review = @trial else fail Refusal.not_replayed

@@ -5,6 +5,7 @@ import ./proposal { Emergency, Proposal, Signature, Stage }
 import ./replay { Example }
 import ./review { Review }
 import ./rule_list { Change }
+import ./scorecard { Score }
 import ./terms { Terms }
 
 pub data ProposalView is Json {
@@ -26,6 +27,7 @@ pub data ReviewView is Json {
   replayed_at: Moment,
   live_rule_ids: List<Text>,
   impact: Impact,
+  scorecard: List<Score>?,
   examples: List<Example>,
   peer_approval: Signature?,
   manager_approval: Signature?,
@@ -53,6 +55,7 @@ fn view_review(review: Review) -> ReviewView {
     replayed_at: review.replay.at,
     live_rule_ids: review.replay.live_rule_ids,
     impact: review.replay.impact,
+    scorecard: review.scorecard,
     examples: review.replay.examples,
     peer_approval: review.peer,
     manager_approval: review.manager,

@@ -2,11 +2,13 @@
 import ./proposal { Actor, Signature }
 import ./refusal { Refusal }
 import ./replay { Replay }
+import ./scorecard { Score }
 
 // Approvals are kept with the replay that they were given for, so a new replay starts with none.
 pub data Review {
   replay_id: Text,
   replay: Replay,
+  scorecard: List<Score>? = none,  // none if the proposal has no terms
   peer: Signature? = none,
   manager: Signature? = none,
 }

@@ -155,6 +155,13 @@ inline fn keeps_trial_starts(before: State, after: State) -> Bool {
   })
 }
 
+inline fn dates_trials_now(before: State, after: State, tx: Tx) -> Bool {
+  after.proposals.all_changes(before.proposals, (_, was, now) => {
+    now?.trial_started_at
+      == if enters(:trial, was, now) { some(tx.now) } else { was?.trial_started_at }
+  })
+}
+
 inline fn keeps_newer_results(before: State, after: State) -> Bool {
   after.proposals.all_changes(before.proposals, (_, was, now) => {
     has_seen_as_much(now?.backtest, was?.backtest) and has_seen_as_much(now?.trial, was?.trial)

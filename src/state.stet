@@ -361,6 +361,12 @@ pub State is saved_state.Stored {
     )
     proved require kept_start
 
+    kept_start_time = tx.keeps_rule(
+      "a trial's hours run from the approval that started it",
+      dates_trials_now(before, after, tx),
+    )
+    proved require kept_start_time
+
     kept_results =
       tx.keeps_rule("results never give way to older ones", keeps_newer_results(before, after))
     proved require kept_results

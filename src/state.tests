@@ -211,6 +211,27 @@ test "a trial can't take in purchases from before it began" {
     }
 }
 
+test "a trial's hours run from the approval that started it" {
+  rule = "a trial's hours run from the approval that started it"
+  var before = State {}, approved = samples.proposal()
+  approved.record_replay("r", samples.replay(approved))
+  approved.approve(samples.actor(:analyst), "r", samples.present)
+  before.add_proposal("p", approved)
+
+  var backdated = copy approved
+  approved.approve(samples.actor(:manager), "r", samples.present)
+  backdated.approve(
+    Actor { ..samples.actor(:manager), now: samples.start - 1ms },
+    "r",
+    samples.present,
+  )
+  expect broken_rule(before, :manager, state => state.save_proposal("p", approved)) is none
+  expect broken_rule(before, :manager, state => state.save_proposal("p", backdated)) == rule
+
+  before.save_proposal("p", approved)
+  expect broken_rule(before, :manager, state => state.save_proposal("p", backdated)) == rule
+}
+
 test "results never give way to older ones" {
   unreplayed = each(samples.proposal(), samples.on_trial(samples.adding(:decline)))
   var before = State {}, first = copy unreplayed, second = copy unreplayed

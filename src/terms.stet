@@ -18,3 +18,25 @@ pub data Terms {
 pub Terms is Json { null_is_none = false }
 
 pub type AgreedTerms = Terms where it != Terms {}, "must have at least one term"
+
+// In the order of a scorecard's rows.
+pub type Term =
+  | min_hours
+  | min_purchases
+  | min_fraud_caught
+  | max_fraud_let_through_per_10k
+  | max_honest_blocked_per_10k
+  | max_reviews_added_per_10k
+
+pub Term is Json
+
+pub fn Terms.limit(self, term: Term) -> Count? {
+  match term {
+    :min_hours => @min_hours
+    :min_purchases => @min_purchases
+    :min_fraud_caught => @min_fraud_caught
+    :max_fraud_let_through_per_10k => @max_fraud_let_through_per_10k
+    :max_honest_blocked_per_10k => @max_honest_blocked_per_10k
+    :max_reviews_added_per_10k => @max_reviews_added_per_10k
+  }
+}
