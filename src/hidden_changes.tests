@@ -2,30 +2,11 @@
 import json
 import server/scenarios { Reply }
 import ./impact { Impact, Tally }
-import ./purchase { Code, Country, Purchase }
-import ./rule { Countries, Rule }
 import ./rule_list { Addition, Change, Removal, Replacement }
-import ./samples
+import ./samples { add_brazil, declining, purchase_in }
 import ./scenes { approve, declare, Team, with_team }
-import ./transaction { Outcome }
 
 with scenarios
-
-fn declining(country: Country) -> Rule {
-  when = Countries { countries: Set.of([country]) }
-  Rule { name: country, when: [:country_in(when)], action: :decline }
-}
-
-fn add_brazil() -> Change { :add(Addition { rule: declining("BR") }) }
-
-fn purchase_in(country: Country, card: Code) -> Purchase {
-  Purchase { ..samples.purchase(cents: 900, card: card), country }
-}
-
-fn Team.buy_in(self, country: Country, id: Code, outcome: Outcome) {
-  expect scenes.buy(@feed, id, purchase_in(country, id)).status() == 201
-  expect scenes.report(@feed, id, outcome).status() == 204
-}
 
 // Has Pat and Max approve the results, and returns the stage that the proposal is then at.
 fn Team.pass(self, id: Str, replay_id: Str) -> Text {
@@ -45,16 +26,6 @@ fn Team.try_on_brazil(self, change: Change) -> (Text, Reply) {
   for i in 0..8 { @buy_in("BR", "honest-{i}", :honest) }
   @buy_in("BR", "pending", :unknown)
   (id, @replay(id))
-}
-
-fn Team.expect_refusal(self, id: Str, results: Reply, code: Str) {
-  for approver in [@pat, @max] {
-    refused = approve(approver, id, results.text_at("trial.replay_id"))
-    expect refused.status() == 409 and refused.text_at("error") == code
-  }
-
-  expect @stage_of(id) == "trial"
-  expect not @ann.get("/proposals/{id}").json_at("trial").contains("_approval")
 }
 
 const nothing_changed = Impact { fraud: 1, honest: 9, unknown: 1 }

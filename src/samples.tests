@@ -3,11 +3,11 @@ import ./facts
 import ./history_routes { PastTransaction }
 import ./impact { Impact }
 import ./proposal { Actor, declare_emergency, Proposal }
-import ./purchase { Cents, Code, Purchase }
+import ./purchase { Cents, Code, Country, Purchase }
 import ./replay { Replay }
 import ./review { Present }
 import ./role { Role }
-import ./rule { Action, Amount, Rule }
+import ./rule { Action, Amount, Countries, Rule }
 import ./rule_list { Addition, Change, Decision }
 import ./terms { Terms }
 import ./transaction { Outcome, Report, Transaction }
@@ -55,6 +55,17 @@ pub fn rule(action: Action, from_cents: Cents = 5000) -> Rule {
 pub fn adding(action: Action, from_cents: Cents = 5000) -> Change {
   :add(Addition { rule: rule(action, from_cents) })
 }
+
+pub fn purchase_in(country: Country, card: Code) -> Purchase {
+  Purchase { ..purchase(cents: 900, card: card), country }
+}
+
+pub fn declining(country: Country) -> Rule {
+  when = Countries { countries: Set.of([country]) }
+  Rule { name: country, when: [:country_in(when)], action: :decline }
+}
+
+pub fn add_brazil() -> Change { :add(Addition { rule: declining("BR") }) }
 
 // A new proposal of Ann's.
 pub fn proposal(action: Action = :decline, terms: Terms? = none) -> Proposal {

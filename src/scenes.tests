@@ -3,7 +3,7 @@ import json
 import server/scenarios { Reply, TestClient, anonymous, as_user }
 import ./history_routes { PastTransaction }
 import ./main
-import ./purchase { Purchase }
+import ./purchase { Code, Country, Purchase }
 import ./role { Role }
 import ./rule { Rule }
 import ./rule_list { Change, Entry }
@@ -90,6 +90,12 @@ pub fn Team.large_purchase(self, id: Str) -> Text {
   buy(@feed, id, samples.purchase(cents: 9000)).text_at("decision.action")
 }
 
+// Makes a live purchase on a card of its own.
+pub fn Team.buy_in(self, country: Country, id: Code, outcome: Outcome) {
+  expect buy(@feed, id, samples.purchase_in(country, id)).status() == 201
+  expect report(@feed, id, outcome).status() == 204
+}
+
 pub fn Team.stage_of(self, id: Str) -> Text { @ann.get("/proposals/{id}").text_at("stage") }
 
 pub fn Team.replay(self, id: Str) -> Reply { @ann.post("/proposals/{id}/replay", "") }
@@ -104,6 +110,17 @@ pub fn Team.rule_ids(self) -> List<Text> {
 
 fn Team.approve_both(self, id: Str, replay_id: Str) {
   for approver in [@pat, @mia] { expect approve(approver, id, replay_id).status() == 200 }
+}
+
+// Neither a peer nor a manager can approve these results of a trial.
+pub fn Team.expect_refusal(self, id: Str, results: Reply, code: Str) {
+  for approver in [@pat, @max] {
+    refused = approve(approver, id, results.text_at("trial.replay_id"))
+    expect refused.status() == 409 and refused.text_at("error") == code
+  }
+
+  expect @stage_of(id) == "trial"
+  expect not @ann.get("/proposals/{id}").json_at("trial").contains("_approval")
 }
 
 // Has Ann propose a change, and takes it as far as its trial. Returns its id.
