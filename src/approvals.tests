@@ -1,9 +1,8 @@
-import sim
 import tasks
-import server/scenarios { move_clock, Reply }
+import server/scenarios { move_clock }
 import ./role { Role }
 import ./samples { adding, past }
-import ./scenes { approve, declare, load, propose, Team, with_team }
+import ./scenes { after_a_moment, approve, declare, load, propose, Team, with_team }
 
 with scenarios
 
@@ -99,12 +98,6 @@ test "a waiting approval ends with its giver's role, so nobody is both peer and 
     approved = approve(each(team.pat, team.mia), id, replay)
     expect approved.text_at("stage") == "proposed" and not approved.contains("peer_approval")
   })
-}
-
-// Lets either of two requests come first, or land partway through the other.
-fn after_a_moment(send: fn() -> Reply) -> Reply {
-  _ = tasks.sleep(100us * Sim.below(20))
-  send()
 }
 
 test "an approval that races with the end of its giver's role doesn't stay" {

@@ -254,10 +254,11 @@ test "a random journey agrees with the plain model" (seed: u64) {
 test "a long journey agrees with the plain model, and meets each promotion and stale result" {
   set_time_limit(120s)
   with_team(team => {
-    met = take_random_journey(team, 1, 1000)
+    met = take_random_journey(team, 3, 1000)
     for promoted in ["add", "replace", "remove"] { expect met.has(promoted) }
     for refusal in [
       "results_too_old", "rules_changed", "outcomes_changed", "no_known_outcomes", "no_such_rule",
+      "terms_not_met",
     ] {
       expect met.has(refusal)
     }
@@ -341,22 +342,25 @@ test "a trial among emergency rules agrees with the plain model" (
   named: u8,
   small_outcome: Outcome,
   large_outcome: Outcome,
+  terms_seed: u64,
 ) {
   set_time_limit(120s)
   with_team(team => {
-    var journey = Journey { team }
+    var journey = Journey { team }, rng = random.new(terms_seed)
     ids = listing.map(listed => journey.declare(:mia, listed.limit.to_rule()))
     for i, listed in listing {
       if listed.is_ratified { journey.ratify(ids[i], :max) }
     }
 
     (rule, rule_id) = (proposed.to_rule(), ids[Int(named) % ids.size])
-    id = journey.propose(:ann, match place {
+    change: Change = match place {
       :at_end => :add(Addition { rule })
       :before => :add(Addition { rule, before: rule_id })
       :instead => :replace(Replacement { rule_id, rule })
       :removing => :remove(Removal { rule_id })
-    })
+    }
+
+    id = journey.propose(:ann, change, if rng.chance(0.5) { draws.terms(edit rng) } else { none })
 
     // Once for the backtest, and once for the trial.
     for _ in 0..2 {

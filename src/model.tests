@@ -37,6 +37,7 @@ pub data Results {
   rules: List<Entry>,
   sales: List<Sale>,
   hides_changes: Bool,
+  meets_terms: Bool,
   approvers: List<Person> = [],
 }
 
@@ -368,7 +369,8 @@ pub fn Model.replay_refusals(self, id: Str) -> List<Text> {
 
 pub fn Model.record_replay(edit self, id: Str, replay_id: Str, at: Moment) {
   (sales, hides_changes) = (@evidence(@request(id)), @impact(id).hidden_by_emergency > 0)
-  results = Results { id: replay_id, at, rules: @rules, sales, hides_changes }
+  meets_terms = (@scorecard(id, at) else []).all(row => row.status is :met)
+  results = Results { id: replay_id, at, rules: @rules, sales, hides_changes, meets_terms }
   @request(id).results = results
 }
 
@@ -390,8 +392,9 @@ fn Model.approval_refusals(self, request: Request, person: Person, now: Moment) 
     ("already_approved", results.approvers.any(other => other.is_manager == person.is_manager)),
   ])
 
-  if not refusals.is_empty() { return refusals }
-  codes([("hidden_by_emergency", request.stage is :trial and results.hides_changes)])
+  if not refusals.is_empty() or request.stage is :proposed { return refusals }
+  if results.hides_changes { return ["hidden_by_emergency"] }
+  codes([("terms_not_met", not results.meets_terms)])
 }
 
 // The approval is for the request's latest replay.

@@ -18,6 +18,7 @@ pub table Refusal     | status: u16 | message: error.Sentence {
   outcomes_changed    | 409         | "New outcomes have come in. Replay again."
   no_known_outcomes   | 409         | "The replay covered no known outcome."
   hidden_by_emergency | 409         | "An emergency rule hid changes. Replay once it's ratified or gone."
+  terms_not_met       | 409         | "The replay doesn't meet every term. A later one may."
 }
 
 pub fn Refusal.to_error(self) -> error.Error { error.new(@status, @message, code: "{self}") }

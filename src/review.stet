@@ -32,7 +32,10 @@ pub fn Review.approve(edit self, actor: Actor, replay_id: Str, present: Present)
     else => false
   }
 
-  claim succeeds == (is_free and (old self).is_fresh(replay_id, actor.now, present))
+  claim succeeds
+    == (is_free
+      and (old self).is_fresh(replay_id, actor.now, present)
+      and not (old self).falls_short())
   claim if fails {
     self == old self
   } else if actor.role is :analyst {
@@ -43,6 +46,7 @@ pub fn Review.approve(edit self, actor: Actor, replay_id: Str, present: Present)
 
   if actor.role is not :analyst | :manager { fail Refusal.not_reviewer }
   if @reason_not_to_trust(replay_id, actor.now, present) is some(refusal) { fail refusal }
+  if @falls_short() { fail Refusal.terms_not_met }
   if @peer?.by == actor.id or @manager?.by == actor.id { fail Refusal.already_approved }
   edit place = if actor.role is :analyst { @peer } else { @manager }
   if place is not none { fail Refusal.already_approved }
@@ -65,6 +69,13 @@ fn Review.reason_not_to_trust(self, replay_id: Str, now: Moment, present: Presen
   }
 
   none
+}
+
+// The terms are for the trial, so a backtest's scorecard holds nothing up.
+fn Review.falls_short(self) -> Bool {
+  @replay.trial_start is not none
+    and @scorecard is some(scores)
+    and scores.any(score => score.status is not :met)
 }
 
 pub spec fn Review.is_fresh(self, replay_id: Str, now: Moment, present: Present) -> Bool {

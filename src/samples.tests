@@ -92,8 +92,8 @@ pub fn replay(replayed: Proposal) -> Replay {
 pub const present = Present { live_rule_ids: [], next_event: 0, has_new_outcomes: false }
 
 // A proposal of Ann's whose trial has just begun.
-pub fn on_trial(take change: Change) -> Proposal {
-  var proposed = Proposal(Actor { id: "ann", role: :analyst, now: start }, change, "a test")
+pub fn on_trial(take change: Change, terms: Terms? = none) -> Proposal {
+  var proposed = Proposal(Actor { id: "ann", role: :analyst, now: start }, change, "a test", terms)
   proposed.record_replay("r", replay(proposed))
   for role in [Role.analyst, :manager] { proposed.approve(actor(role), "r", present) }
   proposed

@@ -196,6 +196,14 @@ inline fn promotes_nothing_hidden(before: State, after: State) -> Bool {
   })
 }
 
+inline fn promotes_only_on_terms(before: State, after: State) -> Bool {
+  after.proposals.all_changes(before.proposals, (_, was, now) => {
+    not is_promotion(was, now)
+      or was?.terms is none
+      or (was?.trial?.scorecard is some(scores) and scores.all(score => score.status is :met))
+  })
+}
+
 fn enters(stage: Stage, was: Proposal?, now: Proposal?) -> Bool {
   was?.stage != stage and now?.stage == stage
 }

@@ -1,5 +1,7 @@
 // Steps that the scenes share. A scene runs the real server on a simulated network, disk and clock.
 import json
+import sim
+import tasks
 import server/scenarios { Reply, TestClient, anonymous, as_user }
 import ./history_routes { PastTransaction }
 import ./main
@@ -64,6 +66,12 @@ pub fn declare(manager: TestClient, rule: Rule) -> Text {
   try_to_declare(manager, rule).text_at("id")
 }
 
+// Lets either of two requests come first, or land partway through the other.
+pub fn after_a_moment(send: fn() -> Reply) -> Reply {
+  _ = tasks.sleep(100us * Sim.below(20))
+  send()
+}
+
 // One person in each role, and a second analyst and manager.
 pub data Team {
   feed: TestClient,
@@ -108,7 +116,7 @@ pub fn Team.rule_ids(self) -> List<Text> {
   json.decode<List<Entry>>(@ann.get("/rules").json_at("rules")).map(entry => entry.id)
 }
 
-fn Team.approve_both(self, id: Str, replay_id: Str) {
+pub fn Team.approve_both(self, id: Str, replay_id: Str) {
   for approver in [@pat, @mia] { expect approve(approver, id, replay_id).status() == 200 }
 }
 
@@ -142,5 +150,17 @@ pub fn Team.try_on_fraud(self, id: Str) -> Text {
 pub fn Team.promote(self, change: Change) -> Text {
   id = @start_trial(change)
   @approve_both(id, @try_on_fraud(id))
+  id
+}
+
+// Brazil's trial has 94 American purchases, and then b1 to b6. Only b1 and b2 are known, as fraud.
+pub fn Team.young_trial(self) -> Text {
+  terms = Terms { max_honest_blocked_per_10k: 300, min_purchases: 100, min_fraud_caught: 2 }
+  id = @start_trial(samples.add_brazil(), terms)
+  for i in 0..94 { @buy_in("US", "u{i}", :unknown) }
+  for i in 1..=6 {
+    @buy_in("BR", "b{i}", if i <= 2 { :fraud } else { :unknown })
+  }
+
   id
 }

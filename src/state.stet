@@ -383,6 +383,12 @@ pub State is saved_state.Stored {
     )
     proved require kept_in_view
 
+    kept_to_terms = tx.keeps_rule(
+      "a change with terms is promoted only on a scorecard that meets them all",
+      promotes_only_on_terms(before, after),
+    )
+    proved require kept_to_terms
+
     kept_in_person = tx.keeps_rule(
       "an approval is given in person, and in the right role",
       is_signed_in_person(before, after, tx),

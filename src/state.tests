@@ -324,6 +324,25 @@ test "nothing is promoted on results that an emergency rule hid changes from" {
   expect (broken == rule) == (hidden > 0)
 }
 
+test "a change with terms is promoted only on a scorecard that meets them all" {
+  rule = "a change with terms is promoted only on a scorecard that meets them all"
+  terms = Terms { min_purchases: 1, max_honest_blocked_per_10k: 0 }
+  var before = State {}, on_trial = samples.on_trial(samples.adding(:decline), terms)
+  var promoted = copy on_trial, results = samples.replay(on_trial)
+  promoted.record_replay("r", results)
+  for role in [Role.analyst, :manager] {
+    promoted.approve(samples.actor(role), "r", samples.present)
+  }
+
+  (blocked, at_stake) = (each(0, 1), each(0, 1))
+  results.impact.honest_blocked.count = blocked
+  results.impact.at_stake.honest_blocked = at_stake
+  on_trial.record_replay("r", results)
+  before.add_proposal("p", on_trial)
+  broken = broken_rule(before, :manager, state => state.save_proposal("p", promoted))
+  expect (broken == rule) == (blocked + at_stake > 0)
+}
+
 fn with_emergencies(count: Int) -> State {
   var state = State {}
   for id in 0..count { state.add_proposal("{id}", samples.emergency("zoe")) }
