@@ -8,6 +8,7 @@ import ./history_routes { PastTransaction }
 import ./impact { Impact }
 import ./model { Model, Person, Request }
 import ./purchase { Purchase }
+import ./replay { Example }
 import ./rule { Action, Condition, Rule, Threshold }
 import ./rule_list { Addition, Change, Decision, Entry, Removal, Replacement }
 import ./samples
@@ -97,9 +98,31 @@ fn Journey.propose(edit self, author: Person, change: Change, terms: Terms? = no
   id
 }
 
-data Scored is Json { scorecard: List<Score>? }
+// Reads every page, with an outcome and a page size that vary as the journey goes on.
+fn Journey.compare_changes(edit self, id: Str) {
+  if not @model.replay_refusals(id).is_empty() {
+    return @compare_refusal(@team.ann.get("/proposals/{id}/changes"), @model.replay_refusals(id))
+  }
+
+  for outcome in ["", Outcome.all[@model.sales.size % 3].name] {
+    expected = @model.changes(id).filter(it => outcome == "" or it.outcome.name == outcome)
+    limit = 1 + min(expected.size / 3, 199)
+    var pages = List<List<Example>>(), cursor: Text? = ""
+    while cursor is some(at) {
+      page = @team.changes(id, "outcome={outcome}&limit={limit}&cursor={at}")
+      pages.push(page.items)
+      cursor = page.next
+    }
+
+    expect pages.flat_map(page => page) == expected
+    expect pages.size == max(expected.size.ceil_div(limit), 1)
+  }
+}
+
+data Replayed is Json { scorecard: List<Score>?, examples: List<Example> }
 
 fn Journey.replay(edit self, id: Str) {
+  @compare_changes(id)
   (sent, refusals) = (Clock.now(), @model.replay_refusals(id))
   reply = @team.replay(id)
   @compare_refusal(reply, refusals)
@@ -108,7 +131,9 @@ fn Journey.replay(edit self, id: Str) {
   part = if @model.request(id).stage is :trial { "trial" } else { "backtest" }
   expect json.decode<Impact>(reply.json_at("{part}.impact")) == @model.impact(id)
   at = time_in(reply, "{part}.replayed_at", sent)
-  expect json.decode<Scored>(reply.json_at(part)).scorecard == @model.scorecard(id, at)
+  shown = json.decode<Replayed>(reply.json_at(part))
+  expect shown.scorecard == @model.scorecard(id, at)
+  expect shown.examples == @model.changes(id).first_items(20)
   @model.record_replay(id, reply.text_at("{part}.replay_id"), at)
 }
 

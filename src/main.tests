@@ -40,6 +40,7 @@ fn set_up(name: Str) -> Customer {
   _ = propose(team.ann, :add(Addition { rule, before: live }))
   on_trial = team.start_trial(:replace(Replacement { rule_id: live, rule }), easy_terms)
   _ = approve(team.pat, on_trial, team.try_on_fraud(on_trial))
+  _ = propose(team.ann, adding(:review), easy_terms)  // names no rule, so it can always be repeated
 
   Customer {
     people: [team.mia, team.max, team.ann, team.pat, team.feed, newcomer],

@@ -3,9 +3,10 @@
 // the same steps in both.
 import ./facts { Activity, Facts }
 import ./history_routes { PastTransaction }
-import ./impact { Impact, Tally }
+import ./impact { Actions, Impact, Tally }
 import ./proposal { Stage }
 import ./purchase { Purchase }
+import ./replay { Example }
 import ./rule { Condition, Rule }
 import ./rule_list { Addition, Change, Decision, Entry }
 import ./scorecard { Score, Status }
@@ -237,6 +238,27 @@ pub fn Model.impact(self, id: Str) -> Impact {
   })
 
   Impact { ..impact_on(sales, without_change, with_change), hidden_by_emergency }
+}
+
+pub fn Model.changes(self, id: Str) -> List<Example> {
+  request = @request(id)
+  (without_change, with_change) = @lists(request) else panic("it can be replayed")
+  sales = if request.stage is :trial {
+    @evidence(request)
+  } else {
+    @sales.sorted_by(sale => sale.id[..])
+  }
+
+  sales
+    .map(sale => Example {
+      transaction_id: sale.id,
+      outcome: sale.outcome(),
+      actions: Actions {
+        without_change: sale.decided_by(without_change).action,
+        with_change: sale.decided_by(with_change).action,
+      },
+    })
+    .filter(it => it.actions.without_change != it.actions.with_change)
 }
 
 // The sales as they'd be if every unknown one turned out this way.

@@ -10,11 +10,12 @@ import ./proposal { Proposal, Reason, Stage }
 import ./proposal_view { ProposalView, view }
 import ./purchase { Code }
 import ./refusal { Refusal }
-import ./replay
+import ./replay { Example }
 import ./rule { Rule }
 import ./rule_list { Change, Entry }
 import ./state { database, State }
 import ./terms { AgreedTerms }
+import ./transaction { Outcome }
 
 pub fn add_routes(edit router: http.Router<Text>) {
   router.read("GET /rules", list_rules)
@@ -29,6 +30,7 @@ pub fn add_routes(edit router: http.Router<Text>) {
   // These run many transactions through the rule list.
   router.with(http.Options { time_limit: 120s, cpu: 5s }, group => {
     group.write("POST /proposals/:id/replay", run_replay)
+    group.read("GET /proposals/:id/changes", list_changes)
     group.write("POST /proposals/:id/approve", approve)
   })
 
@@ -101,6 +103,22 @@ fn run_replay(reviewer: Reviewer, request: Request, id: Str) -> Response {
     id,
     (tx, proposal) => proposal.record_replay(tx.new_id(), results),
   )
+}
+
+data ChangeSearch is http.Query {
+  outcome: Outcome? = none,
+  cursor: Text = "",
+  limit: PageSize = 50,
+}
+
+fn list_changes(_: Reviewer, request: Request, id: Str, search: ChangeSearch) -> Page<Example> {
+  (now, wanted) = (Clock.now(), paging.Wanted { cursor: search.cursor, limit: search.limit })
+  database.read(
+    request,
+    state => replay.changes(state, id, state.proposal(id), now, search.outcome, wanted),
+  ) catch Refusal(refused) {
+    fail refused.to_error()
+  }
 }
 
 data Approval is Json { replay_id: Code }

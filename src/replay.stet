@@ -1,8 +1,9 @@
 // Replaying stored transactions through the live list, with and without a proposed change.
-part freshness, replay_proofs
+part changed_purchases, freshness, replay_proofs
 
 import json { Json }
 import ./impact { Actions, Comparison, disagree, Figure, Impact, one_if }
+import ./paging
 import ./proposal { Proposal }
 import ./refusal { Refusal }
 import ./review { Present }

@@ -5,7 +5,9 @@ import tasks
 import server/scenarios { Reply, TestClient, anonymous, as_user }
 import ./history_routes { PastTransaction }
 import ./main
+import ./paging { Page }
 import ./purchase { Code, Country, Purchase }
+import ./replay { Example }
 import ./role { Role }
 import ./rule { Rule }
 import ./rule_list { Change, Entry }
@@ -107,6 +109,10 @@ pub fn Team.buy_in(self, country: Country, id: Code, outcome: Outcome) {
 pub fn Team.stage_of(self, id: Str) -> Text { @ann.get("/proposals/{id}").text_at("stage") }
 
 pub fn Team.replay(self, id: Str) -> Reply { @ann.post("/proposals/{id}/replay", "") }
+
+pub fn Team.changes(self, id: Str, query: Str = "") -> Page<Example> {
+  json.decode<Page<Example>>(@ann.get("/proposals/{id}/changes?{query}").body)
+}
 
 pub fn approve(by: TestClient, id: Str, replay_id: Str) -> Reply {
   by.post("/proposals/{id}/approve", json.object().put("replay_id", replay_id).finish())
