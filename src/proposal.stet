@@ -53,6 +53,12 @@ pub type Proposal {
     @trial_start is not none and review.replay.trial_start == @trial_start
   }
   claim if @stage is :proposed { @trial_start is none }
+  claim if @terms is not none and @trial_start is not none { @trial_started_at is not none }
+  // A trial's scorecard is all met only if its results do meet the proposal's terms.
+  claim if @terms is not none and @trial is some(review) {
+    review.scorecard is some(scores)
+      and (if scores.all(score => score.status is :met) { @has_met_terms() })
+  }
   // Nothing goes on trial, or stays live, on one person's word.
   claim if @stage is :trial { is_approved(@backtest) and @trial_start is not none }
   claim if @stage is :live {
@@ -61,6 +67,14 @@ pub type Proposal {
 
 spec fn is_approved(review: Review?) -> Bool {
   review?.peer is not none and review?.manager is not none
+}
+
+pub spec fn Proposal.has_met_terms(self) -> Bool {
+  if @terms is some(terms) {
+    @trial is some(review)
+      and @trial_started_at is some(start)
+      and scorecard.meets(terms, review.replay.impact, review.replay.at - start)
+  }
 }
 
 spec fn Proposal.was_ratified(self) -> Bool {
@@ -198,6 +212,10 @@ pub fn Proposal.approve(edit self, actor: Actor, replay_id: Str, present: Presen
     old @stage is :trial
       and old @trial is some(review)
       and review.is_fresh(replay_id, actor.now, present)
+  }
+
+  claim if succeeds and old @stage is :trial and @terms is not none {
+    (old @trial)?.scorecard is some(scores) and scores.all(score => score.status is :met)
   }
 
   claim @backtest?.replay == (old @backtest)?.replay and @trial?.replay == (old @trial)?.replay

@@ -8,7 +8,9 @@ import ./proposal { Proposal }
 import ./refusal { Refusal }
 import ./review { Present }
 import ./rule_list { decide, Entry }
+import ./scorecard
 import ./state { State }
+import ./terms { Terms }
 import ./transaction { Outcome, Transaction }
 
 // A purchase that the change decides differently.

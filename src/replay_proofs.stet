@@ -92,6 +92,125 @@ spec fn lasting(list: [Entry], state: State, id: Str) -> [Entry] {
   list.filter(entry => entry.id == id or not state.is_unratified(entry.id))
 }
 
+// Results that meet the terms would still keep to them if any of their unknown purchases were given
+// the outcomes in `later`.
+pub proof fn terms_hold_however_unknowns_turn_out(
+  state: State,
+  id: Str,
+  proposal: Proposal,
+  now: Moment,
+  replay: Replay,
+  terms: Terms,
+  length: Duration,
+  later: SpecMap<Text, Outcome>,
+) {
+  require run(state, id, proposal, now) returns found and found == replay
+  require scorecard.meets(terms, replay.impact, length)
+
+  spec comparison = comparison_for(state, id, proposal, now)
+  spec rows = evidence(state, proposal.trial_start).entry_list()
+  spec caught = final_count(rows, :caught, comparison, later)
+  spec let_through = final_count(rows, :let_through, comparison, later)
+  spec blocked = final_count(rows, :blocked, comparison, later)
+  spec reviews = final_count(rows, :reviewed, comparison, later)
+  claim scorecard.keeps_to(terms, rows.size, caught, let_through, blocked, reviews)
+
+  each_has_one_outcome(rows, comparison)
+  prove rows.size
+    == replay.impact.value_of(:fraud)
+      + replay.impact.value_of(:honest)
+      + replay.impact.value_of(:unknown)
+  ends_in_range(rows, :caught, :extra_fraud_caught(:purchases), :could_be_caught, comparison, later)
+  ends_in_range(
+    rows,
+    :let_through,
+    :fraud_let_through(:purchases),
+    :could_be_let_through,
+    comparison,
+    later,
+  )
+  ends_in_range(rows, :blocked, :honest_blocked(:purchases), :could_be_blocked, comparison, later)
+  sum_same(
+    rows,
+    row => Effect.reviewed.share_of(comparison, row.value, later.get(row.key)),
+    row => Figure.reviews_added.share_of(comparison, row.value),
+  )
+  prove reviews == replay.impact.value_of(:reviews_added)
+  scorecard.holds_within_stakes(
+    terms, replay.impact, length, rows.size, caught, let_through, blocked,
+  )
+}
+
+// What a change can do to a purchase, of the things that terms limit.
+type Effect = caught | let_through | blocked | reviewed
+
+// If the purchase's outcome is unknown, it's taken to be `later`.
+spec fn Effect.share_of(
+  self,
+  comparison: Comparison,
+  transaction: Transaction,
+  later: Outcome?,
+) -> Int {
+  outcome = if transaction.outcome() is :unknown {
+    later else :unknown
+  } else {
+    transaction.outcome()
+  }
+
+  was = decide(comparison.without_change, transaction.purchase, transaction.facts).action
+  now = decide(comparison.with_change, transaction.purchase, transaction.facts).action
+  one_if(
+    (self, outcome, was, now) is (:caught, :fraud, :allow, :review | :decline)
+      | (:let_through, :fraud, :review | :decline, :allow)
+      | (:blocked, :honest, :allow | :review, :decline)
+      | (:reviewed, _, :allow | :decline, :review)
+  )
+}
+
+spec fn final_count(
+  rows: [MapEntry<Text, Transaction>],
+  effect: Effect,
+  comparison: Comparison,
+  later: SpecMap<Text, Outcome>,
+) -> Int {
+  rows.sum(row => effect.share_of(comparison, row.value, later.get(row.key)))
+}
+
+// A count ends up between a scorecard's `known` and its `could_reach`.
+proof fn ends_in_range(
+  rows: [MapEntry<Text, Transaction>],
+  effect: Effect,
+  known: Figure,
+  at_stake: Figure,
+  comparison: Comparison,
+  later: SpecMap<Text, Outcome>,
+) {
+  require (effect, known, at_stake) is (:caught, :extra_fraud_caught(:purchases), :could_be_caught)
+    | (:let_through, :fraud_let_through(:purchases), :could_be_let_through)
+    | (:blocked, :honest_blocked(:purchases), :could_be_blocked)
+
+  spec least = rows.sum(row => known.share_of(comparison, row.value))
+  claim least
+    <= final_count(rows, effect, comparison, later)
+    <= least + rows.sum(row => at_stake.share_of(comparison, row.value))
+
+  if rows.last() is some(row) {
+    ends_in_range(rows[..rows.size - 1], effect, known, at_stake, comparison, later)
+    prove known.share_of(comparison, row.value)
+      <= effect.share_of(comparison, row.value, later.get(row.key))
+      <= known.share_of(comparison, row.value) + at_stake.share_of(comparison, row.value)
+  }
+}
+
+proof fn each_has_one_outcome(rows: [MapEntry<Text, Transaction>], comparison: Comparison) {
+  claim rows.size
+    == rows.sum(row => Figure.fraud.share_of(comparison, row.value))
+      + rows.sum(row => Figure.honest.share_of(comparison, row.value))
+      + rows.sum(row => Figure.unknown.share_of(comparison, row.value))
+
+  if not rows.is_empty() { each_has_one_outcome(rows[..rows.size - 1], comparison) }
+}
+
 proof fn total_without(
   rows: SpecMap<Text, Transaction>,
   figure: Figure,

@@ -204,6 +204,15 @@ inline fn promotes_only_on_terms(before: State, after: State) -> Bool {
   })
 }
 
+// The same, of the terms and the results themselves, whatever the scorecard says.
+spec fn promotes_only_what_met_terms(before: State, after: State) -> Bool {
+  every id: Text {
+    if before.proposals.row(id) is some(was) and is_promotion(was, after.proposals.row(id)) {
+      was.has_met_terms()
+    }
+  }
+}
+
 fn enters(stage: Stage, was: Proposal?, now: Proposal?) -> Bool {
   was?.stage != stage and now?.stage == stage
 }

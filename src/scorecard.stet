@@ -1,7 +1,7 @@
 // How a replay's results measure up to a proposal's terms.
 import json { Json }
 import ./impact { Impact }
-import ./terms { Count, Term, Terms }
+import ./terms { Count, Rate, Term, Terms }
 
 pub type Status = met | missed | unsettled
 
@@ -15,7 +15,71 @@ pub data Score is Json {
 
 // A backtest has no `trial_length`, so it gets no row for hours.
 pub fn of(terms: Terms, impact: Impact, trial_length: Duration?) -> List<Score> {
+  claim result.map(score => score.term) == Term.all.filter(
+    term => terms.limit(term) is not none and (trial_length is not none or term is not :min_hours)
+  )
+  claim if trial_length is some(length) {
+    result.all(score => score.status is :met) == meets(terms, impact, length)
+  }
+
   Term.all.filter_map(term => score(term, try terms.limit(term), impact, trial_length))
+}
+
+// Whether a trial's results keep to every term, with none of its unknown purchases counted and with
+// all that are at stake.
+pub spec fn meets(terms: Terms, impact: Impact, length: Duration) -> Bool {
+  purchases = impact.fraud + impact.honest + impact.unknown
+  (caught, let_through, blocked) =
+    (impact.extra_fraud_caught.count, impact.fraud_let_through.count, impact.honest_blocked.count)
+
+  (if terms.min_hours is some(hours) { max(length.micros(), 0) >= hours * 3_600_000_000 })
+    and keeps_to(terms, purchases, caught, let_through, blocked, impact.reviews_added)
+    and keeps_to(
+      terms,
+      purchases,
+      caught + impact.at_stake.extra_fraud_caught,
+      let_through + impact.at_stake.fraud_let_through,
+      blocked + impact.at_stake.honest_blocked,
+      impact.reviews_added,
+    )
+}
+
+// Whether these counts keep to every term but the hours.
+pub spec fn keeps_to(
+  terms: Terms,
+  purchases: Int,
+  caught: Int,
+  let_through: Int,
+  blocked: Int,
+  reviews: Int,
+) -> Bool {
+  (if terms.min_purchases is some(least) { purchases >= least })
+    and (if terms.min_fraud_caught is some(least) { caught >= least })
+    and is_within(terms.max_fraud_let_through_per_10k, let_through, purchases)
+    and is_within(terms.max_honest_blocked_per_10k, blocked, purchases)
+    and is_within(terms.max_reviews_added_per_10k, reviews, purchases)
+}
+
+spec fn is_within(rate: Rate?, count: Int, purchases: Int) -> Bool {
+  if rate is some(per_10k) { count * 10_000 <= per_10k * purchases }
+}
+
+// Terms that are met hold too if only some of what's at stake comes about.
+pub proof fn holds_within_stakes(
+  terms: Terms,
+  impact: Impact,
+  length: Duration,
+  purchases: Int,
+  caught: Int,
+  let_through: Int,
+  blocked: Int,
+) {
+  require meets(terms, impact, length)
+  require purchases == impact.fraud + impact.honest + impact.unknown
+  require caught >= impact.extra_fraud_caught.count
+  require let_through <= impact.fraud_let_through.count + impact.at_stake.fraud_let_through
+  require blocked <= impact.honest_blocked.count + impact.at_stake.honest_blocked
+  claim keeps_to(terms, purchases, caught, let_through, blocked, impact.reviews_added)
 }
 
 fn score(term: Term, limit: Count, impact: Impact, trial_length: Duration?) -> Score? {

@@ -413,6 +413,7 @@ pub State is saved_state.Stored {
       proved require if before.has_whole_list() { after.has_whole_list() }
       proved require places_rightly(before, after)
       proved require approves_only_fresh(before, after, tx.now)
+      proved require promotes_only_what_met_terms(before, after)
       proved require waits_after_rejections(before, after, tx.now)
     }
   }
