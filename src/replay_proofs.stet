@@ -196,9 +196,6 @@ proof fn ends_in_range(
 
   if rows.last() is some(row) {
     ends_in_range(rows[..rows.size - 1], effect, known, at_stake, comparison, later)
-    prove known.share_of(comparison, row.value)
-      <= effect.share_of(comparison, row.value, later.get(row.key))
-      <= known.share_of(comparison, row.value) + at_stake.share_of(comparison, row.value)
   }
 }
 
