@@ -7,9 +7,12 @@ import exec
 import json { Json }
 import settings
 import web
+import /src/paging { Page }
 import /src/purchase { Purchase }
+import /src/replay { Example }
 import /src/rule { Condition, Rule, Shops, Threshold }
 import /src/rule_list { Addition, Change }
+import /src/terms { Terms }
 import /src/transaction { Report }
 
 data Login is Json { name: Text, password: Text }
@@ -111,6 +114,18 @@ fn pass(id: Str, stage: Str, peer: web.Client, manager: web.Client) -> Int {
   replayed.at(stage).at("impact").at("extra_fraud_caught").at("count").int()
 }
 
+// Reads all of the proposal's changes, in the largest pages, and returns their ids.
+fn changed_ids(id: Str, reviewer: web.Client) -> List<Text> {
+  var ids = List<Text>(), cursor: Text? = ""
+  while cursor is some(at) {
+    page = reviewer.get_json<Page<Example>>("/proposals/{id}/changes?limit=200&cursor={at}")
+    ids += page.items.map(item => item.transaction_id)
+    cursor = page.next
+  }
+
+  ids
+}
+
 fn main() {
   var server = start()
   (feed, mia) = (hire("feed", "feed"), hire("mia", "manager"))
@@ -124,12 +139,24 @@ fn main() {
     action: :decline,
   }
 
+  terms = Terms {
+    min_hours: 0,
+    min_purchases: 2,
+    min_fraud_caught: 1,
+    max_fraud_let_through_per_10k: 0,
+    max_honest_blocked_per_10k: 0,
+    max_reviews_added_per_10k: 0,
+  }
+
   proposal = json.object().put("change", Change.add(Addition { rule: burst })).put("reason", "a")
-  id = post(ann, "/proposals", proposal.finish()).at("id").text()
+  id = post(ann, "/proposals", proposal.put("terms", terms).finish()).at("id").text()
+  all_but_first = List.filled_by(9996, i => longest("{i + 1}")).sorted()
+  if changed_ids(id, pat) != all_but_first { panic("the backtest's changes are wrong") }
   if pass(id, "backtest", pat, mia) != 9996 { panic("the backtest is wrong") }
 
   if buy(feed, "t1") != "allow" or buy(feed, "t2") != "allow" { panic("the trial isn't silent") }
   put(feed, "/transactions/t2/outcome", "outcome", "fraud")
+  if changed_ids(id, pat) != ["t2"] { panic("the trial's changes are wrong") }
   if pass(id, "trial", pat, mia) != 1 { panic("the trial's results are wrong") }
 
   _ = exec.stop(server, :kill, 0s)
