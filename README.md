@@ -78,9 +78,10 @@ takes `limit` and `cursor`, and has `items` and the `next` cursor.
 | `PUT /transactions/:id/outcome` | feed | Sets `outcome` to `fraud`, `honest` or `unknown` |
 | `GET /transactions/:id` | reviewer | Shows it, with the facts that were known at its time |
 | `GET /rules` | reviewer | Shows the live list |
-| `POST /proposals` | reviewer | Proposes a `change`, for a `reason` |
+| `POST /proposals` | reviewer | Proposes a `change`, for a `reason`, with optional `terms` |
 | `GET /proposals`, `/proposals/:id` | reviewer | Shows results and approvals. The list takes `stage` |
 | `POST /proposals/:id/replay` | reviewer | Replays all transactions, or on trial, the trial's |
+| `GET /proposals/:id/changes` | reviewer | Lists the purchases that a replay would decide differently. It takes `outcome` |
 | `POST /proposals/:id/approve` | reviewer | Approves the next step, on the results in `replay_id` |
 | `POST /proposals/:id/withdraw`, `/reject` | reviewer | Ends it, as its author or as someone else |
 | `POST /emergencies` | manager | Starts a `rule` at once, for a `reason` |
@@ -105,6 +106,11 @@ opposites `fraud_let_through`, `honest_unblocked` and `reviews_saved`. It also c
 `honest` and `unknown` purchases that it covered, and as `unknown_changed` the unknown ones that the
 change decides differently. `examples` has up to 20 changed decisions.
 
+`GET /proposals/:id/changes` lists all of those, as a replay run now would find them: by id for a
+backtest, and oldest first on trial. With `outcome=unknown` they're the ones to chase, and `fraud` or
+`honest` works too. While the stage and the live list stay the same, paging repeats no purchase, and
+skips none that belonged throughout. It saves nothing, and is refused wherever a replay would be.
+
 Those figures take emergency rules as part of the list, though one may be gone tomorrow. So
 `hidden_by_emergency` counts the purchases, whatever their outcome, that get the same action with and
 without the change, but wouldn't if the unratified emergency rules were left out of both lists. An
@@ -124,10 +130,40 @@ one manager on duty. So a manager can keep renewing a rule until another rejects
 The list holds 200 live rules, and 220 with the emergency rules that are waiting to be ratified. A
 rule holds 10 conditions, and a condition 100 values. A card may have 10,000 transactions, and a
 transaction 100 reports. A person may make 1,000 proposals in 24 hours, not counting emergency
-rules. A replay has two minutes.
+rules. A replay has two minutes, and so does a page of changes.
 
 Once a card has 10,000 transactions, each new one gets 409, "That card has too many transactions.",
 and no decision. The feed should treat that refusal as a decline, and have the card replaced.
+
+## Terms and scorecards
+Fraud is reported sooner than honest purchases, so a young trial flatters a bad rule. A proposal's
+`terms` say beforehand what its trial has to show, as in
+`{"min_hours":48,"max_honest_blocked_per_10k":300}`. They never change, and an emergency rule can't
+have any. Give one or more, each a whole number from 0 to 1,000,000,000, or to 10,000 for a rate.
+
+| Term | What it limits |
+|-|-|
+| `min_hours` | Whole hours from the approval that started the trial to the replay |
+| `min_purchases` | Purchases covered, whatever their outcome |
+| `min_fraud_caught` | The count of `extra_fraud_caught` |
+| `max_fraud_let_through_per_10k` | The count of `fraud_let_through` |
+| `max_honest_blocked_per_10k` | The count of `honest_blocked` |
+| `max_reviews_added_per_10k` | `reviews_added` |
+
+A rate holds if its count times 10,000 is at most its limit times the purchases covered. Exactly
+reaching any limit holds.
+
+Each replay of a proposal with terms saves a `scorecard`, with a row for each term given, in that
+order. A backtest's leaves out `min_hours`. A row has its `term` and `limit`, and:
+- `known`, the count on today's outcomes.
+- `could_reach`, which adds each unknown purchase that would count if it turned out to be fraud or,
+  for honest purchases blocked, honest.
+- `status`, which is `met` if the term holds at both numbers, `missed` if at neither, and otherwise
+  `unsettled`.
+
+Approving a trial's replay gets 409 `terms_not_met` unless every row is `met`. A scorecard never
+changes, but the trial goes on, so replay again once there are more hours, purchases or outcomes. A
+backtest's scorecard never holds up starting a trial.
 
 ## What's proved, and what's tested
 The proofs take the store's and the HTTP library's word for what they do, and believe the machine's
@@ -153,6 +189,12 @@ about a purchase's facts and decision rely on `State.record` being the only code
 - A proposal takes its steps in order, and keeps its change. It's on trial, or live, only with two
   approvals for each step, given in person by an analyst and a manager, neither of them its author.
   The exception is an emergency rule that a second manager ratified before its deadline.
+- A proposal's terms never change. A change with terms is promoted only if its trial's replay meets
+  them all, however that replay's unknown outcomes turn out. Its hours run from the approval that
+  started the trial.
+- A scorecard has a row for each term given, in order, but none for a backtest's hours. A trial's
+  rows are all `met` exactly when every term holds, both on today's outcomes and with each unknown
+  purchase that could add to its count.
 - An approval is saved only for the proposal's latest replay at that stage. That replay is under 24
   hours old, ran against the list that is live now, and saw the last report on each of the stage's
   purchases that the change decides differently. It's never replaced by one that saw fewer purchases
@@ -174,10 +216,15 @@ about a purchase's facts and decision rely on `State.record` being the only code
   accepted.
 - That what's saved is what was sent, that a batch is recorded oldest first, and that replies show
   what's saved. A replay's `examples` are among those replies.
+- The numbers that a scorecard's row shows, and whether one that isn't `met` is `missed` or
+  `unsettled`.
+- That the list of changes has just the purchases that a replay covers and decides differently, each
+  once and in order, across pages. All that's proved is that each item is a stored purchase that the
+  change decides differently, with the outcome that was asked for.
 - That an expired rule is marked as such, and that a change of role discards waiting approvals.
 - That adding an admin takes the role from every earlier one, in the same save.
 - Who may call each route, and what survives races and crashes.
 
 Random journeys also take the server and a plain model through purchases, batches, corrections,
-trials, each kind of promotion, emergencies and crashes. They compare every decision, fact, figure
-and refusal.
+trials, each kind of promotion, emergencies and crashes. They compare every decision, fact, figure,
+scorecard, list of changes and refusal.
