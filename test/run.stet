@@ -9,7 +9,6 @@ import settings
 import web
 import /src/paging { Page }
 import /src/purchase { Purchase }
-import /src/replay { Example }
 import /src/rule { Condition, Rule, Shops, Threshold }
 import /src/rule_list { Addition, Change }
 import /src/terms { Terms }
@@ -18,6 +17,7 @@ import /src/transaction { Report }
 data Login is Json { name: Text, password: Text }
 data Joined is Json { id: Text, token: Text }
 data PastTransaction is Json { id: Text, at: Moment, purchase: Purchase, report: Report }
+data Changed is Json { transaction_id: Text }
 
 const password = "a long password"
 
@@ -118,7 +118,7 @@ fn pass(id: Str, stage: Str, peer: web.Client, manager: web.Client) -> Int {
 fn changed_ids(id: Str, reviewer: web.Client) -> List<Text> {
   var ids = List<Text>(), cursor: Text? = ""
   while cursor is some(at) {
-    page = reviewer.get_json<Page<Example>>("/proposals/{id}/changes?limit=200&cursor={at}")
+    page = reviewer.get_json<Page<Changed>>("/proposals/{id}/changes?limit=200&cursor={at}")
     ids += page.items.map(item => item.transaction_id)
     cursor = page.next
   }
