@@ -1,7 +1,13 @@
 # Notes
 
 ## Open questions
-None.
+The ticket for corrections doesn't say how they bear on approvals, so these follow from rule 4.
+
+- **Is everyone who corrected a change its author?** For now, yes, even after a later correction,
+  since that may have kept most of what they wrote. So if only two analysts are on hand, and one
+  corrects the other's change, it has no peer until a third comes.
+- **Should correcting just the reason call for new approvals?** For now, no. The change is the same,
+  so its backtest and a waiting approval stay, and whoever corrected the reason may still approve.
 
 ## Decided
 SPEC.md is a brief, and the owner has settled these.
@@ -42,7 +48,8 @@ SPEC.md is a brief, and the owner has settled these.
 2. A rule gets no credit for fraud that the existing list already stops.
 3. A purchase whose outcome is unknown never counts as honest or as fraud.
 4. No ordinary change goes on trial, or goes live, unless a peer and a risk manager approved that
-   step: two different people, neither of them its author.
+   step: two different people, neither of them its author. Whoever corrects a change is an author of
+   it too, and an approval counts only for the change that it was given for.
 5. A change is promoted only on fresh results from its own trial.
 6. A rule that is only proposed or on trial never affects a real purchase.
 7. An emergency rule applies at once, and stops at its deadline unless a second manager ratified it.
@@ -57,6 +64,11 @@ SPEC.md is a brief, and the owner has settled these.
 14. A proposal's terms never change, so those approved for the trial are the ones that judge it.
 15. With nothing new in between, the list of changes holds exactly the purchases that a replay
     decides differently, each once.
+16. Once a proposal has left the stage `proposed`, its change and its reason never change. Nor do an
+    emergency rule's.
+17. A correction alters nothing in the live list or in any other proposal, and a refused one saves
+    nothing.
+18. A proposal's results are always those of the change that it has now.
 
 ## Other rules
 - A window includes the purchase being decided and declined attempts, but not a purchase that is
@@ -87,7 +99,10 @@ SPEC.md is a brief, and the owner has settled these.
 - A null gets 400, as `terms` or as one of them, so that a client's slip can't drop a term unseen.
 - The list of changes starts again at its first page if it's given a cursor that it can't read, such
   as one from before the trial began.
-- A proposal can't be edited. If the rule that it names leaves the list, it has to be proposed anew.
+- If the rule that a change names leaves the list once its trial has begun, it has to be proposed
+  anew.
+- A correction that only reorders a condition's shops, categories or countries has the same change.
+- Whoever corrected someone else's proposal can still reject it.
 - Results also go stale once more than 10,000 transactions of any kind have had an outcome reported.
 - When someone's role changes, their approvals that are still waiting for a partner are discarded,
   and a write of theirs that is still under way is refused.
