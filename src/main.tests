@@ -38,6 +38,8 @@ fn set_up(name: Str) -> Customer {
   _ = team.max.post("/proposals/{declare(waiting, rule)}/reject", "")
   _ = declare(team.mia, rule)
   _ = propose(team.ann, :add(Addition { rule, before: live }))
+  mistaken = propose(team.ann, adding(:allow))
+  _ = scenes.correct(team.pat, mistaken, :add(Addition { rule }))
   on_trial = team.start_trial(:replace(Replacement { rule_id: live, rule }), easy_terms)
   _ = approve(team.pat, on_trial, team.try_on_fraud(on_trial))
   _ = propose(team.ann, adding(:review), easy_terms)  // names no rule, so it can always be repeated

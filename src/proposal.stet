@@ -7,7 +7,7 @@ import ./replay { Replay }
 import ./review { Present, Review }
 import ./role { Role }
 import ./rule { Rule }
-import ./rule_list { Addition, Change }
+import ./rule_list { Addition, Change, Entry }
 import ./scorecard { Score }
 import ./terms { Terms }
 
@@ -30,12 +30,14 @@ const emergency_lasts = 24h
 
 pub data Emergency is Json { expires_at: Moment, ratified: Signature? = none }
 
-// The change and its terms can't be edited, so whatever is approved is what's tried and goes live.
+// Its terms can't be edited, and correcting its change discards any approval, so whatever is
+// approved is what's tried and goes live.
 pub type Proposal {
   pub readonly change: Change,
   pub readonly reason: Reason,
   pub readonly terms: Terms? = none,
   pub readonly proposed: Signature,
+  pub readonly corrected: Signature? = none,  // its latest correction
   pub readonly stage: Stage = :proposed,
   pub readonly backtest: Review? = none,
   pub readonly trial_start: Int? = none,          // the number of the first event in its trial
@@ -141,6 +143,26 @@ pub spec fn Proposal.should_apply(self, now: Moment) -> Bool {
 // When it will expire, if it's an emergency rule that is still waiting to be ratified.
 pub fn Proposal.deadline(self) -> Moment? {
   if @stage is :emergency { @emergency?.expires_at } else { none }
+}
+
+// Returns false, and does nothing, if it already has this change and this reason.
+pub fn Proposal.correct(
+  edit self,
+  actor: Actor,
+  take change: Change,
+  take reason: Reason,
+  live: [Entry],
+) -> Bool {
+  if @stage is not :proposed { fail Refusal.wrong_stage }
+  if not change.fits(live) { fail Refusal.no_such_rule }
+  if change == @change and reason == @reason { return false }
+
+  // The results, and any approval of them, say nothing of another change.
+  if change != @change { @backtest = none }
+  @change = change
+  @reason = reason
+  @corrected = actor.signature()
+  true
 }
 
 pub fn Proposal.ratify(edit self, actor: Actor) {

@@ -22,6 +22,7 @@ pub fn add_routes(edit router: http.Router<Text>) {
   router.read("GET /proposals", list)
   router.read("GET /proposals/:id", show)
   router.write("POST /proposals", propose)
+  router.write("POST /proposals/:id/correct", correct)
   router.write("POST /proposals/:id/withdraw", withdraw)
   router.write("POST /proposals/:id/reject", reject)
   router.write("POST /emergencies", declare_emergency)
@@ -65,13 +66,25 @@ NewProposal is Json { null_is_none = false }
 fn propose(reviewer: Reviewer, request: Request, new: NewProposal) -> Response {
   database.write(request, reviewer.caller, (state, tx) => {
     id = tx.new_id()
-    if new.change.applied_to(state.live_rules(tx.now), id) is none {
-      fail Refusal.no_such_rule.to_error()
-    }
-
+    if not new.change.fits(state.live_rules(tx.now)) { fail Refusal.no_such_rule.to_error() }
     proposal = Proposal(access.actor(tx), new.change, new.reason, new.terms)
     state.add_proposal(id, proposal)
     Created(view(id, proposal)).respond()
+  })
+}
+
+data Correction is Json { change: Change, reason: Reason }
+
+fn correct(reviewer: Reviewer, request: Request, id: Str, new: Correction) -> Response {
+  database.write(request, reviewer.caller, (state, tx) => {
+    var proposal = state.proposal(id)
+    live = state.live_rules(tx.now)
+    is_changed = proposal.correct(access.actor(tx), new.change, new.reason, live) catch refused {
+      fail refused.to_error()
+    }
+
+    if is_changed { state.save_proposal(id, proposal) }
+    http.json_of(200, view(id, proposal))
   })
 }
 

@@ -37,8 +37,13 @@ test "one reviewer can make 1,000 proposals in a day, but can't go on until memo
   with_server(() => {
     (mia, ann) = (hire("mia", :manager), hire("ann", :analyst))
     body = json.object().put("change", adding(:decline)).put("reason", "a test").finish()
+    anns = scenes.propose(ann, adding(:decline))
+    expect scenes.correct(mia, anns, adding(:review)).status() == 200  // This doesn't count.
     for _ in 0..1000 { expect mia.post("/proposals", body).status() == 201 }
     expect mia.post("/proposals", body).status() == 409
+    expect scenes.correct(mia, mia.get("/proposals").text_at("items.0.id"), adding(:review))
+        .status()
+      == 200
 
     _ = scenes.declare(mia, samples.rule(:decline))
     expect ann.post("/proposals", body).status() == 201

@@ -15,6 +15,7 @@ pub data ProposalView is Json {
   reason: Text,
   terms: Terms?,
   proposed: Signature,
+  corrected: Signature?,
   backtest: ReviewView?,
   trial: ReviewView?,
   emergency: Emergency?,
@@ -41,6 +42,7 @@ pub fn view(id: Str, proposal: Proposal) -> ProposalView {
     reason: proposal.reason,
     terms: proposal.terms,
     proposed: proposal.proposed,
+    corrected: proposal.corrected,
     backtest: proposal.backtest.map(view_review),
     trial: proposal.trial.map(view_review),
     emergency: proposal.emergency,

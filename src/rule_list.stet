@@ -94,6 +94,14 @@ pub fn Change.applied_to(self, list: [Entry], id: Str) -> List<Entry>? {
   changed
 }
 
+// Whether the list has the rule that the change names, if it names one.
+pub fn Change.fits(self, list: [Entry]) -> Bool {
+  claim result == @can_apply_to(list)
+
+  named = if self is :add(addition) { addition.before } else { @old_rule_id() }
+  position(list, named else return true) is not none
+}
+
 spec fn Change.named_id(self) -> Text? {
   match self {
     :add(addition) => addition.before

@@ -62,10 +62,42 @@ fn dates_history_rightly(before: State, after: State, tx: Tx) -> Bool {
 
 // ## Proposals
 
-fn keeps_text(before: State, after: State) -> Bool {
+fn keeps_author(before: State, after: State) -> Bool {
   after.proposals.all_changes(before.proposals, (_, was, now) => {
-    was is none or (was?.change, was?.proposed) == (now?.change, now?.proposed)
+    was is none or was?.proposed == now?.proposed
   })
+}
+
+inline fn keeps_text(before: State, after: State) -> Bool {
+  after.proposals.all_changes(before.proposals, (_, was, now) => {
+    not is_correction(was, now) or (was?.stage == Stage.proposed and now?.stage == Stage.proposed)
+  })
+}
+
+inline fn signs_corrections(before: State, after: State, tx: Tx) -> Bool {
+  after.proposals.all_changes(before.proposals, (_, was, now) => {
+    now?.corrected
+      == if is_correction(was, now) {
+        some(Signature { by: tx.user_id, at: tx.now })
+      } else {
+        was?.corrected
+      }
+  })
+}
+
+inline fn drops_old_results(before: State, after: State) -> Bool {
+  after.proposals.all_changes(before.proposals, (_, was, now) => {
+    not is_rewrite(was, now) or (now?.backtest is none and now?.trial is none)
+  })
+}
+
+fn is_correction(was: Proposal?, now: Proposal?) -> Bool {
+  was is not none and (was?.change != now?.change or was?.reason != now?.reason)
+}
+
+// A correction of the change itself, and not just of its reason.
+fn is_rewrite(was: Proposal?, now: Proposal?) -> Bool {
+  was is not none and was?.change != now?.change
 }
 
 fn keeps_terms(before: State, after: State) -> Bool {
@@ -164,7 +196,8 @@ inline fn dates_trials_now(before: State, after: State, tx: Tx) -> Bool {
 
 inline fn keeps_newer_results(before: State, after: State) -> Bool {
   after.proposals.all_changes(before.proposals, (_, was, now) => {
-    has_seen_as_much(now?.backtest, was?.backtest) and has_seen_as_much(now?.trial, was?.trial)
+    (is_rewrite(was, now) or has_seen_as_much(now?.backtest, was?.backtest))
+      and has_seen_as_much(now?.trial, was?.trial)
   })
 }
 

@@ -59,6 +59,11 @@ pub fn propose(author: TestClient, change: Change, terms: Terms? = none) -> Text
   author.post("/proposals", body.finish()).text_at("id")
 }
 
+pub fn correct(by: TestClient, id: Str, change: Change, reason: Str = "a test") -> Reply {
+  body = json.object().put("change", change).put("reason", reason).finish()
+  by.post("/proposals/{id}/correct", body)
+}
+
 pub fn try_to_declare(manager: TestClient, rule: Rule) -> Reply {
   manager.post("/emergencies", json.object().put("rule", rule).put("reason", "a test").finish())
 }

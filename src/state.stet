@@ -324,9 +324,26 @@ pub State is saved_state.Stored {
       dates_history_rightly(before, after, tx),
     )
 
-    kept_text =
-      tx.keeps_rule("a proposal keeps its change and its author", keeps_text(before, after))
+    kept_author = tx.keeps_rule("a proposal keeps its author", keeps_author(before, after))
+    proved require kept_author
+
+    kept_text = tx.keeps_rule(
+      "a change and its reason are fixed once they leave the stage `proposed`",
+      keeps_text(before, after),
+    )
     proved require kept_text
+
+    kept_signed = tx.keeps_rule(
+      "a correction is signed by whoever made it",
+      signs_corrections(before, after, tx),
+    )
+    proved require kept_signed
+
+    kept_apart = tx.keeps_rule(
+      "results and approvals never pass to another change",
+      drops_old_results(before, after),
+    )
+    proved require kept_apart
 
     kept_terms = tx.keeps_rule("a proposal's terms never change", keeps_terms(before, after))
     proved require kept_terms

@@ -1,6 +1,7 @@
 // These tests break each rule in `State.rules` on purpose. The routes never do, so nothing else
 // would notice if a rule were weakened or removed.
 import ./replay
+import ./rule { Action }
 import ./rule_list { Removal }
 import ./samples
 import ./terms { Terms }
@@ -114,13 +115,65 @@ test "a card has at most 10,000 transactions" {
   expect (broken is none) == (count == 10_000)
 }
 
-test "a proposal keeps its change and its author" {
-  rule = "a proposal keeps its change and its author"
+// Whether saving `now` in place of `was`, as Pat, breaks a rule.
+fn broken_by_saving(was: Proposal, now: Proposal) -> Text? {
+  var before = State {}
+  before.add_proposal("p", was)
+  broken_rule(before, :analyst, state => state.proposals.put("p", now))
+}
+
+test "a proposal keeps its author" {
+  rule = "a proposal keeps its author"
   var before = State {}
   before.proposals.insert("p", samples.proposal())
   expect broken_rule(before, :analyst, state => state.proposals.remove("p")) == rule
-  expect broken_rule(before, :analyst, state => state.proposals.put("p", samples.proposal(:allow)))
-    == rule
+
+  pats = Proposal(samples.actor(:analyst), samples.adding(:decline), "a test")
+  expect broken_by_saving(samples.proposal(), pats) == rule
+}
+
+test "a change and its reason are fixed once they leave the stage `proposed`" {
+  rule = "a change and its reason are fixed once they leave the stage `proposed`"
+  (action, reason) = each((Action.allow, "a test"), (Action.decline, "another"))
+  var was = samples.proposal(), now = samples.proposal()
+  _ = now.correct(samples.actor(:analyst), samples.adding(action), reason, [])
+  expect broken_by_saving(was, now) is none
+  expect broken_by_saving(samples.on_trial(was.change), now) == rule
+
+  now.reject(samples.actor(:analyst))
+  expect broken_by_saving(was, now) == rule
+  was.reject(samples.actor(:analyst))
+  expect broken_by_saving(was, now) == rule
+
+  mia = samples.actor(:manager)
+  expect broken_by_saving(
+    samples.emergency(),
+    proposal.declare_emergency(mia, samples.rule(action), reason),
+  ) == rule
+}
+
+test "a correction is signed by whoever made it" {
+  rule = "a correction is signed by whoever made it"
+  expect broken_by_saving(samples.proposal(), samples.proposal(:allow)) == rule
+
+  pat = samples.actor(:analyst)
+  var forged = samples.proposal()
+  signer = each(Actor { ..pat, id: "joe" }, Actor { ..pat, now: pat.now - 1ms })
+  _ = forged.correct(signer, forged.change, "another", [])
+  expect broken_by_saving(samples.proposal(), forged) == rule
+
+  var unsigned = Proposal(Actor { ..pat, id: "ann" }, forged.change, "another")
+  expect broken_by_saving(forged, unsigned) == rule
+}
+
+test "results and approvals never pass to another change" {
+  var was = samples.proposal(), now = samples.proposal()
+  was.record_replay("r", samples.replay(was))
+  _ = now.correct(samples.actor(:analyst), samples.adding(:allow), "a test", [])
+  expect broken_by_saving(was, now) is none
+
+  now.record_replay("r", samples.replay(was))
+  expect broken_by_saving(was, now) == "results and approvals never pass to another change"
 }
 
 test "a proposal's terms never change" {
