@@ -216,3 +216,39 @@ test "a retry, or a correction of just the reason, leaves the backtest and its a
     expect approve(team.mia, id, replay).text_at("stage") == "trial"
   })
 }
+
+test "whoever corrected the change approves neither step, whatever is corrected afterward" {
+  with_history(team => {
+    joe = scenes.hire("joe", :analyst)
+    id = propose(team.ann, over(1500))
+    _ = correct(team.pat, id, over(14_000))
+    _ = correct(team.mia, id, over(15_000))
+    _ = correct(team.ann, id, over(each(15_000, 1500)), "clearer")
+    kill()
+    start([])
+
+    for stage in ["backtest", "trial"] {
+      _ = team.spend(stage, 20_000)
+      _ = scenes.report(team.feed, stage, :fraud)
+      replay = team.replay(id).text_at("{stage}.replay_id")
+      for author in [team.ann, team.pat, team.mia] {
+        expect refusal(approve(author, id, replay)) == "403 own_proposal"
+      }
+
+      for approver in [joe, team.max] { expect approve(approver, id, replay).status() == 200 }
+    }
+
+    expect team.rule_ids() == [id]
+  })
+}
+
+test "whoever corrected the change can't approve it in another role, but can reject it" {
+  with_history(team => {
+    id = propose(team.ann, over(1500))
+    _ = correct(team.pat, id, over(15_000))
+    expect scenes.set_role(scenes.admin(), id_of("pat"), :manager).status() == 200
+    replay = team.replay(id).text_at("backtest.replay_id")
+    expect refusal(approve(team.pat, id, replay)) == "403 own_proposal"
+    expect team.pat.post("/proposals/{id}/reject", "").text_at("stage") == "rejected"
+  })
+}

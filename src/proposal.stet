@@ -37,7 +37,8 @@ pub type Proposal {
   pub readonly reason: Reason,
   pub readonly terms: Terms? = none,
   pub readonly proposed: Signature,
-  pub readonly corrected: Signature? = none,  // its latest correction
+  pub readonly corrected: Signature? = none,   // its latest correction
+  pub readonly rewritten_by: List<Text> = [],  // everyone who has corrected the change itself
   pub readonly stage: Stage = :proposed,
   pub readonly backtest: Review? = none,
   pub readonly trial_start: Int? = none,          // the number of the first event in its trial
@@ -51,6 +52,8 @@ pub type Proposal {
   claim if @emergency is some(emergency) { emergency.expires_at <= @proposed.at + 24h }
   claim if @backtest is some(review) { review.is_independent_of(@proposed.by) }
   claim if @trial is some(review) { review.is_independent_of(@proposed.by) }
+  claim if @backtest is some(review) { @rewritten_by.all(id => review.is_independent_of(id)) }
+  claim if @trial is some(review) { @rewritten_by.all(id => review.is_independent_of(id)) }
   claim if @trial is some(review) {
     @trial_start is not none and review.replay.trial_start == @trial_start
   }
@@ -157,8 +160,11 @@ pub fn Proposal.correct(
   if not change.fits(live) { fail Refusal.no_such_rule }
   if change == @change and reason == @reason { return false }
 
-  // The results, and any approval of them, say nothing of another change.
-  if change != @change { @backtest = none }
+  if change != @change {
+    @backtest = none  // The results, and any approval of them, say nothing of another change.
+    @rewritten_by.push_unique(actor.id)
+  }
+
   @change = change
   @reason = reason
   @corrected = actor.signature()
@@ -246,7 +252,7 @@ pub fn Proposal.approve(edit self, actor: Actor, replay_id: Str, present: Presen
     @trial_start == some(present.next_event) and @trial is none
   }
 
-  if actor.id == @proposed.by { fail Refusal.own_proposal }
+  if actor.id == @proposed.by or @rewritten_by.has(actor.id) { fail Refusal.own_proposal }
   if @stage is :proposed {
     var review = @backtest else fail Refusal.not_replayed
     review.approve(actor, replay_id, present)

@@ -85,6 +85,16 @@ inline fn signs_corrections(before: State, after: State, tx: Tx) -> Bool {
   })
 }
 
+// A Proposal's own claims say that none of them has approved it.
+inline fn remembers_rewriters(before: State, after: State, tx: Tx) -> Bool {
+  after.proposals.all_changes(before.proposals, (_, was, now) => {
+    earlier = was else return true
+    later = now else return false
+    earlier.rewritten_by.all(id => later.rewritten_by.has(id))
+      and (not is_rewrite(was, now) or later.rewritten_by.has(tx.user_id))
+  })
+}
+
 inline fn drops_old_results(before: State, after: State) -> Bool {
   after.proposals.all_changes(before.proposals, (_, was, now) => {
     not is_rewrite(was, now) or (now?.backtest is none and now?.trial is none)

@@ -339,6 +339,12 @@ pub State is saved_state.Stored {
     )
     proved require kept_signed
 
+    kept_rewriters = tx.keeps_rule(
+      "whoever corrects a change is one of its authors for good",
+      remembers_rewriters(before, after, tx),
+    )
+    proved require kept_rewriters
+
     kept_apart = tx.keeps_rule(
       "results and approvals never pass to another change",
       drops_old_results(before, after),

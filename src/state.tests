@@ -166,6 +166,18 @@ test "a correction is signed by whoever made it" {
   expect broken_by_saving(forged, unsigned) == rule
 }
 
+test "whoever corrects a change is one of its authors for good" {
+  rule = "whoever corrects a change is one of its authors for good"
+  pat = samples.actor(:analyst)
+  var reworded = samples.proposal(:allow), by_joe = samples.proposal()
+  _ = reworded.correct(pat, reworded.change, "another", [])
+  expect broken_by_saving(samples.proposal(), reworded) == rule
+
+  _ = by_joe.correct(Actor { ..pat, id: "joe" }, reworded.change, "a test", [])
+  expect broken_by_saving(by_joe, reworded) == rule
+  expect broken_by_saving(samples.proposal(:allow), reworded) is none
+}
+
 test "results and approvals never pass to another change" {
   var was = samples.proposal(), now = samples.proposal()
   was.record_replay("r", samples.replay(was))
