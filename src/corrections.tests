@@ -1,10 +1,11 @@
 // Correcting a proposal before its trial starts.
 import json
+import tasks
 import server/scenarios { kill, move_clock, Reply, set_disk_fault, start, TestClient }
 import ./purchase { Cents, Code }
 import ./rule_list { Addition, Change, Entry, Removal, Replacement }
 import ./samples { adding, past }
-import ./scenes { approve, correct, declare, propose, Team }
+import ./scenes { after_a_moment, approve, correct, declare, propose, Team }
 import ./terms { Terms }
 
 with scenarios
@@ -250,5 +251,69 @@ test "whoever corrected the change can't approve it in another role, but can rej
     replay = team.replay(id).text_at("backtest.replay_id")
     expect refusal(approve(team.pat, id, replay)) == "403 own_proposal"
     expect team.pat.post("/proposals/{id}/reject", "").text_at("stage") == "rejected"
+  })
+}
+
+test "a replay that races with a correction leaves no results of the old change" {
+  with_history(team => {
+    id = propose(team.ann, over(15_000))
+    (replayed, corrected) = simulate(
+      only: [],
+      () => tasks.all(
+        () => after_a_moment(() => team.replay(id)),
+        () => after_a_moment(() => correct(team.ann, id, over(1500))),
+      ),
+    )
+
+    expect corrected.status() == 200
+    if replayed.status() != 200 { expect refusal(replayed) == "409 change_corrected" }
+    shown = team.show(id)
+    if replayed.status() == 200 and replayed.contains("corrected") {
+      expect shown.int_at("backtest.impact.honest_blocked.count") == 1
+    } else {
+      expect not shown.contains("backtest")
+    }
+  })
+}
+
+test "if a correction races with the second approval, only the approved change is tried" {
+  with_history(team => {
+    id = propose(team.ann, over(15_000))
+    replay = team.replay(id).text_at("backtest.replay_id")
+    _ = approve(team.pat, id, replay)
+    (approved, corrected) = simulate(
+      only: [],
+      () => tasks.all(
+        () => after_a_moment(() => approve(team.mia, id, replay)).status(),
+        () => after_a_moment(() => correct(team.ann, id, over(1500))).status(),
+      ),
+    )
+
+    change = json.decode<Change>(team.show(id).json_at("change"))
+    if team.stage_of(id) == "trial" {
+      expect (approved, corrected, change) == (200, 409, over(15_000))
+    } else {
+      expect (approved, corrected, change) == (409, 200, over(1500))
+    }
+  })
+}
+
+test "of two corrections at once, one stands whole, and both their makers are authors" {
+  with_history(team => {
+    id = propose(team.ann, over(1500))
+    replies = simulate(
+      only: [],
+      () => tasks.all(
+        () => after_a_moment(() => correct(team.pat, id, over(14_000), "Pat's")),
+        () => after_a_moment(() => correct(team.mia, id, over(15_000), "Mia's")),
+      ),
+    )
+
+    expect replies.0.text_at("reason") == "Pat's" and replies.1.text_at("reason") == "Mia's"
+    expect [replies.0.body, replies.1.body].has(team.show(id).body)
+    replay = team.replay(id).text_at("backtest.replay_id")
+    for author in [team.pat, team.mia] {
+      expect refusal(approve(author, id, replay)) == "403 own_proposal"
+    }
   })
 }

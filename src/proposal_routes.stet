@@ -89,33 +89,33 @@ fn correct(reviewer: Reviewer, request: Request, id: Str, new: Correction) -> Re
 }
 
 // A replay is too long for a change, so it runs on a snapshot and is saved afterward. It records
-// what it ran against, so nothing that happens in between can make it pass for fresh.
+// what it ran against, so nothing that happens in between can make it pass for fresh. If the change
+// is corrected in between, it isn't saved.
 fn run_replay(reviewer: Reviewer, request: Request, id: Str) -> Response {
-  claim before Proposal.record_replay(_, _, saved) {
+  claim before Proposal.record_replay(present, _, saved) {
     any replay.run(stored, replayed_id, replayed, at) returned results {
       saved == results
         and Clock.now returned at
         and replayed_id == id
         and identical(stored.proposals.row(id), some(replayed))
+        and replayed.change == present.change
     }
   }
 
   claim before State.save_proposal(_, saved_id, _) { saved_id == id }
 
   now = Clock.now()
-  results = database.read(
-    request,
-    state => replay.run(state, id, state.proposal(id), now),
-  ) catch Refusal(refused) {
+  (results, judged) = database.read(request, state => {
+    proposal = state.proposal(id)
+    (replay.run(state, id, proposal, now), copy proposal.change)
+  }) catch Refusal(refused) {
     fail refused.to_error()
   }
 
-  take_step(
-    request,
-    reviewer.caller,
-    id,
-    (tx, proposal) => proposal.record_replay(tx.new_id(), results),
-  )
+  take_step(request, reviewer.caller, id, (tx, proposal) => {
+    if proposal.change != judged { fail Refusal.change_corrected }
+    proposal.record_replay(tx.new_id(), results)
+  })
 }
 
 data ChangeSearch is http.Query {

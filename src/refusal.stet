@@ -13,6 +13,7 @@ pub table Refusal     | status: u16 | message: error.Sentence {
   already_approved    | 409         | "You, or someone in your role, already approved."
   not_replayed        | 409         | "Replay the proposal at this stage first."
   not_latest_replay   | 409         | "That isn't the proposal's latest replay."
+  change_corrected    | 409         | "The change was corrected during the replay. Replay again."
   results_too_old     | 409         | "The results are a day old. Replay again."
   rules_changed       | 409         | "The live rules have changed. Replay again."
   outcomes_changed    | 409         | "New outcomes have come in. Replay again."
