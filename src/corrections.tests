@@ -5,7 +5,7 @@ import server/scenarios { kill, move_clock, Reply, set_disk_fault, start, TestCl
 import ./purchase { Cents, Code }
 import ./rule_list { Addition, Change, Entry, Removal, Replacement }
 import ./samples { adding, past }
-import ./scenes { after_a_moment, approve, correct, declare, propose, Team }
+import ./scenes { after_a_moment, approve, correct, declare, id_of, propose, Team }
 import ./terms { Terms }
 
 with scenarios
@@ -23,10 +23,6 @@ fn with_history(scene: fn(Team)) {
 
     scene(team)
   })
-}
-
-fn id_of(name: Str) -> Text {
-  scenarios.anonymous().post("/login", "name={name}&password={name}+password", :form).text_at("id")
 }
 
 fn Team.show(self, id: Str) -> Reply { @ann.get("/proposals/{id}") }

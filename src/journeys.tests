@@ -7,6 +7,7 @@ import ./facts { Facts }
 import ./history_routes { PastTransaction }
 import ./impact { Impact }
 import ./model { Model, Person, Request }
+import ./proposal { Signature, Stage }
 import ./purchase { Purchase }
 import ./replay { Example }
 import ./rule { Action, Condition, Rule, Threshold }
@@ -98,6 +99,11 @@ fn Journey.propose(edit self, author: Person, change: Change, terms: Terms? = no
   id
 }
 
+fn Journey.correct(edit self, id: Str, person: Person, change: Change, reason: Str) {
+  reply = scenes.correct(@client(person), id, change, reason)
+  @compare_refusal(reply, @model.correct(id, person, change, reason))
+}
+
 // Reads every page, with an outcome and a page size that vary as the journey goes on.
 fn Journey.compare_changes(edit self, id: Str) {
   if not @model.replay_refusals(id).is_empty() {
@@ -148,6 +154,7 @@ fn Journey.approve(edit self, id: Str, person: Person) {
 
   if reply.status() == 200 and reply.text_at("stage") == "live" {
     @met.add(reply.text_at("change.type"))
+    if not @model.request(id).coauthors.is_empty() { @met.add("corrected") }
   }
 }
 
@@ -169,8 +176,16 @@ fn Journey.compare_rules(self) {
   expect json.decode<List<Entry>>(@team.ann.get("/rules").json_at("rules")) == @model.rules
 }
 
-fn Journey.compare_stages(self) {
-  for request in @model.requests { expect @team.stage_of(request.id) == request.stage.name }
+data Wording is Json { stage: Stage, change: Change, reason: Text, corrected: Signature? }
+
+fn Journey.compare_proposals(self) {
+  ids = Person.all.map(person => scenes.id_of(person.name))
+  for request in @model.requests {
+    shown = json.decode<Wording>(@team.ann.get("/proposals/{request.id}").body)
+    expect shown.stage == request.stage
+    expect shown.change == request.change and shown.reason == request.reason
+    expect shown.corrected?.by == request.last_corrector.map(person => copy ids[Int(person)])
+  }
 }
 
 fn Journey.compare_sales(self) {
@@ -215,6 +230,7 @@ table Step  | weight: F64 {
   crash     | 0.2
   declare   | 1.5
   propose   | 3.0
+  correct   | 1.5
   replay    | 7.0
   approve   | 14.0
   ratify    | 2.0
@@ -248,6 +264,11 @@ fn Journey.take_random_step(edit self, edit rng: Rng) {
       change = draws.change(edit rng, @model.rules.map(entry => entry.id))
       _ = @propose(person, change, if rng.chance(0.5) { draws.terms(edit rng) } else { none })
     }
+    (:correct, some(chosen)) => {
+      drawn = draws.change(edit rng, @model.rules.map(entry => entry.id))
+      change = if rng.chance(0.5) { drawn } else { chosen.change }
+      @correct(chosen.id, person, change, one_of(edit rng, ["a test", "clearer"]))
+    }
     (:replay, some(chosen)) => @replay(chosen.id)
     (:approve, some(chosen)) => for approver in rng.sample(Person.all, rng.between(1, 4)) {
       @approve(chosen.id, approver)
@@ -265,7 +286,7 @@ fn take_random_journey(team: Team, seed: u64, steps: Int) -> Set<Text> {
     journey.compare_rules()
   }
 
-  journey.compare_stages()
+  journey.compare_proposals()
   journey.compare_sales()
   journey.met
 }
@@ -279,8 +300,8 @@ test "a random journey agrees with the plain model" (seed: u64) {
 test "a long journey agrees with the plain model, and meets each promotion and stale result" {
   set_time_limit(120s)
   with_team(team => {
-    met = take_random_journey(team, 3, 1000)
-    for promoted in ["add", "replace", "remove"] { expect met.has(promoted) }
+    met = take_random_journey(team, 40, 1000)
+    for promoted in ["add", "replace", "remove", "corrected"] { expect met.has(promoted) }
     for refusal in [
       "results_too_old", "rules_changed", "outcomes_changed", "no_known_outcomes", "no_such_rule",
       "terms_not_met",
@@ -399,7 +420,7 @@ test "a trial among emergency rules agrees with the plain model" (
     }
 
     journey.compare_rules()
-    journey.compare_stages()
+    journey.compare_proposals()
   })
 }
 
@@ -432,5 +453,39 @@ test "declarations among withdrawals and rejections agree with the plain model" 
 
       journey.compare_rules()
     }
+  })
+}
+
+// ## Corrections alone
+// A long journey seldom corrects a proposal between its two approvals.
+
+data Edit { by: Person, from: Amount, is_reworded: Bool }
+data Round { correction: Edit?, replays: Bool, approver: Person }
+type Rounds = List<Round> where 1 <= it.size <= 12
+
+test "corrections among replays and approvals agree with the plain model" (
+  author: Person,
+  rounds: Rounds,
+) {
+  set_time_limit(120s)
+  with_team(team => {
+    var journey = Journey { team }
+    id = journey.propose(author, samples.adding(:decline, Amount.small.cents))
+    for i, amount in Amount.all {
+      journey.buy(samples.purchase(cents: amount.cents))
+      journey.report("t{i}", :honest)
+    }
+
+    for round in rounds {
+      if round.correction is some(it) {
+        reason = if it.is_reworded { "clearer" } else { "a test" }
+        journey.correct(id, it.by, samples.adding(:decline, it.from.cents), reason)
+      }
+
+      if round.replays { journey.replay(id) }
+      journey.approve(id, round.approver)
+    }
+
+    journey.compare_proposals()
   })
 }

@@ -46,7 +46,10 @@ pub data Request {
   id: Text,
   author: Person,
   change: Change,
+  reason: Text = "a test",
   terms: Terms? = none,
+  last_corrector: Person? = none,
+  coauthors: List<Person> = [],
   stage: Stage = :proposed,
   declared_at: Moment? = none,
   dropped_at: Moment? = none,
@@ -384,6 +387,33 @@ pub fn Model.drop(edit self, id: Str, person: Person) -> List<Text> {
   refusals
 }
 
+// The ticket gives these refusals an order, so this returns only the first.
+pub fn Model.correct(
+  edit self,
+  id: Str,
+  person: Person,
+  change: Change,
+  reason: Str,
+) -> List<Text> {
+  if @request(id).stage is not :proposed { return ["wrong_stage"] }
+  if changed(@rules, id, change) is none { return ["no_such_rule"] }
+
+  edit request = @request(id)
+  if request.change != change {
+    request.change = change
+    request.results = none
+    request.coauthors.push(person)
+    request.last_corrector = person
+  }
+
+  if request.reason != reason {
+    request.reason = reason
+    request.last_corrector = person
+  }
+
+  []
+}
+
 pub fn Model.replay_refusals(self, id: Str) -> List<Text> {
   request = @request(id)
   codes([("wrong_stage", not request.is_open()), ("no_such_rule", @lists(request) is none)])
@@ -422,8 +452,8 @@ fn Model.approval_refusals(self, request: Request, person: Person, now: Moment) 
 // The approval is for the request's latest replay.
 pub fn Model.approve(edit self, id: Str, person: Person, now: Moment) -> List<Text> {
   var request = @request(id)
-  refusals =
-    codes([("own_proposal", person == request.author)]) + @approval_refusals(request, person, now)
+  is_author = person == request.author or request.coauthors.has(person)
+  refusals = codes([("own_proposal", is_author)]) + @approval_refusals(request, person, now)
   if not refusals.is_empty() { return refusals }
 
   edit results = request.results else panic("it was replayed")

@@ -30,6 +30,10 @@ pub fn join(name: Str) -> Person {
   Person { id: reply.text_at("id"), client: as_user(name).with_login(reply) }
 }
 
+pub fn id_of(name: Str) -> Text {
+  anonymous().post("/login", "name={name}&password={name}+password", :form).text_at("id")
+}
+
 pub fn set_role(by: TestClient, id: Str, role: Role) -> Reply {
   by.put("/members/{id}/role", json.object().put("role", role.name).finish())
 }
