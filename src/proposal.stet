@@ -156,11 +156,25 @@ pub fn Proposal.correct(
   take reason: Reason,
   live: [Entry],
 ) -> Bool {
+  claim succeeds == (old @stage is :proposed and (old change).can_apply_to(live))
+  claim if succeeds {
+    result == (old @change != old change or old @reason != old reason)
+  }
+
+  claim if succeeds and result { identical(@change, old change) and @reason == old reason }
+  claim if succeeds and old @change != old change {
+    @backtest is none
+  } else {
+    identical(@backtest, old @backtest)
+  }
+
+  claim if fails or not result { identical(self, old self) }
+
   if @stage is not :proposed { fail Refusal.wrong_stage }
   if not change.fits(live) { fail Refusal.no_such_rule }
-  if change == @change and reason == @reason { return false }
+  if @change == change and @reason == reason { return false }
 
-  if change != @change {
+  if @change != change {
     @backtest = none  // The results, and any approval of them, say nothing of another change.
     @rewritten_by.push_unique(actor.id)
   }

@@ -77,14 +77,11 @@ data Correction is Json { change: Change, reason: Reason }
 
 fn correct(reviewer: Reviewer, request: Request, id: Str, new: Correction) -> Response {
   database.write(request, reviewer.caller, (state, tx) => {
-    var proposal = state.proposal(id)
-    live = state.live_rules(tx.now)
-    is_changed = proposal.correct(access.actor(tx), new.change, new.reason, live) catch refused {
+    state.correct(id, access.actor(tx), new.change, new.reason) catch Refusal(refused) {
       fail refused.to_error()
     }
 
-    if is_changed { state.save_proposal(id, proposal) }
-    http.json_of(200, view(id, proposal))
+    http.json_of(200, view(id, state.proposal(id)))
   })
 }
 

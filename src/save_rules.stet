@@ -101,6 +101,14 @@ inline fn drops_old_results(before: State, after: State) -> Bool {
   })
 }
 
+inline fn corrects_nothing_else(before: State, after: State) -> Bool {
+  after.proposals.all_changes(before.proposals, (id, was, now) => {
+    not is_correction(was, now)
+      or (after.order == before.order
+        and after.proposals.all_changes(before.proposals, (changed, _, _) => changed == id))
+  })
+}
+
 fn is_correction(was: Proposal?, now: Proposal?) -> Bool {
   was is not none and (was?.change != now?.change or was?.reason != now?.reason)
 }

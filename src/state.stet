@@ -4,7 +4,7 @@ part save_rules
 import error
 import server/saved_state { Tx }
 import server/store
-import ./proposal { Actor, Proposal, Signature, Stage }
+import ./proposal { Actor, Proposal, Reason, Signature, Stage }
 import ./replay
 import ./review { Review }
 import ./role { Role }
@@ -151,6 +151,14 @@ pub fn State.save_proposal(edit self, id: Str, take proposal: Proposal) {
   }
 
   @proposals.put(id, proposal)
+}
+
+// Saves a correction, unless the proposal already says that.
+pub fn State.correct(edit self, id: Str, actor: Actor, take change: Change, take reason: Reason) {
+  var proposal = @proposal(id)
+  if proposal.correct(actor, change, reason, @live_rules(actor.now)) {
+    @proposals.put(id, proposal)
+  }
 }
 
 // Saves an approval, and the step that it completes, if any.
@@ -350,6 +358,12 @@ pub State is saved_state.Stored {
       drops_old_results(before, after),
     )
     proved require kept_apart
+
+    kept_others = tx.keeps_rule(
+      "a correction alters nothing in the list or in any other proposal",
+      corrects_nothing_else(before, after),
+    )
+    proved require kept_others
 
     kept_terms = tx.keeps_rule("a proposal's terms never change", keeps_terms(before, after))
     proved require kept_terms

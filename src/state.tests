@@ -188,6 +188,21 @@ test "results and approvals never pass to another change" {
   expect broken_by_saving(was, now) == "results and approvals never pass to another change"
 }
 
+test "a correction alters nothing in the list or in any other proposal" {
+  rule = "a correction alters nothing in the list or in any other proposal"
+  var before = with_emergencies(2)
+  for id in ["p", "q"] { before.add_proposal(id, samples.proposal()) }
+
+  (pat, also) = (samples.actor(:analyst), each("nothing", "the list", "another"))
+  broken = broken_rule(before, :analyst, state => {
+    state.correct("p", pat, samples.adding(:allow), "a test")
+    if also == "the list" { state.order.reverse() }
+    if also == "another" { state.correct("q", pat, samples.adding(:allow), "a test") }
+  })
+
+  expect broken == if also == "nothing" { none } else { some(rule) }
+}
+
 test "a proposal's terms never change" {
   choices: List<Terms?> = [none, Terms { min_hours: 48 }, Terms { min_hours: 47 }]
   (was, now) = (each(choices), each(choices))
