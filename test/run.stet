@@ -91,12 +91,20 @@ fn load_frauds(feed: web.Client, count: Int) {
   }
 }
 
-fn declare_largest_rules(manager: web.Client, count: Int) {
+fn largest_rule() -> Rule {
   unvisited =
     Condition.shop_in(Shops { shops: Set.of(List.filled_by(100, i => longest("none-{i}"))) })
-  rule = Rule { name: "a".repeat(100), when: List.filled(10, unvisited), action: :review }
-  body = json.object().put("rule", rule).put("reason", "a".repeat(2000)).finish()
+  Rule { name: "a".repeat(100), when: List.filled(10, unvisited), action: :review }
+}
+
+fn declare_largest_rules(manager: web.Client, count: Int) {
+  body = json.object().put("rule", largest_rule()).put("reason", "a".repeat(2000)).finish()
   for _ in 0..count { _ = post(manager, "/emergencies", body) }
+}
+
+fn correct(author: web.Client, id: Str, rule: Rule) {
+  body = json.object().put("change", Change.add(Addition { rule })).put("reason", "b".repeat(2000))
+  _ = post(author, "/proposals/{id}/correct", body.finish())
 }
 
 // Returns the action taken.
@@ -150,6 +158,10 @@ fn main() {
 
   proposal = json.object().put("change", Change.add(Addition { rule: burst })).put("reason", "a")
   id = post(ann, "/proposals", proposal.put("terms", terms).finish()).at("id").text()
+  correct(ann, id, largest_rule())
+  if not changed_ids(id, pat).is_empty() { panic("the correction is ignored") }
+  correct(ann, id, burst)
+
   all_but_first = List.filled_by(9996, i => longest("{i + 1}")).sorted()
   if changed_ids(id, pat) != all_but_first { panic("the backtest's changes are wrong") }
   if pass(id, "backtest", pat, mia) != 9996 { panic("the backtest is wrong") }
