@@ -34,8 +34,9 @@ SPEC.md is a brief, and the owner has settled these.
   catches up with them. A trial's hours go by the clock too, and are 0 while it's behind the start.
 - **Passwords can't be changed.** A new `ADMIN_PASSWORD` is ignored unless `ADMIN_NAME` is new too.
 - **Data is kept for good,** in memory. Once that's three quarters full, purchases and emergency
-  rules get 507. A reviewer's proposals can add about 120 MB a day. Nothing limits the feed or a
-  manager's emergency rules, and anyone may add 600 accounts an hour from one address.
+  rules get 507. A reviewer's proposals can add about 120 MB a day, either then or as they're
+  corrected later. Nothing limits the feed or a manager's emergency rules, and anyone may add 600
+  accounts an hour from one address.
 - **There's no target for how long a live purchase waits.** It waits for other writes, which took
   0.7 s for a batch whose cards had 2 million transactions, and 1.2 s for an approval, even a refused
   one, with 200 of the largest rules and 10,000 new outcomes.

@@ -80,10 +80,11 @@ takes `limit` and `cursor`, and has `items` and the `next` cursor.
 | `GET /rules` | reviewer | Shows the live list |
 | `POST /proposals` | reviewer | Proposes a `change`, for a `reason`, with optional `terms` |
 | `GET /proposals`, `/proposals/:id` | reviewer | Shows results and approvals. The list takes `stage` |
+| `POST /proposals/:id/correct` | reviewer | Replaces its `change` and `reason`, before its trial |
 | `POST /proposals/:id/replay` | reviewer | Replays all transactions, or on trial, the trial's |
 | `GET /proposals/:id/changes` | reviewer | Lists the purchases that a replay would decide differently. It takes `outcome` |
 | `POST /proposals/:id/approve` | reviewer | Approves the next step, on the results in `replay_id` |
-| `POST /proposals/:id/withdraw`, `/reject` | reviewer | Ends it, as its author or as someone else |
+| `POST /proposals/:id/withdraw`, `/reject` | reviewer | Ends it, as its proposer or as someone else |
 | `POST /emergencies` | manager | Starts a `rule` at once, for a `reason` |
 | `POST /proposals/:id/ratify` | manager | Makes another manager's emergency rule last |
 
@@ -134,6 +135,22 @@ rules. A replay has two minutes, and so does a page of changes.
 
 Once a card has 10,000 transactions, each new one gets 409, "That card has too many transactions.",
 and no decision. The feed should treat that refusal as a decline, and have the card replaced.
+
+## Corrections
+Any reviewer can correct a proposal, any number of times, by sending a whole `change`, of any type,
+and a `reason`. It keeps its id, `proposed`, its terms and its place in the list of proposals, and
+shows the `by` and `at` of its latest correction as `corrected`. Earlier wordings aren't kept, and
+corrections don't count as proposals. Sending what it already says gets 200 and saves nothing. Even
+then, it gets 409 `wrong_stage` unless its stage is `proposed`, and next 409 `no_such_rule` if the
+change names a rule that isn't in the list.
+
+If the change itself is different:
+- The backtest is discarded, with any approval that was waiting, so replay it again. A replay that
+  was under way gets 409 `change_corrected`.
+- Whoever corrected it is one of its authors from then on, and gets 403 `own_proposal` on approving
+  either step. Only whoever proposed it can withdraw it.
+
+Correcting just the reason does neither.
 
 ## Terms and scorecards
 Fraud is reported sooner than honest purchases, so a young trial flatters a bad rule. A proposal's
@@ -186,9 +203,14 @@ about a purchase's facts and decision rely on `State.record` being the only code
   move no figure about fraud or honest purchases.
 - A replay counts every decision that the unratified emergency rules, taken together, hid from it,
   and no change is promoted unless its trial's count is 0.
-- A proposal takes its steps in order, and keeps its change. It's on trial, or live, only with two
-  approvals for each step, given in person by an analyst and a manager, neither of them its author.
-  The exception is an emergency rule that a second manager ratified before its deadline.
+- A proposal takes its steps in order. It's on trial, or live, only with two approvals for each step,
+  given in person by an analyst and a manager, neither of whom proposed it or ever corrected its
+  change. The exception is an emergency rule that a second manager ratified before its deadline.
+- A change and its reason are replaced only at the stage `proposed`, so never an emergency rule's.
+  `corrected` is who last did that, and when. A correction leaves `proposed`, the list and every
+  other proposal as they were.
+- Correcting a change discards its results and approvals, and a replay is saved only if the proposal
+  has the change that was replayed.
 - A proposal's terms never change. A change with terms is promoted only if its trial's replay meets
   them all, however that replay's unknown outcomes turn out. Its hours run from the approval that
   started the trial.
@@ -197,10 +219,10 @@ about a purchase's facts and decision rely on `State.record` being the only code
   purchase that could add to its count.
 - An approval is saved only for the proposal's latest replay at that stage. That replay is under 24
   hours old, ran against the list that is live now, and saw the last report on each of the stage's
-  purchases that the change decides differently. It's never replaced by one that saw fewer purchases
-  or reports.
+  purchases that the change decides differently. Until its change is corrected, it's never replaced
+  by one that saw fewer purchases or reports.
 - Only a manager declares an emergency rule, and its deadline is 24 hours away and never moves. Only
-  the author withdraws a proposal, and only someone else rejects it.
+  whoever made a proposal withdraws it, and only someone else rejects it.
 - No manager starts an emergency rule within 24 hours of having one rejected.
 - A rule joins or leaves the list only by a manager's own request, a promotion or an expiry.
 
@@ -221,10 +243,12 @@ about a purchase's facts and decision rely on `State.record` being the only code
 - That the list of changes has just the purchases that a replay covers and decides differently, each
   once and in order, across pages. All that's proved is that each item is a stored purchase that the
   change decides differently, with the outcome that was asked for.
+- The order of a correction's refusals, and that a refused or repeated one writes nothing. That a
+  proposal from an earlier release opens and can be corrected was tried by hand, on its real data.
 - That an expired rule is marked as such, and that a change of role discards waiting approvals.
 - That adding an admin takes the role from every earlier one, in the same save.
 - Who may call each route, and what survives races and crashes.
 
-Random journeys also take the server and a plain model through purchases, batches, corrections,
-trials, each kind of promotion, emergencies and crashes. They compare every decision, fact, figure,
-scorecard, list of changes and refusal.
+Random journeys also take the server and a plain model through purchases, batches, changed outcomes,
+corrections, trials, each kind of promotion, emergencies and crashes. They compare every decision,
+fact, figure, scorecard, list of changes and refusal.
