@@ -207,8 +207,8 @@ about a purchase's facts and decision rely on `State.record` being the only code
   given in person by an analyst and a manager, neither of whom proposed it or ever corrected its
   change. The exception is an emergency rule that a second manager ratified before its deadline.
 - A change and its reason are replaced only at the stage `proposed`, so never an emergency rule's.
-  `corrected` is who last did that, and when. A correction leaves `proposed`, the list and every
-  other proposal as they were.
+  `corrected` is who last did that, and when. A correction alters neither who proposed it, nor
+  the live list, nor any other proposal.
 - Correcting a change discards its results and approvals, and a replay is saved only if the proposal
   has the change that was replayed.
 - A proposal's terms never change. A change with terms is promoted only if its trial's replay meets
