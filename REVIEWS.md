@@ -1,0 +1,74 @@
+# Reviews
+
+## 2027-01-09, at 4ae74ac
+Ann and Pat are analysts, and Mia and Max are managers. Each case was seen on the built server.
+
+### Bugs
+**1. A waiting emergency rule can hide the fraud that a change lets through, and it's promoted.**
+- *Input.* History has one honest US purchase. Mia declares an emergency rule that reviews BR, and
+  then one that declines BR. Max ratifies only the second, so the list is the live decline and then
+  the waiting review. Ann proposes removing the decline, with `max_fraud_let_through_per_10k` 0, and
+  Pat and Max start its trial. Three BR purchases of 900 cents come, and are reported as fraud. Ann
+  replays, and Pat and Max approve.
+- *Right answer.* 409, until the review has been ratified or has gone. The lasting effect is to turn
+  three declined frauds into allowed ones, and only the unratified rule keeps that out of the
+  results. That's the harm that rule 10 in NOTES.md forbids. If the review is rejected first, the
+  replay has `fraud_let_through` 3, of 2,700 cents, and approving it gets 409 `terms_not_met`.
+- *What it did.* The replay had `fraud_let_through` 0, `reviews_added` 3 and `hidden_by_emergency` 0,
+  and the term was `met`. The removal went live. Max then rejected the review, the list was empty,
+  and the next BR purchase was allowed. Replacing the decline with a narrower one shows the same
+  figures.
+- The count of 0 does fit README.md's definition, since the purchases show as going from `decline` to
+  `review`. So the owner may need to be asked. This isn't the gap that they settled, which takes two
+  waiting rules.
+
+**2. Loading history in order of time takes minutes, where the same rows by card take seconds.**
+- *Input.* 1,000 cards with 1,000 purchases each, 100 minutes apart, in 1,000 batches. Each batch has
+  the next purchase of every card, as an export sorted by date would.
+- *Right answer.* About the 27 s that the same rows took with one card to a batch. Both orders are
+  allowed, and a card has only a tenth of its limit.
+- *What it did.* It took 298 s, and slowed as it went: 28 s for the first quarter, and 122 s for the
+  last. No batch was refused, and the last took 0.5 s.
+
+### For the owner to decide
+README.md and NOTES.md don't name these:
+- **A waiting emergency rule can earn a change its credit.** A live rule declines BR, and an
+  emergency rule allows it. A copy of the live rule, added before the emergency one, had
+  `extra_fraud_caught` 3 and `hidden_by_emergency` 0, met `min_fraud_caught` 3, and went live. Once
+  the emergency rule goes, it adds nothing.
+- **One manager can fill the list.** With two live rules, Mia declared 218 that allow everything, and
+  Max's emergency rule then got 409. Taking away her role leaves them all in force, so each has to
+  be rejected.
+- **One reviewer can take half of memory.** With `STET_MEMORY=1G`, 16,000 unchanged corrections of
+  the largest rule, each with a new `Idempotency-Key`, took the server to 480 MB in 31 s, and a
+  restart didn't free it. Replays do the same. NOTES.md gives a reviewer's proposals about 120 MB a
+  day. It grew no further by 60,000, and purchases were still decided.
+
+They do name these, and each could hurt:
+- With two waiting emergency rules, as in README.md's example, a change that allows BR went live with
+  `max_fraud_let_through_per_10k` 0 met. Once one was ratified and the other rejected, it overrode
+  the decline.
+- Without terms, a rule went live though all five purchases that it would block were unknown, and
+  the trial's one known outcome had been taken back.
+- Later purchases don't make results stale. A replay of one purchase met `max_honest_blocked_per_10k`
+  0, and was approved after 100 more had come that the rule would block.
+- A manager who withdraws a rule that allows everything, and declares it again, makes a rejection of
+  the first get 409 `wrong_stage`, and has no wait.
+- A card with 10,000 transactions gets no decision.
+- An emergency rule's hidden cost isn't checked in results from the release before
+  `hidden_by_emergency`. After an upgrade, one more approval promoted such a change.
+- A manager rewrote a reason after the peer had approved, and then gave the second approval. Two
+  analysts who had corrected a change couldn't approve it after its proposer put it back as it was.
+
+### Tried, with nothing found
+- A separate model of facts, figures and paged changes, on 2,400 shuffled purchases with ties and
+  times at each window's edge, and 576 corrections to every type of change.
+- The reviewers', feed's and admin's routes as each role and as a stranger, odd JSON, text and dates,
+  cursors from another stage or trial, changes of role, replacing the admin, and README.md's example.
+- 200 races of a correction, a replay and two approvals, and one purchase sent 64 times, 16 at once.
+- A kill during writes, a second server on the same data, and data from 063867b. A journal that's cut
+  short is refused after a clean stop. After a kill, the library logs it and starts with what's left.
+- 220 of the largest rules, and a replay of a million purchases through 200 rules, which took 13 s
+  and held no live purchase for over 30 ms.
+
+Not tried: anything that needs a day to pass or the clock to be set back, which was only read.
