@@ -201,30 +201,37 @@ about a purchase's facts and decision rely on `State.record` being the only code
   the trial began, and no others. The figures that the proposal keeps are the totals over those.
 - Over a whole replay, fraud that the rest of the list stops earns no credit, and unknown outcomes
   move no figure about fraud or honest purchases.
-- A replay counts every decision that the unratified emergency rules, taken together, hid from it,
-  and no change is promoted unless its trial's count is 0.
+- No change is promoted if a purchase in its trial's replay shows as unchanged, but would change
+  without the unratified emergency rules. `hidden_by_emergency` counts exactly those.
 - A proposal takes its steps in order. It's on trial, or live, only with two approvals for each step,
   given in person by an analyst and a manager, neither of whom proposed it or ever corrected its
   change. The exception is an emergency rule that a second manager ratified before its deadline.
-- A change and its reason are replaced only at the stage `proposed`, so never an emergency rule's.
-  `corrected` is who last did that, and when. A correction alters neither who proposed it, nor
-  the live list, nor any other proposal.
+- A change and its reason can be corrected only at the stage `proposed`, so an emergency rule's
+  never can. `corrected` says who last did that, and when. A correction doesn't alter who proposed
+  the change, the live list or any other proposal.
 - Correcting a change discards its results and approvals, and a replay is saved only if the proposal
   has the change that was replayed.
 - A proposal's terms never change. A change with terms is promoted only if its trial's replay meets
   them all, however that replay's unknown outcomes turn out. Its hours run from the approval that
   started the trial.
 - A scorecard has a row for each term given, in order, but none for a backtest's hours. A trial's
-  rows are all `met` exactly when every term holds, both on today's outcomes and with each unknown
-  purchase that could add to its count.
+  rows are all `met` exactly when every term holds, both on the outcomes that the replay knew and if
+  its unknown purchases all turn out for the worst.
 - An approval is saved only for the proposal's latest replay at that stage. That replay is under 24
   hours old, ran against the list that is live now, and saw the last report on each of the stage's
-  purchases that the change decides differently. Until its change is corrected, it's never replaced
-  by one that saw fewer purchases or reports.
+  purchases that the change decides differently. It may lack purchases that came after it and have
+  no report. Ratifying an emergency rule needs no replay.
+- A replay never replaces one of the same change and stage that saw more purchases or reports.
 - Only a manager declares an emergency rule, and its deadline is 24 hours away and never moves. Only
   whoever made a proposal withdraws it, and only someone else rejects it.
 - No manager starts an emergency rule within 24 hours of having one rejected.
 - A rule joins or leaves the list only by a manager's own request, a promotion or an expiry.
+
+**Not proved, and not always so:** that a change's figures and terms still hold once an unratified
+emergency rule has gone. A replay takes that rule as part of the list. Say that a live rule declines
+Brazil, and an emergency rule below it reviews Brazil. Removing the live rule shows no fraud let
+through and nothing hidden, and can be promoted, yet that fraud is allowed once the emergency rule
+goes. An emergency `allow` can likewise earn a change credit for fraud that a live rule would stop.
 
 **Checked as the server runs,** where a failure saves nothing:
 - Only the feed changes transactions, and the caller still has the role that they were let in with.
