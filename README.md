@@ -219,8 +219,8 @@ about a purchase's facts and decision rely on `State.record` being the only code
   its unknown purchases all turn out for the worst.
 - An approval is saved only for the proposal's latest replay at that stage. That replay is under 24
   hours old, ran against the list that is live now, and saw the last report on each of the stage's
-  purchases that the change decides differently. It may lack purchases that came after it and have
-  no report. Ratifying an emergency rule needs no replay.
+  purchases that the change decides differently. New purchases with no report don't make it stale.
+  Ratifying an emergency rule needs no replay.
 - A replay never replaces one of the same change and stage that saw more purchases or reports.
 - Only a manager declares an emergency rule, and its deadline is 24 hours away and never moves. Only
   whoever made a proposal withdraws it, and only someone else rejects it.
