@@ -72,3 +72,68 @@ They do name these, and each could hurt:
   and held no live purchase for over 30 ms.
 
 Not tried: anything that needs a day to pass or the clock to be set back, which was only read.
+
+## 2027-01-09, again, at eb7c54c
+This looked where the review above didn't, and doesn't repeat its findings. The people are the same.
+Whatever needs the clock to move was seen in scenes, and the rest on the built server.
+
+### Bugs
+**1. A waiting emergency rule keeps new outcomes from making a trial's results stale.**
+- *Input.* History has one honest US purchase. Mia declares an emergency rule that declines BR. Ann
+  proposes the same rule for good, with `max_honest_blocked_per_10k` 0, and Pat and Max start its
+  trial. One US purchase comes and is reported as honest, and Ann replays. Then ten BR purchases
+  come, and are reported as honest. Pat and Max approve that replay.
+- *Right answer.* 409. The service knows of ten honest purchases in this trial that the change would
+  block, and only the unratified rule keeps them from counting. With no emergency rule, the same
+  approvals get 409 `outcomes_changed`. With it, a new replay has `hidden_by_emergency` 10 and can't
+  be approved. One manager's word shouldn't make a promotion easier, which is the point of rule 10.
+- *What it did.* Both approvals got 200, and the rule went live. Max rejected the emergency rule, and
+  the next BR purchase was still declined.
+- It lets fraud through too. With a live rule that declines BR and an emergency rule that allows it,
+  removing the live rule went live with `max_fraud_let_through_per_10k` 0, though ten BR frauds had
+  been reported since the replay. Once the emergency rule was rejected, BR was allowed.
+- This fits NOTES.md's "fresh" if "decides differently" takes the emergency rule as part of the list,
+  so the owner may need to be asked. It isn't bug 1 above, where even a new replay passes.
+
+### For the owner to decide
+README.md and NOTES.md don't name these. Both are the server library's defaults, so they aren't
+counted as bugs, but each leaves purchases with no decision.
+- **A feed that sends an `Idempotency-Key` with each purchase stops at 100,000 a day,** which is just
+  over one a second. Every new key then got 429, also after a restart. A purchase with no key was
+  still decided. NOTES.md says that nothing limits the feed.
+- **The feed's token ends 30 days after its login,** even in daily use, and purchases then get 401.
+  A token also ended once the feed had logged in 21 more times.
+
+They do name these, and each could hurt:
+- **Once a backtest takes over two minutes, no trial can start,** not even to remove a rule, and
+  history never shrinks. With 200 of the largest rules and a million purchases, a replay got 503
+  after 120 s. With 200 ordinary rules it took 12 s, which suggests a ceiling near 10 million.
+- **A declined fraud makes its shop familiar.** A rule against unfamiliar shops declined a purchase,
+  which was reported as fraud. The same purchase 24 hours later was allowed.
+- **One manager can stop another from declaring emergencies.** Mia rejected Max's rule, and he still
+  got 409 `recently_rejected` after she had lost her role.
+- **History that's loaded late leaves a live purchase's facts wrong.** A trial credited a rule against
+  unfamiliar shops with a fraud at a shop that the card's history, by then loaded, showed it had used
+  a year before.
+- **Loading history can hold up a promotion.** 11,000 past outcomes, none of them in the trial, made
+  its results stale.
+- **One analyst can end anyone's trial for good,** by rejecting it.
+- **A fast clock that's put right stretches an emergency.** A rule declared while it was 20 days fast
+  was still in force, unratified, ten days later. A rejection's wait was stretched too.
+- **A live purchase can wait longer than the 1.2 s in NOTES.md.** With 200 of the largest rules, each
+  failing only on its last condition, a refused approval held one for 3 s.
+- **With memory full, `/healthz` still answers 200** while purchases get 507. A limit of 256 MB held
+  1.2 million purchases.
+
+### Tried, with nothing found
+- Replacing an emergency rule just before and at its deadline, 20 rules expiring while the server was
+  down, and the clock set back by 30 s and 2 h in a trial, and by 5 h across a restart.
+- Six replays, and then 24 pages of changes, at once over a million purchases and 200 rules. All
+  finished, and no live purchase waited over 40 ms.
+- With memory full: rejecting, withdrawing, ratifying, a kill, a restart and replacing the admin.
+- Floods of sign-ups and wrong passwords, and paging and replacing the admin among 600 members.
+- Odd changes, which a proposal and a correction treated alike, odd queries, dates before the year 1,
+  a leap second, and a batch sent twice.
+- A data folder reached through a link, and one replaced while in use, where writes then got 503.
+
+Not tried: backups, and running behind a proxy.
