@@ -2,9 +2,13 @@
 import json
 import server/scenarios { Reply }
 import ./impact { Impact, Tally }
+import ./purchase { Country }
+import ./rule { Action, Rule }
 import ./rule_list { Addition, Change, Removal, Replacement }
 import ./samples { add_brazil, declining, purchase_in }
 import ./scenes { approve, declare, Team, with_team }
+import ./terms { Terms }
+import ./transaction { Outcome }
 
 with scenarios
 
@@ -113,5 +117,105 @@ test "an emergency rule that allows everything hides a removal, but not a needle
     expect removed.int_at("trial.impact.hidden_by_emergency") == 3
     expect added.int_at("trial.impact.hidden_by_emergency") == 0
     expect team.pass(addition, added.text_at("trial.replay_id")) == "live"
+  })
+}
+
+// ## Figures that a waiting rule flatters
+
+fn for_brazil(action: Action) -> Rule { Rule { ..declining("BR"), action } }
+
+// Has Mia declare an emergency rule, and Max ratify it.
+fn Team.make_live(self, rule: Rule) -> Text {
+  id = declare(@mia, rule)
+  expect @max.post("/proposals/{id}/ratify", "").status() == 200
+  id
+}
+
+// Proposes Ann's change, with one honest American purchase in the history.
+fn Team.propose_on_history(self, change: Change, terms: Terms) -> Text {
+  _ = scenes.load(@feed, [samples.past("past", 0s, :honest, bought: purchase_in("US", "past"))])
+  scenes.propose(@ann, change, terms)
+}
+
+fn Team.put_on_trial(self, change: Change, terms: Terms) -> Text {
+  id = @propose_on_history(change, terms)
+  expect @pass(id, @replay(id).text_at("backtest.replay_id")) == "trial"
+  id
+}
+
+fn Team.buy_many(self, count: Int, country: Country, outcome: Outcome) {
+  for i in 0..count { @buy_in(country, "{country}-{i}", outcome) }
+}
+
+const no_fraud_let_through = Terms { max_fraud_let_through_per_10k: 0 }
+
+// A live rule declines Brazil, above a waiting one that reviews it. Returns the waiting rule's id,
+// and a change that stops declining small purchases.
+fn Team.decline_above_review(self) -> (Text, Change) {
+  waiting = declare(@mia, for_brazil(:review))
+  rule_id = @make_live(declining("BR"))
+  narrower = Rule { ..declining("BR"), when: declining("BR").when + samples.rule(:decline).when }
+  change =
+    each<Change>(:remove(Removal { rule_id }), :replace(Replacement { rule_id, rule: narrower }))
+  (waiting, change)
+}
+
+test "a change can't be promoted while only a waiting rule stops the fraud that it lets through" {
+  with_team(team => {
+    (waiting, change) = team.decline_above_review()
+    id = team.put_on_trial(change, no_fraud_let_through)
+    team.buy_many(3, "BR", :fraud)
+    results = team.replay(id)
+    team.expect_refusal(id, results, "hidden_by_emergency")
+    expect trial_impact(results) == Impact { fraud: 3, reviews_added: 3, hidden_by_emergency: 3 }
+    expect results.text_at("trial.scorecard.0.status") == "met"
+
+    if each("reject", "ratify") == "reject" {
+      _ = team.max.post("/proposals/{waiting}/reject", "")
+      team.expect_refusal(id, results, "rules_changed")
+      again = team.replay(id)
+      expect trial_impact(again)
+        == Impact { fraud: 3, fraud_let_through: Tally { count: 3, cents: 2700 } }
+      team.expect_refusal(id, again, "terms_not_met")
+    } else {
+      _ = team.max.post("/proposals/{waiting}/ratify", "")
+      team.expect_refusal(id, results, "hidden_by_emergency")
+      again = team.replay(id)
+      expect trial_impact(again) == Impact { fraud: 3, reviews_added: 3 }
+      expect team.pass(id, again.text_at("trial.replay_id")) == "live"
+    }
+  })
+}
+
+test "a flattered backtest has the count too, but its trial starts" {
+  with_team(team => {
+    (_, change) = team.decline_above_review()
+    id = team.propose_on_history(change, no_fraud_let_through)
+    team.buy_many(3, "BR", :fraud)
+    results = team.replay(id)
+    expect results.int_at("backtest.impact.hidden_by_emergency") == 3
+    expect team.pass(id, results.text_at("backtest.replay_id")) == "trial"
+  })
+}
+
+test "a waiting `allow` holds up a change only if a live rule stops the same fraud" {
+  with_team(team => {
+    is_stopped = each(true, false)
+    if is_stopped { _ = team.make_live(declining("BR")) }
+    waiting = declare(team.mia, for_brazil(:allow))
+    change = Change.add(Addition { rule: declining("BR"), before: waiting })
+    id = team.put_on_trial(change, Terms { min_fraud_caught: 3 })
+    team.buy_many(3, "BR", :fraud)
+
+    results = team.replay(id)
+    caught = Impact { fraud: 3, extra_fraud_caught: Tally { count: 3, cents: 2700 } }
+    if is_stopped {
+      team.expect_refusal(id, results, "hidden_by_emergency")
+      expect trial_impact(results) == Impact { ..caught, hidden_by_emergency: 3 }
+    } else {
+      expect trial_impact(results) == caught
+      expect team.pass(id, results.text_at("trial.replay_id")) == "live"
+      expect team.stage_of(waiting) == "emergency"
+    }
   })
 }
