@@ -57,7 +57,7 @@ SPEC.md is a brief, and the owner has settled these.
 8. A live rule stays in the list, in its place, until a change that names it is promoted.
 9. Nobody but a manager changes the live list on their own word.
 10. No change is promoted on results in which an unratified emergency rule hid a decision that it
-    changes.
+    changes, or on figures that wouldn't be the same with those rules all left out.
 11. A manager starts no emergency rule within 24 hours of having one rejected.
 12. Once a new admin has been added, no earlier admin can hand out a role.
 13. A change with terms is promoted only on a replay of its trial that meets them all, however that

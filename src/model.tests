@@ -7,7 +7,7 @@ import ./impact { Actions, Impact, Tally }
 import ./proposal { Stage }
 import ./purchase { Purchase }
 import ./replay { Example }
-import ./rule { Condition, Rule }
+import ./rule { Action, Condition, Rule }
 import ./rule_list { Addition, Change, Decision, Entry }
 import ./scorecard { Score, Status }
 import ./terms { Term, Terms }
@@ -229,15 +229,25 @@ fn Model.lists(self, request: Request) -> (List<Entry>, List<Entry>)? {
   (@rules, try changed(@rules, request.id, request.change))
 }
 
+// The sale's action without the request's change and with it, and then the same two with the other
+// waiting emergency rules left out.
+fn Model.pairs(self, request: Request, sale: Sale) -> List<(Action, Action)> {
+  (without_change, with_change) = @lists(request) else panic("it can be replayed")
+  waiting = @requests.filter(it => it.stage is :emergency and it.id != request.id).map(it => it.id)
+  [[], waiting].map(
+    left_out => (
+      sale.decided_by(without_change.filter(entry => not left_out.has(entry.id))).action,
+      sale.decided_by(with_change.filter(entry => not left_out.has(entry.id))).action,
+    )
+  )
+}
+
 pub fn Model.impact(self, id: Str) -> Impact {
   (without_change, with_change) = @lists(@request(id)) else panic("it can be replayed")
   sales = @evidence(@request(id))
-  waiting = @requests.filter(it => it.stage is :emergency and it.id != id).map(it => it.id)
-  lasting_without = without_change.filter(entry => not waiting.has(entry.id))
-  lasting_with = with_change.filter(entry => not waiting.has(entry.id))
   hidden_by_emergency = sales.count(sale => {
-    sale.decided_by(without_change).action == sale.decided_by(with_change).action
-      and sale.decided_by(lasting_without).action != sale.decided_by(lasting_with).action
+    pairs = @pairs(@request(id), sale)
+    pairs[0] != pairs[1] and pairs.any(((was, now)) => was != now)
   })
 
   Impact { ..impact_on(sales, without_change, with_change), hidden_by_emergency }

@@ -87,6 +87,44 @@ pub proof fn nothing_is_hidden_uncounted(
   prove every row in rows { figure.share_of(comparison, row.value) == 0 }
 }
 
+// Nor does any other figure owe anything to those rules. It would be the same with them left out.
+pub proof fn no_figure_is_flattered(
+  state: State,
+  id: Str,
+  proposal: Proposal,
+  now: Moment,
+  replay: Replay,
+  figure: Figure,
+) {
+  require run(state, id, proposal, now) returns found and found == replay
+  require replay.impact.hidden_by_emergency <= 0 and figure is not :hidden_by_emergency
+
+  spec comparison = comparison_for(state, id, proposal, now)
+  spec rows = evidence(state, proposal.trial_start).entry_list()
+  spec left_out = Comparison {
+    without_change: lasting(comparison.without_change, state, id),
+    with_change: lasting(comparison.with_change, state, id),
+  }
+
+  claim replay.impact.value_of(figure) == rows.sum(row => figure.share_of(left_out, row.value))
+
+  hidden = Figure.hidden_by_emergency
+  prove identical(left_out.without_change, comparison.lasting(comparison.without_change))
+  prove identical(left_out.with_change, comparison.lasting(comparison.with_change))
+  prove replay.impact.value_of(hidden) == rows.sum(row => hidden.share_of(comparison, row.value))
+  prove every row in rows { hidden.share_of(comparison, row.value) >= 0 }
+  prove every row in rows { hidden.share_of(comparison, row.value) == 0 }
+  prove every row in rows {
+    figure.share_of(comparison, row.value) == figure.share_of(left_out, row.value)
+  }
+
+  sum_same(
+    rows,
+    row => figure.share_of(comparison, row.value),
+    row => figure.share_of(left_out, row.value),
+  )
+}
+
 // The list without its unratified emergency rules, other than the proposal `id`.
 spec fn lasting(list: [Entry], state: State, id: Str) -> [Entry] {
   list.filter(entry => entry.id == id or not state.is_unratified(entry.id))
