@@ -95,8 +95,8 @@ SPEC.md is a brief, and the owner has settled these.
 - A trial's results come from replaying its live purchases against the list as it is now, so a trial
   needn't start again when the list changes. History that is loaded meanwhile is no part of it.
 - `hidden_by_emergency` refuses an approval only if there's no other reason to distrust the replay,
-  and `terms_not_met` comes after that. Results that were saved before there was such a count show
-  0, and can be approved while fresh.
+  and `terms_not_met` comes after that. Results that an earlier release saved keep their count, or
+  show 0 if it had none, and can be approved on it while fresh.
 - A null gets 400, as `terms` or as one of them, so that a client's slip can't drop a term unseen.
 - The list of changes starts again at its first page if it's given a cursor that it can't read, such
   as one from before the trial began.

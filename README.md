@@ -112,12 +112,13 @@ backtest, and oldest first on trial. With `outcome=unknown` they're the ones to 
 `honest` works too. While the stage and the live list stay the same, paging repeats no purchase, and
 skips none that belonged throughout. It saves nothing, and is refused wherever a replay would be.
 
-Those figures take emergency rules as part of the list, though one may be gone tomorrow. So
-`hidden_by_emergency` counts the purchases, whatever their outcome, that get the same action with and
-without the change, but wouldn't if the unratified emergency rules were left out of both lists. An
-emergency rule's own replay leaves out only the others. If a trial's count is above 0, approving it
-gets 409 `hidden_by_emergency`: replay again once the emergency rule has been ratified or has gone.
-The count never holds up starting a trial or ratifying.
+Those figures take emergency rules as part of the list, though one may be gone tomorrow. So each
+purchase has two pairs of actions, without and with the change: one from the lists as they are, and
+one with the unratified emergency rules all left out of both. `hidden_by_emergency` counts the
+purchases, whatever their outcome, whose pairs aren't the same, and whose action the change alters
+in at least one of them. An emergency rule's own replay leaves out only the others. If a trial's
+count is above 0, approving it gets 409 `hidden_by_emergency`: replay again once the emergency rule
+has been ratified or has gone. The count never holds up starting a trial or ratifying.
 
 The count leaves out all of those rules at once, so it misses a decision that changes only if one is
 ratified and another goes. Say that one allows Brazil, one below it declines Brazil, and a change
@@ -201,8 +202,9 @@ about a purchase's facts and decision rely on `State.record` being the only code
   the trial began, and no others. The figures that the proposal keeps are the totals over those.
 - Over a whole replay, fraud that the rest of the list stops earns no credit, and unknown outcomes
   move no figure about fraud or honest purchases.
-- No change is promoted if a purchase in its trial's replay shows as unchanged, but would change
-  without the unratified emergency rules. `hidden_by_emergency` counts exactly those.
+- `hidden_by_emergency` counts exactly the purchases described above, and no change is promoted
+  unless its trial's count is 0. Every other figure is then what it would have been with the
+  emergency rules that were unratified at the replay all left out.
 - A proposal takes its steps in order. It's on trial, or live, only with two approvals for each step,
   given in person by an analyst and a manager, neither of whom proposed it or ever corrected its
   change. The exception is an emergency rule that a second manager ratified before its deadline.
@@ -227,11 +229,9 @@ about a purchase's facts and decision rely on `State.record` being the only code
 - No manager starts an emergency rule within 24 hours of having one rejected.
 - A rule joins or leaves the list only by a manager's own request, a promotion or an expiry.
 
-**Not proved, and not always so:** that a change's figures and terms still hold once an unratified
-emergency rule has gone. A replay takes that rule as part of the list. Say that a live rule declines
-Brazil, and an emergency rule below it reviews Brazil. Removing the live rule shows no fraud let
-through and nothing hidden, and can be promoted, yet that fraud is allowed once the emergency rule
-goes. An emergency `allow` can likewise earn a change credit for fraud that a live rule would stop.
+**Not proved, and not always so:** that a change's figures and terms still hold if one unratified
+emergency rule is ratified and another goes, or if its replay was saved by an earlier release, which
+counted fewer purchases as hidden.
 
 **Checked as the server runs,** where a failure saves nothing:
 - Only the feed changes transactions, and the caller still has the role that they were let in with.

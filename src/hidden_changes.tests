@@ -219,3 +219,16 @@ test "a waiting `allow` holds up a change only if a live rule stops the same fra
     }
   })
 }
+
+// It shows as a decline that becomes a review, but what will last is a review where there was none.
+test "a change that softens a waiting rule has to wait for that rule to be ratified" {
+  with_team(team => {
+    waiting = declare(team.mia, declining("BR"))
+    (id, results) =
+      team.try_on_brazil(:replace(Replacement { rule_id: waiting, rule: for_brazil(:review) }))
+    team.expect_refusal(id, results, "hidden_by_emergency")
+
+    _ = team.max.post("/proposals/{waiting}/ratify", "")
+    expect team.pass(id, team.replay(id).text_at("trial.replay_id")) == "live"
+  })
+}

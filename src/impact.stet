@@ -26,6 +26,19 @@ pub fn Comparison.actions(self, transaction: Transaction) -> Actions {
 
 pub fn Actions.differ(self) -> Bool { @without_change != @with_change }
 
+// The same, and then what they would do with the unratified rules all left out.
+pub fn Comparison.both_pairs(self, transaction: Transaction) -> (Actions, Actions) {
+  claim result.0 == @actions(transaction)
+  claim result.1 == @lasting_actions(transaction)
+
+  (was, lasting_was) = @actions_of(@without_change, transaction)
+  (now, lasting_now) = @actions_of(@with_change, transaction)
+  (
+    Actions { without_change: was, with_change: now },
+    Actions { without_change: lasting_was, with_change: lasting_now },
+  )
+}
+
 // What one of the lists does with a purchase, and what it would do without the unratified rules.
 fn Comparison.actions_of(self, list: [Entry], transaction: Transaction) -> (Action, Action) {
   claim result.0 == decide(list, transaction.purchase, transaction.facts).action
@@ -46,6 +59,14 @@ fn Comparison.actions_of(self, list: [Entry], transaction: Transaction) -> (Acti
 
 pub spec fn Comparison.lasting(self, list: [Entry]) -> [Entry] {
   list.filter(entry => not @unratified.has(entry.id))
+}
+
+pub spec fn Comparison.lasting_actions(self, transaction: Transaction) -> Actions {
+  (purchase, facts) = (transaction.purchase, transaction.facts)
+  Actions {
+    without_change: decide(@lasting(@without_change), purchase, facts).action,
+    with_change: decide(@lasting(@with_change), purchase, facts).action,
+  }
 }
 
 // Hindsight never changes a replayed decision.
@@ -89,8 +110,8 @@ pub data Impact {
   unknown_changed: Int = 0,
   at_stake: AtStake = AtStake {},
 
-  // The purchases, whatever their outcome, that are decided the same only because of emergency
-  // rules that nobody has ratified.
+  // The purchases, whatever their outcome, for which emergency rules that nobody has ratified hide
+  // or alter what the change does.
   hidden_by_emergency: Int = 0,
 }
 
@@ -157,9 +178,8 @@ pub fn Impact.add(edit self, comparison: Comparison, transaction: Transaction) -
     }
   }
 
-  (without_change, lasting_without) = comparison.actions_of(comparison.without_change, transaction)
-  (with_change, lasting_with) = comparison.actions_of(comparison.with_change, transaction)
-  actions = Actions { without_change, with_change }
+  (actions, lasting) = comparison.both_pairs(transaction)
+  Actions { without_change, with_change } = actions
   amount = transaction.purchase.cents
   match transaction.outcome() {
     :fraud => {
@@ -183,7 +203,7 @@ pub fn Impact.add(edit self, comparison: Comparison, transaction: Transaction) -
 
   if actions.differ() and with_change is :review { @reviews_added += 1 }
   if actions.differ() and without_change is :review { @reviews_saved += 1 }
-  if not actions.differ() and lasting_without != lasting_with { @hidden_by_emergency += 1 }
+  if actions != lasting and (actions.differ() or lasting.differ()) { @hidden_by_emergency += 1 }
   actions
 }
 
@@ -261,14 +281,12 @@ pub spec fn Figure.share_of(self, comparison: Comparison, transaction: Transacti
       | (:reviews_added, _, :allow | :decline, :review)
       | (:reviews_saved, _, :review, :allow | :decline) => 1
     (:unknown_changed, :unknown, _, _) => one_if(was != now)
-    (:hidden_by_emergency, _, _, _) => one_if(
-      was == now
-        and disagree(
-          comparison.lasting(comparison.without_change),
-          comparison.lasting(comparison.with_change),
-          transaction,
-        )
-    )
+    (:hidden_by_emergency, _, _, _) => {
+      lasting = comparison.lasting_actions(transaction)
+      is_same_pair = was == lasting.without_change and now == lasting.with_change
+      is_unchanged_in_both = was == now and lasting.without_change == lasting.with_change
+      one_if(not is_same_pair and not is_unchanged_in_both)
+    }
     else => 0
   }
 }

@@ -73,7 +73,7 @@ test "promotion adds, replaces and removes rules in place" {
 
 test "an emergency rule that a promotion replaced can't be ratified back" {
   with_team(team => {
-    emergency = declare(team.mia, samples.rule(:decline))
+    emergency = declare(team.mia, samples.rule(:allow))
     id = team.promote(:replace(Replacement { rule_id: emergency, rule: samples.rule(:review) }))
     expect team.max.post("/proposals/{emergency}/ratify", "").text_at("error") == "wrong_stage"
     move_clock(48h)
