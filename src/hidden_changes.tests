@@ -232,3 +232,55 @@ test "a change that softens a waiting rule has to wait for that rule to be ratif
     expect team.pass(id, team.replay(id).text_at("trial.replay_id")) == "live"
   })
 }
+
+// ## Outcomes that a waiting rule keeps out of sight
+
+const no_honest_blocked = Terms { max_honest_blocked_per_10k: 0 }
+
+// Returns the proposal's id, and a replay of its trial's one honest American purchase.
+fn Team.replay_early(self, change: Change, terms: Terms) -> (Text, Reply) {
+  id = @put_on_trial(change, terms)
+  @buy_in("US", "first", :honest)
+  (id, @replay(id))
+}
+
+test "honest purchases that a waiting rule already declines make a trial's results stale" {
+  with_team(team => {
+    _ = declare(team.mia, declining("BR"))
+    (id, results) = team.replay_early(add_brazil(), no_honest_blocked)
+    team.buy_many(10, "BR", :honest)
+    team.expect_refusal(id, results, "outcomes_changed")
+    expect team.replay(id).int_at("trial.impact.hidden_by_emergency") == 10
+  })
+}
+
+test "they stay fresh if the purchases are elsewhere, or the rule is ratified by the approval" {
+  with_team(team => {
+    waiting = declare(team.mia, declining("BR"))
+    (id, results) = team.replay_early(add_brazil(), no_honest_blocked)
+    country: Country = each("US", "BR")
+    team.buy_many(10, country, :honest)
+    if country == "BR" { _ = team.max.post("/proposals/{waiting}/ratify", "") }
+    expect team.pass(id, results.text_at("trial.replay_id")) == "live"
+  })
+}
+
+test "fraud that a waiting rule already allows makes a trial's results stale" {
+  with_team(team => {
+    rule_id = team.make_live(declining("BR"))
+    _ = declare(team.mia, for_brazil(:allow))
+    (id, results) = team.replay_early(:remove(Removal { rule_id }), no_fraud_let_through)
+    team.buy_many(10, "BR", :fraud)
+    team.expect_refusal(id, results, "outcomes_changed")
+  })
+}
+
+test "outcomes that a waiting rule hides don't make a backtest stale" {
+  with_team(team => {
+    _ = declare(team.mia, declining("BR"))
+    id = team.propose_on_history(add_brazil(), no_honest_blocked)
+    results = team.replay(id)
+    team.buy_many(10, "BR", :honest)
+    expect team.pass(id, results.text_at("backtest.replay_id")) == "trial"
+  })
+}
