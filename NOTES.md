@@ -18,7 +18,9 @@ SPEC.md is a brief, and the owner has settled these.
 - **A peer is an analyst** other than the author. A manager can't stand in for one.
 - **Results are fresh** if they are the proposal's latest replay, under 24 hours old, against the
   list that is live now, and no outcome has come in since for a purchase that the change decides
-  differently. For promotion they cover only purchases made during the trial.
+  differently. For promotion they cover only purchases made during the trial, and an outcome also
+  counts if the change would decide its purchase differently without the emergency rules that are
+  waiting at the approval.
 - **The approvers judge whether results are good enough,** and a proposal's terms are how they agree
   on that beforehand. Beyond any terms, the service asks only that the replay covered one known
   outcome, which may be for a purchase that the change doesn't touch, and may have been taken back
@@ -51,7 +53,8 @@ SPEC.md is a brief, and the owner has settled these.
 4. No ordinary change goes on trial, or goes live, unless a peer and a risk manager approved that
    step: two different people, neither of them its author. Whoever corrects a change is an author of
    it too, and an approval counts only for the change that it was given for.
-5. A change is promoted only on fresh results from its own trial.
+5. A change is promoted only on fresh results from its own trial. They miss no outcome that bears on
+   it, with or without the unratified emergency rules.
 6. A rule that is only proposed or on trial never affects a real purchase.
 7. An emergency rule applies at once, and stops at its deadline unless a second manager ratified it.
 8. A live rule stays in the list, in its place, until a change that names it is promoted.

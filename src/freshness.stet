@@ -12,6 +12,7 @@ pub fn present_for(state: State, id: Str, proposal: Proposal, now: Moment) -> Pr
       and proposal.review_to_approve() is some(review) {
     review.replay.has_seen_outcomes(
       state.transactions.contents(),
+      state.proposals.contents(),
       state.rules_that_apply(now),
       id,
       proposal,
@@ -36,19 +37,31 @@ pub spec fn Replay.is_fresh_in(
 ) -> Bool {
   now - @at < 24h
     and @live_rule_ids == state.ids_that_apply(now)
-    and @has_seen_outcomes(state.transactions.contents(), state.rules_that_apply(now), id, proposal)
+    and @has_seen_outcomes(
+      state.transactions.contents(),
+      state.proposals.contents(),
+      state.rules_that_apply(now),
+      id,
+      proposal,
+    )
 }
 
 spec fn Replay.has_seen_outcomes(
   self,
   rows: SpecMap<Text, Transaction>,
+  proposals: SpecMap<Text, Proposal>,
   live: [Entry],
   id: Str,
   proposal: Proposal,
 ) -> Bool {
   opaque
   any comparison: Comparison {
-    judges(comparison, live, id, proposal) and @is_up_to_date(rows, comparison)
+    judges(comparison, live, id, proposal)
+      and every other: Text {
+        comparison.unratified.has(other)
+          == (other != id and proposals.get(other) is some(it) and it.stage is :emergency)
+      }
+      and @is_up_to_date(rows, comparison)
   }
 }
 
@@ -79,7 +92,7 @@ fn count_reported_since(state: State, event: Int) -> Size {
 }
 
 // Whether it saw the last report on each purchase that it rests on and the change decides
-// differently.
+// differently. For a trial, that's with or without the unratified emergency rules.
 pub spec fn Replay.is_up_to_date(
   self,
   rows: SpecMap<Text, Transaction>,
@@ -90,7 +103,13 @@ pub spec fn Replay.is_up_to_date(
         and is_evidence(row, @trial_start)
         and @came_before(row.last_reported) {
       decide(comparison.without_change, row.purchase, row.facts).action
-        == decide(comparison.with_change, row.purchase, row.facts).action
+          == decide(comparison.with_change, row.purchase, row.facts).action
+        and (@trial_start is none
+          or not disagree(
+            comparison.lasting(comparison.without_change),
+            comparison.lasting(comparison.with_change),
+            row,
+          ))
     }
   }
 }

@@ -381,6 +381,30 @@ fn Limit.to_rule(self) -> Rule { samples.rule(@action, from_cents: @from.cents) 
 
 type Place = at_end | before | instead | removing
 
+fn Place.to_change(self, take rule: Rule, rule_id: Str) -> Change {
+  match self {
+    :at_end => :add(Addition { rule })
+    :before => :add(Addition { rule, before: rule_id })
+    :instead => :replace(Replacement { rule_id, rule })
+    :removing => :remove(Removal { rule_id })
+  }
+}
+
+// Has Mia declare each rule, and Max ratify some. Returns their ids.
+fn Journey.set_up_list(edit self, listing: Listing) -> List<Text> {
+  ids = listing.map(listed => @declare(:mia, listed.limit.to_rule()))
+  for i, listed in listing {
+    if listed.is_ratified { @ratify(ids[i], :max) }
+  }
+
+  ids
+}
+
+fn Journey.buy_and_report(edit self, cents: Int, outcome: Outcome) {
+  @buy(samples.purchase(cents: cents))
+  @report("t{@model.sales.size - 1}", outcome)
+}
+
 test "a trial among emergency rules agrees with the plain model" (
   listing: Listing,
   proposed: Limit,
@@ -393,26 +417,14 @@ test "a trial among emergency rules agrees with the plain model" (
   set_time_limit(120s)
   with_team(team => {
     var journey = Journey { team }, rng = random.new(terms_seed)
-    ids = listing.map(listed => journey.declare(:mia, listed.limit.to_rule()))
-    for i, listed in listing {
-      if listed.is_ratified { journey.ratify(ids[i], :max) }
-    }
-
-    (rule, rule_id) = (proposed.to_rule(), ids[Int(named) % ids.size])
-    change: Change = match place {
-      :at_end => :add(Addition { rule })
-      :before => :add(Addition { rule, before: rule_id })
-      :instead => :replace(Replacement { rule_id, rule })
-      :removing => :remove(Removal { rule_id })
-    }
-
+    ids = journey.set_up_list(listing)
+    change = place.to_change(proposed.to_rule(), ids[Int(named) % ids.size])
     id = journey.propose(:ann, change, if rng.chance(0.5) { draws.terms(edit rng) } else { none })
 
     // Once for the backtest, and once for the trial.
     for _ in 0..2 {
       for i, outcome in [small_outcome, :honest, large_outcome] {
-        journey.buy(samples.purchase(cents: Amount.all[i].cents))
-        journey.report("t{journey.model.sales.size - 1}", outcome)
+        journey.buy_and_report(Amount.all[i].cents, outcome)
       }
 
       for replayed in ids + [id] { journey.replay(replayed) }
@@ -420,6 +432,43 @@ test "a trial among emergency rules agrees with the plain model" (
     }
 
     journey.compare_rules()
+    journey.compare_proposals()
+  })
+}
+
+// Here an outcome comes in between a replay and its approval, and a rule may be ratified then too.
+test "outcomes that come after a replay, among emergency rules, agree with the plain model" (
+  listing: Listing,
+  proposed: Limit,
+  named: u8,
+  ratified_late: u8?,
+) {
+  set_time_limit(120s)
+  with_team(team => {
+    var journey = Journey { team }
+    ids = journey.set_up_list(listing)
+    id = journey.propose(
+      :ann,
+      each(Place.all).to_change(proposed.to_rule(), ids[Int(named) % ids.size]),
+    )
+
+    // Once for the backtest, and once for the trial.
+    for is_trial in [false, true] {
+      journey.buy_and_report(0, :honest)
+      for amount in Amount.all {
+        journey.replay(id)
+        journey.buy_and_report(amount.cents, :fraud)
+        if is_trial and ratified_late is some(choice) {
+          journey.ratify(ids[Int(choice) % ids.size], :max)
+        }
+
+        journey.approve(id, :pat)
+      }
+
+      journey.replay(id)
+      for approver in [Person.pat, :max] { journey.approve(id, approver) }
+    }
+
     journey.compare_proposals()
   })
 }

@@ -439,11 +439,11 @@ pub fn Model.record_replay(edit self, id: Str, replay_id: Str, at: Moment) {
 fn Model.approval_refusals(self, request: Request, person: Person, now: Moment) -> List<Text> {
   if request.stage is not :proposed | :trial { return ["wrong_stage"] }
   results = request.results else return ["not_replayed"]
-  (without_change, with_change) = @lists(request) else return ["no_such_rule"]
+  if @lists(request) is none { return ["no_such_rule"] }
   has_news = @evidence(request).any(sale => {
     seen = results.sales.first_where(earlier => earlier.id == sale.id)?.reports.size else 0
-    sale.reports.size > seen
-      and sale.decided_by(without_change).action != sale.decided_by(with_change).action
+    is_altered = @pairs(request, sale).map(pair => pair.0 != pair.1)
+    sale.reports.size > seen and (is_altered[0] or (request.stage is :trial and is_altered[1]))
   })
 
   refusals = codes([
