@@ -120,6 +120,10 @@ in at least one of them. An emergency rule's own replay leaves out only the othe
 count is above 0, approving it gets 409 `hidden_by_emergency`: replay again once the emergency rule
 has been ratified or has gone. The count never holds up starting a trial or ratifying.
 
+Approving a trial's replay gets 409 `outcomes_changed` if an outcome has come in since for one of
+the trial's purchases whose action the change alters in either pair. That goes by the rules that are
+unratified at the approval. Starting a trial looks only at the first pair.
+
 The count leaves out all of those rules at once, so it misses a decision that changes only if one is
 ratified and another goes. Say that one allows Brazil, one below it declines Brazil, and a change
 allows Brazil between the two. The count is 0, yet the change matters once the first has gone and
@@ -221,7 +225,8 @@ about a purchase's facts and decision rely on `State.record` being the only code
   its unknown purchases all turn out for the worst.
 - An approval is saved only for the proposal's latest replay at that stage. That replay is under 24
   hours old, ran against the list that is live now, and saw the last report on each of the stage's
-  purchases that the change decides differently. New purchases with no report don't make it stale.
+  purchases that the change decides differently. For a trial, that's with or without the emergency
+  rules that are unratified at the approval. New purchases with no report don't make it stale.
   Ratifying an emergency rule needs no replay.
 - A replay never replaces one of the same change and stage that saw more purchases or reports.
 - Only a manager declares an emergency rule, and its deadline is 24 hours away and never moves. Only

@@ -84,7 +84,13 @@ fn Replay.has_missed_outcomes(self, state: State, comparison: Comparison) -> Boo
     }
   }
 
-  missed.any(transaction => @would_cover(transaction) and comparison.actions(transaction).differ())
+  missed.any(transaction => @would_cover(transaction) and @is_altered(comparison, transaction))
+}
+
+// A promotion outlasts the unratified emergency rules, so a trial looks past them too.
+fn Replay.is_altered(self, comparison: Comparison, transaction: Transaction) -> Bool {
+  (actions, lasting) = comparison.both_pairs(transaction)
+  actions.differ() or (@trial_start is not none and lasting.differ())
 }
 
 fn count_reported_since(state: State, event: Int) -> Size {

@@ -45,16 +45,15 @@ fn Comparison.actions_of(self, list: [Entry], transaction: Transaction) -> (Acti
   claim result.1 == decide(@lasting(list), transaction.purchase, transaction.facts).action
 
   (purchase, facts) = (transaction.purchase, transaction.facts)
-  decision = decide(list, purchase, facts)
+  at = list.find_where(entry => entry.rule.matches(purchase, facts)) else return (:allow, :allow)
+  action = list[at].rule.action
+  if not @unratified.has(list[at].id) { return (action, action) }
 
-  // Only a purchase that one of those rules decided has to go through the list again.
-  if not (decision.rule_id is some(id) and @unratified.has(id)) {
-    return (decision.action, decision.action)
-  }
-
-  next =
-    list.first_where(entry => entry.rule.matches(purchase, facts) and not @unratified.has(entry.id))
-  (decision.action, next?.rule.action else :allow)
+  // Other writers wait while an approval runs this, so it tries no rule twice.
+  next = list[at + 1..].first_where(
+    entry => entry.rule.matches(purchase, facts) and not @unratified.has(entry.id)
+  )
+  (action, next?.rule.action else :allow)
 }
 
 pub spec fn Comparison.lasting(self, list: [Entry]) -> [Entry] {
