@@ -1,11 +1,7 @@
 // Takes a rule from proposal to live use on the built server, with the largest batch, the longest
 // card history, the largest rules and the fullest list that it allows, and then kills the server.
-//
-// It runs in an empty folder, with the program's path in PROGRAM, a free port in PORT, and its
-// address in URL.
 import exec
 import json { Json }
-import settings
 import web
 import /src/paging { Page }
 import /src/purchase { Purchase }
@@ -13,52 +9,10 @@ import /src/rule { Condition, Rule, Shops, Threshold }
 import /src/rule_list { Addition, Change }
 import /src/terms { Terms }
 import /src/transaction { Report }
+import ./harness { hire, post, put, start }
 
-data Login is Json { name: Text, password: Text }
-data Joined is Json { id: Text, token: Text }
 data PastTransaction is Json { id: Text, at: Moment, purchase: Purchase, report: Report }
 data Changed is Json { transaction_id: Text }
-
-const password = "a long password"
-
-// Starts the server, and waits until it says that it's ready.
-fn start() -> exec.Child {
-  program = settings.program("PROGRAM") else panic("PROGRAM isn't set")
-  env: List<exec.Variable> = [
-    exec.Variable { name: "ADMIN_NAME", value: "root" },
-    exec.Variable { name: "ADMIN_PASSWORD", value: password },
-  ]
-
-  options = exec.Start { env, output: :pipe, error: :inherit, overrides: exec.any_environment() }
-  :started(server) = exec.start(program, options) else panic("the server didn't start")
-  if Exec.stream(server, :output)?.next() is none { panic("the server didn't start") }
-  server
-}
-
-// Posts a name and password to `path`, and returns the member's id and a client for them.
-fn enter(path: Url, name: Str) -> (Text, web.Client) {
-  url = settings.url("URL") else panic("URL isn't set")
-  var client = web.Client { site: web.site(url), timeout: 120s }
-  joined = client.post_json<Joined>(path, json.encode(Login { name, password }))
-  client.auth = web.bearer_from_secret(copy joined.token, url)
-  (joined.id, client)
-}
-
-fn put(client: web.Client, path: Url, name: Str, value: Str) {
-  body = json.object().put(name, value).finish()
-  _ = client.request(path, web.Request { method: "PUT", body: :json(body) })
-}
-
-fn post(client: web.Client, path: Url, body: json.Whole) -> json.Tree {
-  client.post_json<json.Tree>(path, body)
-}
-
-fn hire(name: Str, role: Str) -> web.Client {
-  (_, admin) = enter("/login", "root")
-  (id, client) = enter("/join", name)
-  put(admin, "/members/{id}/role", "role", role)
-  client
-}
 
 fn longest(name: Str) -> Text { name.pad_start(64, '_') }
 
