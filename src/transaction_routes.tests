@@ -24,8 +24,32 @@ test "a repeated purchase gets its first answer, even after a crash" {
 test "a purchase that is sent twice at once is recorded once" {
   with_server(() => {
     feed = hire("feed", :feed)
-    replies = simulate(only: [], () => tasks.map_index(2, _ => buy(feed, "t1", purchase())))
+    keys = each(["", ""], ["k", "k"], ["k", "l"])
+    senders = keys.map(key => feed.with_header("idempotency-key", key))
+    replies = simulate(only: [], () => tasks.map_index(2, i => buy(senders[i], "t1", purchase())))
     expect replies.map(reply => reply.status()).sorted() == [200, 201]
+  })
+}
+
+test "a purchase gets the same answer whatever its idempotency key" {
+  with_server(() => {
+    key = each("k", "a b", "\"", "é", "k".repeat(5000))
+    feed = hire("feed", :feed).with_header("idempotency-key", key)
+    first = buy(feed, "t1", purchase())
+    again = buy(feed, "t1", purchase())
+    expect first.status() == 201 and again.status() == 200 and again.body == first.body
+    expect buy(feed, "t2", purchase()).status() == 201
+    expect buy(feed, "t1", purchase(cents: 5)).text_at("error") == "id_taken"
+  })
+}
+
+test "a purchase neither takes a key from the feed's other requests, nor minds one of theirs" {
+  with_server(() => {
+    feed = hire("feed", :feed).with_header("idempotency-key", "k")
+    _ = buy(feed, "t1", purchase())
+    expect report(feed, "t1", :fraud).status() == 204
+    expect buy(feed, "t2", purchase()).status() == 201
+    expect report(feed, "t2", :fraud).text_at("error") == "key_reused"
   })
 }
 
