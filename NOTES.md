@@ -73,6 +73,7 @@ SPEC.md is a brief, and the owner has settled these.
 17. A correction alters nothing in the live list or in any other proposal, and a refused one saves
     nothing.
 18. A proposal's results are always those of the change that it has now.
+19. No purchase is refused because of an `Idempotency-Key`, and none is recorded twice.
 
 ## Other rules
 - A window includes the purchase being decided and declined attempts, but not a purchase that is

@@ -88,6 +88,11 @@ takes `limit` and `cursor`, and has `items` and the `next` cursor.
 | `POST /emergencies` | manager | Starts a `rule` at once, for a `reason` |
 | `POST /proposals/:id/ratify` | manager | Makes another manager's emergency rule last |
 
+`POST /transactions` takes no notice of an `Idempotency-Key` header, since a purchase's id already
+makes a repeat safe. Any other write by a signed-in caller, if it's repeated under its key within a
+day, gets its first answer and isn't done again. Each caller may use 100,000 keys a day, and a new key
+beyond that gets 429.
+
 ## Rules and results
 The first rule whose conditions all hold decides: `allow`, `review` or `decline`. If none does, the
 purchase is allowed. A rule's id is that of its proposal. A change's `type` is `add` (a `rule`, at the
@@ -257,6 +262,7 @@ counted fewer purchases as hidden.
   change decides differently, with the outcome that was asked for.
 - The order of a correction's refusals, and that a refused or repeated one writes nothing. That a
   proposal from an earlier release opens and can be corrected was tried by hand, on its real data.
+- That an idempotency key makes no difference to a purchase.
 - That an expired rule is marked as such, and that a change of role discards waiting approvals.
 - That adding an admin takes the role from every earlier one, in the same save.
 - Who may call each route, and what survives races and crashes.

@@ -2,6 +2,7 @@
 import error
 import json { Json }
 import server/http { Created, Reply, Request, Response }
+import server/rules
 import server/verbs { Verbs }
 import ./access { Feed, Reviewer }
 import ./facts { Facts }
@@ -20,9 +21,10 @@ data NewTransaction is Json { id: Code, purchase: Purchase }
 data Receipt is Json { id: Text, at: Moment, decision: Decision }
 
 // Decides a purchase that is happening now. Networks repeat their messages, so a repeat gets the
-// first answer, and isn't counted again.
+// first answer, and isn't counted again. That goes by its id, since a caller's idempotency keys can
+// run out.
 fn submit(feed: Feed, request: Request, new: NewTransaction) -> Response {
-  database.write(request, feed.caller, (state, tx) => {
+  database.write(request, rules.caller(feed.caller).ignore_idempotency_key(), (state, tx) => {
     if state.transactions.get(new.id) is some(first)
         and first.source is :live(decision)
         and first.purchase == new.purchase {
