@@ -88,6 +88,11 @@ takes `limit` and `cursor`, and has `items` and the `next` cursor.
 | `POST /emergencies` | manager | Starts a `rule` at once, for a `reason` |
 | `POST /proposals/:id/ratify` | manager | Makes another manager's emergency rule last |
 
+A token ends 30 days after its login, even in daily use. An account has at most 20 tokens, and a
+further login ends the one that has gone unused the longest, so an idle token ends after 20 more
+logins. A purchase then gets 401, and is neither decided nor recorded. **On a 401, the feed should log
+in again and resend the purchase** with the same id.
+
 `POST /transactions` takes no notice of an `Idempotency-Key` header, since a purchase's id already
 makes a repeat safe. Any other write by a signed-in caller, if it's repeated under its key within a
 day, gets its first answer and isn't done again. Each caller may use 100,000 keys a day, and a new key
@@ -262,7 +267,7 @@ counted fewer purchases as hidden.
   change decides differently, with the outcome that was asked for.
 - The order of a correction's refusals, and that a refused or repeated one writes nothing. That a
   proposal from an earlier release opens and can be corrected was tried by hand, on its real data.
-- That an idempotency key makes no difference to a purchase.
+- That an idempotency key makes no difference to a purchase, and when a token ends.
 - That an expired rule is marked as such, and that a change of role discards waiting approvals.
 - That adding an admin takes the role from every earlier one, in the same save.
 - Who may call each route, and what survives races and crashes.

@@ -1,4 +1,4 @@
-import server/scenarios { anonymous, as_user, start, TestClient }
+import server/scenarios { anonymous, as_user, move_clock, start, TestClient }
 import ./main
 import ./samples { purchase }
 import ./scenes { admin, buy, with_server, with_team }
@@ -157,5 +157,29 @@ test "several earlier admins stay until a new one is added, who replaces them al
 
     start_with_admin("root3")
     expect roles(logged_in("root3")) == "root=unassigned root2=unassigned root3=admin"
+  })
+}
+
+// These two limits are the library's defaults, and README.md gives them to the feed.
+test "a token ends 30 days after its login, even in daily use, and the purchase can be resent" {
+  with_server(() => {
+    feed = scenes.hire("feed", :feed)
+    for day in 1..=30 {
+      move_clock(if day == 1 { 24h - 1m } else { 24h })
+      expect buy(feed, "t{day}", purchase()).status() == 201
+    }
+
+    move_clock(1m)
+    expect buy(feed, "late", purchase()).status() == 401
+    expect buy(logged_in("feed"), "late", purchase()).status() == 201
+  })
+}
+
+test "an idle token ends after 20 more logins, and the purchase can be resent" {
+  with_server(() => {
+    (feed, logins) = (scenes.hire("feed", :feed), each(19, 20))
+    for _ in 0..logins { _ = logged_in("feed") }
+    expect buy(feed, "t1", purchase()).status() == if logins < 20 { 201 } else { 401 }
+    expect buy(logged_in("feed"), "t1", purchase()).status() == if logins < 20 { 200 } else { 201 }
   })
 }
