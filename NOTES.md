@@ -1,13 +1,7 @@
 # Notes
 
 ## Open questions
-The ticket for corrections doesn't say how they bear on approvals, so these follow from rule 4.
-
-- **Is everyone who corrected a change its author?** For now, yes, even after a later correction,
-  since that may have kept most of what they wrote. So if only two analysts are on hand, and one
-  corrects the other's change, it has no peer until a third comes.
-- **Should correcting just the reason call for new approvals?** For now, no. The change is the same,
-  so its backtest and a waiting approval stay, and whoever corrected the reason may still approve.
+None.
 
 ## Decided
 SPEC.md is a brief, and the owner has settled these.
@@ -16,6 +10,11 @@ SPEC.md is a brief, and the owner has settled these.
   caught, and an honest purchase sent to review counts as work, not as blocked. So turning a review
   into a decline earns no credit for fraud.
 - **A peer is an analyst** other than the author. A manager can't stand in for one.
+- **Everyone who corrected a change stays its author,** even after a later correction, since that may
+  have kept most of what they wrote. So if only two analysts are on hand, and one corrects the
+  other's change, it has no peer until a third comes.
+- **Correcting just the reason calls for no new approvals.** The change is the same, so its backtest
+  and a waiting approval stay, and whoever corrected the reason may still approve.
 - **Results are fresh** if they are the proposal's latest replay, under 24 hours old, against the
   list that is live now, and no outcome has come in since for a purchase that the change decides
   differently. For promotion they cover only purchases made during the trial, and an outcome also
