@@ -3,18 +3,27 @@ import json { Json }
 import web
 import /src/facts { Activity, Facts }
 import /src/purchase { Purchase }
+import /src/transaction { Outcome, Report }
 import ./harness { post }
 
-// Each card has 1,000 purchases, `gap` apart, which go round `shops` in turn.
-pub data Export { name: Text, cards: Int, gap: Duration = 100m, shops: Int = 50 }
+// Each card has 1,000 purchases, `gap` apart, which go round `shops` in turn. If they have an
+// `outcome`, it's known a year later.
+pub data Export {
+  name: Text,
+  cards: Int,
+  gap: Duration = 100m,
+  shops: Int = 50,
+  outcome: Outcome? = none,
+}
 
-pub data Row is Json { id: Text, at: Moment, purchase: Purchase }
+pub data Row is Json { id: Text, at: Moment, purchase: Purchase, report: Report? }
 
 // A card's purchase, counting from 0.
 fn Export.row(self, card: Int, nth: Int) -> Row {
+  at = Moment.from_seconds(1_700_000_000) + @gap * nth
   Row {
     id: "{@name}-{card}-{nth}",
-    at: Moment.from_seconds(1_700_000_000) + @gap * nth,
+    at,
     purchase: Purchase {
       card: "{@name}-{card}",
       shop: "shop-{nth % @shops}",
@@ -23,6 +32,7 @@ fn Export.row(self, card: Int, nth: Int) -> Row {
       channel: :online,
       cents: 900,
     },
+    report: @outcome.map(outcome => Report { outcome, known_at: at + 8760h }),
   }
 }
 
