@@ -73,6 +73,7 @@ SPEC.md is a brief, and the owner has settled these.
     nothing.
 18. A proposal's results are always those of the change that it has now.
 19. No purchase is refused because of an `Idempotency-Key`, and none is recorded twice.
+20. A purchase has the same facts however its card's history was batched.
 
 ## Other rules
 - A window includes the purchase being decided and declined attempts, but not a purchase that is

@@ -88,6 +88,13 @@ takes `limit` and `cursor`, and has `items` and the `next` cursor.
 | `POST /emergencies` | manager | Starts a `rule` at once, for a `reason` |
 | `POST /proposals/:id/ratify` | manager | Makes another manager's emergency rule last |
 
+History can be loaded by card or in order of date. A million purchases on 1,000 cards take about 10
+seconds by card, and 25 by date. So that a batch needn't read its cards' histories again, it leaves a
+summary in memory of each card that already had 100 transactions. That lasts until the card's next
+live purchase or report, or a restart. Summaries added a fifth to the memory for that million, whose
+cards had 50 shops each. If every purchase is at a new shop, loading by date takes about a minute and
+up to three times the memory, so with little to spare, load each card in one batch.
+
 A token ends 30 days after its login, even in daily use. An account has at most 20 tokens, and a
 further login ends the one that has gone unused the longest, so an idle token ends after 20 more
 logins. A purchase then gets 401, and is neither decided nor recorded. **On a 401, the feed should log
@@ -200,13 +207,15 @@ backtest's scorecard never holds up starting a trial.
 ## What's proved, and what's tested
 The proofs take the store's and the HTTP library's word for what they do, and believe the machine's
 clock. They cover calls that return, and say nothing of rows saved before a rule was written. Those
-about a purchase's facts and decision rely on `State.record` being the only code that adds one.
+about a purchase's facts and decision rely on `State.record` being the only code that adds one, and
+on each start beginning with no summaries.
 
 **Proved,** for every input and through every route:
 - A purchase is saved with the facts that follow from all of its own card's stored transactions, at
   its own time, and they're never rewritten. A loaded purchase's don't depend on a later purchase, or
   on an outcome that became known later. A live one knows of every outcome that was saved before it.
   A live purchase, and a report on a stored one, can't be backdated.
+- A card's summary is never out of date, and gives the same facts as its whole history.
 - A live purchase is saved with the decision of the first rule that matches. The rules are every
   live one, and every emergency one before its deadline, in the list's order, and no others.
 - A live rule leaves the list only when a change that names it is promoted. A promoted change lands
@@ -270,6 +279,8 @@ counted fewer purchases as hidden.
 - That an idempotency key makes no difference to a purchase, and when a token ends.
 - That an expired rule is marked as such, and that a change of role discards waiting approvals.
 - That adding an admin takes the role from every earlier one, in the same save.
+- That loading by date doesn't slow down much as histories grow. slow/history_order.stet, which the
+  gate doesn't run, times a million purchases both ways.
 - Who may call each route, and what survives races and crashes.
 
 Random journeys also take the server and a plain model through purchases, batches, changed outcomes,

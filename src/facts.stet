@@ -1,7 +1,9 @@
 // What was known about a card at the moment of a purchase. Facts are worked out once, as the
 // purchase is recorded, and are all that a rule ever sees of the card, whether live or in a replay.
+part card_summary
+
 import json { Json }
-import ./purchase { Purchase }
+import ./purchase { Cents, Code, Purchase }
 import ./transaction { Report, Transaction }
 
 // A stretch of time that ends at the purchase.
@@ -45,20 +47,22 @@ pub fn known_at(at: Moment, purchase: Purchase, history: [Transaction]) -> Facts
   is_unfamiliar_shop = not history.any(
     other => at - other.at >= familiar_after and other.purchase.shop == purchase.shop
   )
-  own = Activity {
-    purchases: 1,
-    unfamiliar_purchases: if is_unfamiliar_shop { 1 } else { 0 },
-    cents: purchase.cents,
+  has_known_fraud = history.any(other => shows_fraud(other, at))
+  prove every length: Duration {
+    totals_of(history.map(spend_of), at, length) == recent(history, at, length)
+  } by {
+    spends_add_up(history, at, length)
   }
 
-  Facts {
-    is_unfamiliar_shop,
-    has_known_fraud: history.any(other => other.at <= at and other.outcome_before(at) is :fraud),
-    ten_minutes: own.plus_recent(history, at, :ten_minutes),
-    hour: own.plus_recent(history, at, :hour),
-    day: own.plus_recent(history, at, :day),
-    week: own.plus_recent(history, at, :week),
-  }
+  Facts(
+    Spend { at, cents: purchase.cents, is_unfamiliar_shop },
+    history.map(spend_of),
+    has_known_fraud,
+  )
+}
+
+fn shows_fraud(transaction: Transaction, at: Moment) -> Bool {
+  transaction.at <= at and transaction.outcome_before(at) is :fraud
 }
 
 // The same for a purchase that is happening now. It comes after every report in `history`, though
@@ -73,20 +77,49 @@ pub fn known_now(now: Moment, purchase: Purchase, history: [Transaction]) -> Fac
   }
 }
 
-fn Activity.plus_recent(self, history: [Transaction], at: Moment, window: Window) -> Activity {
-  spec others = recent(history, at, window.length)
+// What a window needs to know of a purchase.
+data Spend { at: Moment, cents: Cents, is_unfamiliar_shop: Bool }
 
-  claim result.purchases == @purchases + others.purchases
-  claim result.unfamiliar_purchases == @unfamiliar_purchases + others.unfamiliar_purchases
-  claim result.cents == @cents + others.cents
-
-  Activity {
-    purchases: @purchases + history.count(other => window.holds(other.at, at)),
-    unfamiliar_purchases: @unfamiliar_purchases
-      + history.count(other => window.holds(other.at, at) and other.facts.is_unfamiliar_shop),
-    cents: @cents
-      + history.sum(other => if window.holds(other.at, at) { other.purchase.cents } else { 0 }),
+fn spend_of(transaction: Transaction) -> Spend {
+  Spend {
+    at: transaction.at,
+    cents: transaction.purchase.cents,
+    is_unfamiliar_shop: transaction.facts.is_unfamiliar_shop,
   }
+}
+
+fn Facts.new(own: Spend, others: [Spend], has_known_fraud: Bool) -> Facts {
+  Facts {
+    is_unfamiliar_shop: own.is_unfamiliar_shop,
+    has_known_fraud,
+    ten_minutes: own.plus_recent(others, :ten_minutes),
+    hour: own.plus_recent(others, :hour),
+    day: own.plus_recent(others, :day),
+    week: own.plus_recent(others, :week),
+  }
+}
+
+fn Spend.plus_recent(self, others: [Spend], window: Window) -> Activity {
+  spec totals = totals_of(others, @at, window.length)
+
+  claim result.purchases == totals.purchases + 1
+  claim result.unfamiliar_purchases
+    == totals.unfamiliar_purchases + (if @is_unfamiliar_shop { 1 } else { 0 })
+  claim result.cents == totals.cents + @cents
+
+  var activity = Activity { purchases: 0, unfamiliar_purchases: 0, cents: 0 }
+  activity.add(self)
+  for other in others {
+    if window.holds(other.at, @at) { activity.add(other) }
+  }
+
+  activity
+}
+
+fn Activity.add(edit self, spend: Spend) {
+  @purchases += 1
+  if spend.is_unfamiliar_shop { @unfamiliar_purchases += 1 }
+  @cents += spend.cents
 }
 
 fn Window.holds(self, time: Moment, end: Moment) -> Bool { time <= end and end - time < @length }
@@ -132,6 +165,16 @@ spec fn recent(history: [Transaction], at: Moment, length: Duration) -> Totals {
   }
 }
 
+spec fn totals_of(spends: [Spend], at: Moment, length: Duration) -> Totals {
+  opaque
+  inside = spends.filter(other => other.at <= at and at - other.at < length)
+  Totals {
+    purchases: inside.size,
+    unfamiliar_purchases: inside.count(other => other.is_unfamiliar_shop),
+    cents: inside.sum(other => other.cents),
+  }
+}
+
 spec fn Facts.counts(self, activity: Activity, purchase: Purchase, others: Totals) -> Bool {
   activity.purchases == others.purchases + 1
     and activity.unfamiliar_purchases
@@ -160,6 +203,27 @@ proof fn same_recent(one: [Transaction], other: [Transaction], at: Moment, lengt
   claim recent(one, at, length) == recent(other, at, length)
 
   permutation_filter(one, other, it => it.at <= at and at - it.at < length)
+}
+
+proof fn spends_add_up(history: [Transaction], at: Moment, length: Duration) {
+  claim totals_of(history.map(spend_of), at, length) == recent(history, at, length)
+
+  if history.last() is some(last) {
+    front = history[..history.size - 1]
+    spends_add_up(front, at, length)
+    adds_alike(front.map(spend_of), front, last, at, length)
+  }
+}
+
+proof fn adds_alike(
+  spends: [Spend],
+  history: [Transaction],
+  new: Transaction,
+  at: Moment,
+  length: Duration,
+) {
+  require totals_of(spends, at, length) == recent(history, at, length)
+  claim totals_of(spends + [spend_of(new)], at, length) == recent(history + [new], at, length)
 }
 
 // A purchase that is made later changes nothing, wherever it comes in the history.

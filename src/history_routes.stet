@@ -10,7 +10,7 @@ import ./state { database, State }
 import ./transaction { Report, Transaction }
 
 pub fn add_routes(edit router: http.Router<Text>) {
-  // A batch reads the history of each of its cards, which takes about a second a million rows.
+  // A batch reads the history of each card that has no summary, at about a second a million rows.
   router.with(
     http.Options { max_body: 1 << 20, cpu: 20s },
     group => group.write("POST /history", load),
@@ -58,41 +58,56 @@ fn PastTransaction.check_times(self, now: Moment) {
   }
 }
 
+// A summary takes memory, so it's kept only for a card that had this many transactions before its
+// batch. Fewer are quick to read again.
+pub const long_history = 100
+
 // `batch` is one card's transactions, oldest first.
 fn load_card(edit state: State, card: Str, batch: [PastTransaction]) {
   require batch.all(past => past.purchase.card == card)
+  claim if (old state).has_true_summaries() { state.has_true_summaries() }
 
-  var history = state.card_history(card)
+  var summary = state.card_summary(card)
+  is_worth_keeping = summary.count >= long_history
 
   // Facts are never rewritten, so the later transaction's would silently lack this batch. That's
   // right for a live one, since the service didn't know of the batch when it decided.
-  if history.any(other => other.source is :loaded and other.at > batch[0].at) {
+  if not summary.can_load(batch[0].at) {
     fail batch[0].blame(
       error.conflict("Load each card's history oldest first.", code: "out_of_order")
     )
   }
 
   for past in batch {
-    invariant is_permutation(history, state.on_card(card))
+    invariant if (old state).has_true_summaries() {
+      state.has_true_summaries() and is_permutation(summary.history, state.on_card(card))
+    }
 
     state.check_id_is_free(past.id) catch e { fail past.blame(e) }
     var transaction = Transaction {
       purchase: past.purchase,
       at: past.at,
-      facts: facts.known_at(past.at, past.purchase, history),
+      facts: summary.facts(past.at, past.purchase),
       source: :loaded,
       arrived: state.new_event(),
     }
 
     if past.report is some(report) { transaction.add_report(report, state.new_event()) }
-    proof facts.order_is_unseen(
-      transaction.facts,
-      past.at,
-      past.purchase,
-      history,
-      state.on_card(card),
-    )
-    state.record(past.id, transaction)
-    history.push(transaction)
+    prove if (old state).has_true_summaries() {
+      transaction.facts.follow_from(past.at, past.purchase, state.on_card(card))
+    } by {
+      facts.order_is_unseen(
+        transaction.facts,
+        past.at,
+        past.purchase,
+        summary.history,
+        state.on_card(card),
+      )
+    }
+
+    state.record(past.id, transaction, summarized_in: proof_only(old state))
+    summary.add(transaction)
   }
+
+  if is_worth_keeping { state.keep_summary(card, summary) }
 }

@@ -1,4 +1,5 @@
-import server/scenarios
+import tasks
+import server/scenarios { TestClient, wait }
 import ./samples { past, purchase }
 import ./scenes { buy, hire, with_server }
 
@@ -52,5 +53,59 @@ test "history that is loaded late counts only for the live purchases that follow
     expect ann.get("/transactions/before").json_at("facts.is_unfamiliar_shop") == "true"
     expect ann.get("/transactions/after").json_at("facts.is_unfamiliar_shop") == "false"
     expect buy(feed, "old", purchase()).text_at("error") == "id_taken"
+  })
+}
+
+// Two batches leave the card with a summary.
+fn load_long_history(feed: TestClient) {
+  for batch in List.filled_by(2 * long_history, i => past("old-{i}", 0s)).chunks(long_history) {
+    expect scenes.load(feed, batch).status() == 201
+  }
+}
+
+test "a batch sees the purchases and reports that came since the card's last batch" {
+  with_server(() => {
+    (feed, ann) = (hire("feed", :feed), hire("ann", :analyst))
+    load_long_history(feed)
+    is_purchase = each(true, false)
+    _ = if is_purchase {
+      buy(feed, "live", purchase())
+    } else {
+      scenes.report(feed, "old-0", :fraud)
+    }
+
+    wait(1m)
+    expect scenes.load(feed, [past("new", Clock.now() - 1s - samples.start)]).status() == 201
+
+    shown = ann.get("/transactions/new")
+    expect shown.int_at("facts.hour.purchases") == if is_purchase { 2 } else { 1 }
+    expect shown.json_at("facts.has_known_fraud") == "{not is_purchase}"
+  })
+}
+
+test "a refused batch leaves no trace in the next one's facts" {
+  with_server(() => {
+    (feed, ann) = (hire("feed", :feed), hire("ann", :analyst))
+    load_long_history(feed)
+    taken = past("old-0", 3h, bought: purchase(card: "card-2"))
+    expect scenes.load(feed, [past("lost", 2h), taken]).text_at("error") == "id_taken"
+    expect scenes.load(feed, [past("next", 1h)]).status() == 201
+    expect ann.get("/transactions/next").int_at("facts.day.purchases") == 2 * long_history + 1
+  })
+}
+
+test "whatever fails, batches that are sent at once count just those that were saved" {
+  set_time_limit(120s)
+  with_server(() => {
+    (feed, ann) = (hire("feed", :feed), hire("ann", :analyst))
+    load_long_history(feed)
+    _ = simulate(() => tasks.map_index(3, i => scenes.load(feed, [past("new-{i}", 1h)])))
+    expect scenes.load(feed, [past("last", 1h)]).status() == 201
+
+    counts = ["new-0", "new-1", "new-2", "last"]
+      .map(id => ann.get("/transactions/{id}"))
+      .filter(shown => shown.status() == 200)
+      .map(shown => shown.int_at("facts.day.purchases"))
+    expect counts.sorted() == List.filled_by(counts.size, i => 2 * long_history + 1 + i)
   })
 }

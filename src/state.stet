@@ -4,6 +4,7 @@ part save_rules
 import error
 import server/saved_state { Tx }
 import server/store
+import ./facts { Summary }
 import ./proposal { Actor, Proposal, Reason, Signature, Stage }
 import ./replay
 import ./review { Review }
@@ -55,6 +56,8 @@ pub type State {
   // `record` is the only way to add one.
   pub readonly transactions: store.Table<Text, Transaction, store.InMemory, TransactionIndexes> =
     store.Table(),
+  // By card. They spare a batch from reading its cards' histories, and each start begins with none.
+  summaries: store.Table<Text, Frozen<Summary>, store.Unsaved> = store.Table(),
 }
 
 pub State is store.Tables
@@ -246,13 +249,50 @@ pub spec fn State.on_card(self, card: Str) -> [Transaction] {
   @transactions.entries().filter(entry => entry.1.purchase.card == card).map(entry => entry.1)
 }
 
+pub fn State.card_summary(self, card: Str) -> Summary {
+  claim if @has_true_summaries() { is_permutation(result.history, @on_card(card)) }
+
+  if @summaries.get(card) is some(kept) { kept.value } else { Summary(@card_history(card)) }
+}
+
+// It lasts until the card has another transaction or report.
+pub fn State.keep_summary(edit self, card: Str, take summary: Summary) {
+  claim if (old self).has_true_summaries()
+      and is_permutation((old summary).history, (old self).on_card(card)) {
+    @has_true_summaries()
+  }
+
+  summary.shrink()
+  @summaries.put(card, Frozen.of(summary))
+}
+
+// This holds at each start, when there are none, and `State.rules` shows that it stays true.
+pub spec fn State.has_true_summaries(self) -> Bool {
+  opaque
+  every card: Text {
+    if @summaries.row(card) is some(summary) { is_permutation(summary.history, @on_card(card)) }
+  }
+}
+
+pub proof fn no_summary_is_false_at_start(state: State) {
+  require every card: Text { state.summaries.row(card) is none }
+  claim state.has_true_summaries()
+}
+
 // Saves a new transaction. Every caller has to prove that its facts come from its own card's stored
 // transactions, as they stood at its own time, and that a live one was decided by just the rules
-// that applied then.
-pub fn State.record(edit self, id: Str, transaction: Transaction) {
+// that applied then. If its facts come from a summary, the caller names the state that it read that
+// from, and may take that state's summaries to be true.
+pub fn State.record(
+  edit self,
+  id: Str,
+  transaction: Transaction,
+  summarized_in: ProofOnly<State>? = none,
+) {
   spec card = transaction.purchase.card
 
-  proved require if transaction.source is :loaded {
+  proved require if transaction.source is :loaded
+      and (if summarized_in is some(earlier) { earlier.has_true_summaries() }) {
     transaction.facts.follow_from(transaction.at, transaction.purchase, @on_card(card))
   }
 
@@ -272,7 +312,9 @@ pub fn State.record(edit self, id: Str, transaction: Transaction) {
   }
 
   claim is_permutation(@on_card(card), (old self).on_card(card) + [transaction])
+  claim if (old self).has_true_summaries() { @has_true_summaries() }
 
+  @summaries.remove(transaction.purchase.card)
   @transactions.insert(id, transaction)
 }
 
@@ -280,10 +322,12 @@ pub fn State.record(edit self, id: Str, transaction: Transaction) {
 pub fn State.report(edit self, id: Str, report: Report) {
   claim succeeds == ((old @transactions).row(id) is not none)
   claim if succeeds { @transactions.row(id)?.outcome() == report.outcome }
+  claim if (old self).has_true_summaries() { @has_true_summaries() }
 
   var transaction = error.found(@transactions.get(id))
   if transaction.outcome() != report.outcome {
     transaction.add_report(report, @new_event())
+    @summaries.remove(transaction.purchase.card)
     @transactions.put(id, transaction)
   }
 }
@@ -302,7 +346,7 @@ pub State is saved_state.Stored {
   // job could break it. A rule's function is `inline` where that proof has to see into it.
   fn rules(before: State, after: State, edit tx: Tx) {
     // A new table has to be listed here.
-    State { next_event: _, order: _, proposals: _, transactions: _ } = after
+    State { next_event: _, order: _, proposals: _, transactions: _, summaries: _ } = after
 
     tx.guard_rule(
       "a change is made in its caller's present role",
@@ -448,6 +492,7 @@ pub State is saved_state.Stored {
     // These speak of every row, so they're proved and never run.
     if not tx.skips_proof {
       proved require if before.has_whole_list() { after.has_whole_list() }
+      proved require if before.has_true_summaries() { after.has_true_summaries() }
       proved require places_rightly(before, after)
       proved require approves_only_fresh(before, after, tx.now)
       proved require promotes_only_what_met_terms(before, after)
