@@ -35,11 +35,7 @@ pub fn Summary.new(history: [Transaction]) -> Summary {
   claim identical(result.history, history)
 
   var summary = Summary {}
-  for done, transaction in history {
-    invariant identical(summary.history, history[..done])
-
-    summary.add(transaction)
-  }
+  for transaction in history { summary.add(transaction) }
 
   summary
 }
@@ -52,8 +48,6 @@ pub fn Summary.add(edit self, transaction: Transaction) {
       totals_of(@spends + [spend_of(transaction)], end, length)
         == recent(@history + [transaction], end, length)
     }
-  } by {
-    adds_alike(@spends, @history, transaction, end, length)
   }
 
   at = transaction.at

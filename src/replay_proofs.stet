@@ -117,12 +117,6 @@ pub proof fn no_figure_is_flattered(
   prove every row in rows {
     figure.share_of(comparison, row.value) == figure.share_of(left_out, row.value)
   }
-
-  sum_same(
-    rows,
-    row => figure.share_of(comparison, row.value),
-    row => figure.share_of(left_out, row.value),
-  )
 }
 
 // The list without its unratified emergency rules, other than the proposal `id`.
