@@ -10,8 +10,8 @@ SPEC.md is a brief, and the owner has settled these.
   caught, and an honest purchase sent to review counts as work, not as blocked. So turning a review
   into a decline earns no credit for fraud.
 - **A peer is an analyst** other than the author. A manager can't stand in for one.
-- **Everyone who corrected a change stays its author,** even after a later correction, since that may
-  have kept most of what they wrote. So if only two analysts are on hand, and one corrects the
+- **Everyone who corrected a change stays its author,** even after a later correction, since that
+  may have kept most of what they wrote. So if only two analysts are on hand, and one corrects the
   other's change, it has no peer until a third comes.
 - **Correcting just the reason calls for no new approvals.** The change is the same, so its backtest
   and a waiting approval stay, and whoever corrected the reason may still approve.

@@ -89,21 +89,22 @@ takes `limit` and `cursor`, and has `items` and the `next` cursor.
 | `POST /proposals/:id/ratify` | manager | Makes another manager's emergency rule last |
 
 History can be loaded by card or in order of date. A million purchases on 1,000 cards take about 10
-seconds by card, and 25 by date. So that a batch needn't read its cards' histories again, it leaves a
-summary in memory of each card that already had 100 transactions. That lasts until the card's next
+seconds by card, and 25 by date. So that a batch needn't read its cards' histories again, it leaves
+a summary in memory of each card that already had 100 transactions. That lasts until the card's next
 live purchase or report, or a restart. Summaries added a fifth to the memory for that million, whose
-cards had 50 shops each. If every purchase is at a new shop, loading by date takes about a minute and
-up to three times the memory, so with little to spare, load each card in one batch.
+cards had 50 shops each. If every purchase is at a new shop, loading by date takes about a minute
+and up to three times the memory. If that isn't there, a batch gets 503 or 507: restart, and load
+the rest by card.
 
 A token ends 30 days after its login, even in daily use. An account has at most 20 tokens, and a
 further login ends the one that has gone unused the longest, so an idle token ends after 20 more
-logins. A purchase then gets 401, and is neither decided nor recorded. **On a 401, the feed should log
-in again and resend the purchase** with the same id.
+logins. A purchase then gets 401, and is neither decided nor recorded. **On a 401, the feed should
+log in again and resend the purchase** with the same id.
 
 `POST /transactions` takes no notice of an `Idempotency-Key` header, since a purchase's id already
 makes a repeat safe. Any other write by a signed-in caller, if it's repeated under its key within a
-day, gets its first answer and isn't done again. Each caller may use 100,000 keys a day, and a new key
-beyond that gets 429.
+day, gets its first answer and isn't done again. Each caller may use 100,000 keys a day, and a new
+key beyond that gets 429.
 
 ## Rules and results
 The first rule whose conditions all hold decides: `allow`, `review` or `decline`. If none does, the
