@@ -6,7 +6,7 @@ judges a change by replaying transactions through the ordered rule list with and
     proposed --(backtest, peer + manager)--> trial --(fresh results, peer + manager)--> live
     emergency --(a second manager, within 24 hours)--> live, or else expired
 
-NOTES.md has the rules that must always hold, and what was decided where SPEC.md is silent.
+NOTES.md has the rules that must always hold, and the finer points that this page leaves out.
 
 ## Running it
 
