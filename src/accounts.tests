@@ -1,7 +1,7 @@
-import server/scenarios { anonymous, as_user, move_clock, start, TestClient }
+import server/scenarios { move_clock, start, TestClient }
 import ./main
 import ./samples { purchase }
-import ./scenes { admin, buy, with_server, with_team }
+import ./scenes { admin, buy, logged_in, with_server, with_team }
 
 with scenarios
 
@@ -35,11 +35,6 @@ fn start_with_admin(name: Str) {
   start(["ADMIN_NAME={name}", "ADMIN_PASSWORD={name} password"])
 }
 
-fn logged_in(name: Str) -> TestClient {
-  as_user(name)
-    .with_login(anonymous().post("/login", "name={name}&password={name}+password", :form))
-}
-
 fn members_seen(by: TestClient) -> List<MemberView> {
   json.decode<List<MemberView>>(by.get("/members").json_at("items"))
 }
@@ -67,7 +62,7 @@ test "a new admin replaces the old one, for good" {
     }
 
     expect scenes.set_role(logged_in("root2"), sam.id, :manager).status() == 200
-    expect team.large_purchase("t1") == "allow"
+    expect team.spend("t1") == "allow"
   })
 }
 

@@ -19,7 +19,7 @@ test "a peer and a manager start a trial, in either order, and the trial is sile
     (first, second) = each((team.pat, team.mia), (team.mia, team.pat))
     expect approve(first, id, replay).text_at("stage") == "proposed"
     expect approve(second, id, replay).text_at("stage") == "trial"
-    expect team.large_purchase("t1") == "allow"
+    expect team.spend("t1") == "allow"
     expect team.ann.get("/rules").int_at("rules.size") == 0
   })
 }
@@ -92,7 +92,7 @@ test "a waiting approval ends with its giver's role, so nobody is both peer and 
     (id, replay) = backtested(team)
     peer_id = approve(team.pat, id, replay).text_at("backtest.peer_approval.by")
     _ = scenes.set_role(scenes.admin(), peer_id, :analyst)
-    expect team.ann.get("/proposals/{id}").contains("peer_approval")
+    expect team.show(id).contains("peer_approval")
 
     _ = scenes.set_role(scenes.admin(), peer_id, :manager)
     approved = approve(each(team.pat, team.mia), id, replay)
@@ -115,14 +115,14 @@ test "an approval that races with the end of its giver's role doesn't stay" {
     )
 
     expect changed == 200 and (approved == 200 or approved == refusal)
-    expect not team.ann.get("/proposals/{id}").contains("peer_approval")
+    expect not team.show(id).contains("peer_approval")
   })
 }
 
 test "an outcome that races with a replay is either counted, or makes the results stale" {
   with_team(team => {
     (id, _) = backtested(team)
-    _ = team.large_purchase("t1")
+    _ = team.spend("t1")
     (replayed, _) = simulate(
       only: [],
       () => tasks.all(

@@ -1,11 +1,11 @@
 // Correcting a proposal before its trial starts.
 import json
 import tasks
-import server/scenarios { kill, move_clock, Reply, set_disk_fault, start, TestClient }
-import ./purchase { Cents, Code }
+import server/scenarios { kill, move_clock, set_disk_fault, start }
+import ./purchase { Cents }
 import ./rule_list { Addition, Change, Entry, Removal, Replacement }
 import ./samples { adding, past }
-import ./scenes { after_a_moment, approve, correct, declare, id_of, propose, Team }
+import ./scenes { after_a_moment, approve, correct, declare, id_of, propose, refusal, Team }
 import ./terms { Terms }
 
 with scenarios
@@ -25,16 +25,7 @@ fn with_history(scene: fn(Team)) {
   })
 }
 
-fn Team.show(self, id: Str) -> Reply { @ann.get("/proposals/{id}") }
-
 fn Team.changed_ids(self, id: Str) -> List<Text> { @changes(id).items.map(it => it.transaction_id) }
-
-// Makes a live purchase on a card of its own, and returns the action taken.
-fn Team.spend(self, id: Code, cents: Cents) -> Text {
-  scenes.buy(@feed, id, samples.purchase(cents: cents, card: id)).text_at("decision.action")
-}
-
-fn refusal(reply: Reply) -> Text { "{reply.status()} {reply.text_at("error")}" }
 
 test "a corrected proposal keeps its id, author and terms, and is judged on its new change" {
   with_history(team => {

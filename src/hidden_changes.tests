@@ -5,26 +5,16 @@ import ./impact { Impact, Tally }
 import ./purchase { Country }
 import ./rule { Action, Rule }
 import ./rule_list { Addition, Change, Removal, Replacement }
-import ./samples { add_brazil, declining, purchase_in }
-import ./scenes { approve, declare, Team, with_team }
+import ./samples { add_brazil, declining }
+import ./scenes { declare, Team, with_team }
 import ./terms { Terms }
-import ./transaction { Outcome }
 
 with scenarios
-
-// Has Pat and Max approve the results, and returns the stage that the proposal is then at.
-fn Team.pass(self, id: Str, replay_id: Str) -> Text {
-  for approver in [@pat, @max] { expect approve(approver, id, replay_id).status() == 200 }
-  @stage_of(id)
-}
 
 // Takes Ann's change to its trial, on one honest Brazilian purchase. The trial then gets an honest
 // American one, and ten Brazilian ones. Returns the proposal's id and the trial's replay.
 fn Team.try_on_brazil(self, change: Change) -> (Text, Reply) {
-  _ = scenes.load(@feed, [samples.past("past", 0s, :honest, bought: purchase_in("BR", "past"))])
-  id = scenes.propose(@ann, change)
-  expect @pass(id, @replay(id).text_at("backtest.replay_id")) == "trial"
-
+  id = @start_trial(change, country: "BR")
   @buy_in("US", "home", :honest)
   @buy_in("BR", "stolen", :fraud)
   for i in 0..8 { @buy_in("BR", "honest-{i}", :honest) }
@@ -75,7 +65,7 @@ test "once the emergency rule is rejected, a new replay shows the cost, and can 
 
     again = team.replay(id)
     expect trial_impact(again) == true_cost
-    expect team.pass(id, again.text_at("trial.replay_id")) == "live"
+    expect team.approve_both(id, again.text_at("trial.replay_id")) == "live"
   })
 }
 
@@ -88,7 +78,7 @@ test "once the emergency rule is ratified, it takes a new replay to promote the 
 
     again = team.replay(id)
     expect trial_impact(again) == nothing_changed
-    expect team.pass(id, again.text_at("trial.replay_id")) == "live"
+    expect team.approve_both(id, again.text_at("trial.replay_id")) == "live"
   })
 }
 
@@ -97,15 +87,14 @@ test "an emergency rule about other purchases holds up no promotion" {
     emergency = declare(team.mia, declining("FR"))
     (id, results) = team.try_on_brazil(add_brazil())
     expect trial_impact(results) == true_cost
-    expect team.pass(id, results.text_at("trial.replay_id")) == "live"
+    expect team.approve_both(id, results.text_at("trial.replay_id")) == "live"
     expect team.stage_of(emergency) == "emergency"
   })
 }
 
 test "an emergency rule that allows everything hides a removal, but not a needless addition" {
   with_team(team => {
-    live = declare(team.mia, declining("BR"))
-    _ = team.max.post("/proposals/{live}/ratify", "")
+    live = team.make_live(declining("BR"))
     _ = declare(team.mia, samples.rule(:allow, from_cents: 0))
     removal = team.start_trial(:remove(Removal { rule_id: live }))
     addition = team.start_trial(add_brazil())
@@ -116,36 +105,13 @@ test "an emergency rule that allows everything hides a removal, but not a needle
     expect removed.int_at("trial.impact.fraud_let_through.count") == 0
     expect removed.int_at("trial.impact.hidden_by_emergency") == 3
     expect added.int_at("trial.impact.hidden_by_emergency") == 0
-    expect team.pass(addition, added.text_at("trial.replay_id")) == "live"
+    expect team.approve_both(addition, added.text_at("trial.replay_id")) == "live"
   })
 }
 
 // ## Figures that a waiting rule flatters
 
 fn for_brazil(action: Action) -> Rule { Rule { ..declining("BR"), action } }
-
-// Has Mia declare an emergency rule, and Max ratify it.
-fn Team.make_live(self, rule: Rule) -> Text {
-  id = declare(@mia, rule)
-  expect @max.post("/proposals/{id}/ratify", "").status() == 200
-  id
-}
-
-// Proposes Ann's change, with one honest American purchase in the history.
-fn Team.propose_on_history(self, change: Change, terms: Terms) -> Text {
-  _ = scenes.load(@feed, [samples.past("past", 0s, :honest, bought: purchase_in("US", "past"))])
-  scenes.propose(@ann, change, terms)
-}
-
-fn Team.put_on_trial(self, change: Change, terms: Terms) -> Text {
-  id = @propose_on_history(change, terms)
-  expect @pass(id, @replay(id).text_at("backtest.replay_id")) == "trial"
-  id
-}
-
-fn Team.buy_many(self, count: Int, country: Country, outcome: Outcome) {
-  for i in 0..count { @buy_in(country, "{country}-{i}", outcome) }
-}
 
 const no_fraud_let_through = Terms { max_fraud_let_through_per_10k: 0 }
 
@@ -163,7 +129,7 @@ fn Team.decline_above_review(self) -> (Text, Change) {
 test "a change can't be promoted while only a waiting rule stops the fraud that it lets through" {
   with_team(team => {
     (waiting, change) = team.decline_above_review()
-    id = team.put_on_trial(change, no_fraud_let_through)
+    id = team.start_trial(change, no_fraud_let_through)
     team.buy_many(3, "BR", :fraud)
     results = team.replay(id)
     team.expect_refusal(id, results, "hidden_by_emergency")
@@ -182,7 +148,7 @@ test "a change can't be promoted while only a waiting rule stops the fraud that 
       team.expect_refusal(id, results, "hidden_by_emergency")
       again = team.replay(id)
       expect trial_impact(again) == Impact { fraud: 3, reviews_added: 3 }
-      expect team.pass(id, again.text_at("trial.replay_id")) == "live"
+      expect team.approve_both(id, again.text_at("trial.replay_id")) == "live"
     }
   })
 }
@@ -194,7 +160,7 @@ test "a flattered backtest has the count too, but its trial starts" {
     team.buy_many(3, "BR", :fraud)
     results = team.replay(id)
     expect results.int_at("backtest.impact.hidden_by_emergency") == 3
-    expect team.pass(id, results.text_at("backtest.replay_id")) == "trial"
+    expect team.approve_both(id, results.text_at("backtest.replay_id")) == "trial"
   })
 }
 
@@ -204,7 +170,7 @@ test "a waiting `allow` holds up a change only if a live rule stops the same fra
     if is_stopped { _ = team.make_live(declining("BR")) }
     waiting = declare(team.mia, for_brazil(:allow))
     change = Change.add(Addition { rule: declining("BR"), before: waiting })
-    id = team.put_on_trial(change, Terms { min_fraud_caught: 3 })
+    id = team.start_trial(change, Terms { min_fraud_caught: 3 })
     team.buy_many(3, "BR", :fraud)
 
     results = team.replay(id)
@@ -214,7 +180,7 @@ test "a waiting `allow` holds up a change only if a live rule stops the same fra
       expect trial_impact(results) == Impact { ..caught, hidden_by_emergency: 3 }
     } else {
       expect trial_impact(results) == caught
-      expect team.pass(id, results.text_at("trial.replay_id")) == "live"
+      expect team.approve_both(id, results.text_at("trial.replay_id")) == "live"
       expect team.stage_of(waiting) == "emergency"
     }
   })
@@ -229,7 +195,7 @@ test "a change that softens a waiting rule has to wait for that rule to be ratif
     team.expect_refusal(id, results, "hidden_by_emergency")
 
     _ = team.max.post("/proposals/{waiting}/ratify", "")
-    expect team.pass(id, team.replay(id).text_at("trial.replay_id")) == "live"
+    expect team.approve_both(id, team.replay(id).text_at("trial.replay_id")) == "live"
   })
 }
 
@@ -239,7 +205,7 @@ const no_honest_blocked = Terms { max_honest_blocked_per_10k: 0 }
 
 // Returns the proposal's id, and a replay of its trial's one honest American purchase.
 fn Team.replay_early(self, change: Change, terms: Terms) -> (Text, Reply) {
-  id = @put_on_trial(change, terms)
+  id = @start_trial(change, terms)
   @buy_in("US", "first", :honest)
   (id, @replay(id))
 }
@@ -261,7 +227,7 @@ test "they stay fresh if the purchases are elsewhere, or the rule is ratified by
     country: Country = each("US", "BR")
     team.buy_many(10, country, :honest)
     if country == "BR" { _ = team.max.post("/proposals/{waiting}/ratify", "") }
-    expect team.pass(id, results.text_at("trial.replay_id")) == "live"
+    expect team.approve_both(id, results.text_at("trial.replay_id")) == "live"
   })
 }
 
@@ -281,6 +247,6 @@ test "outcomes that a waiting rule hides don't make a backtest stale" {
     id = team.propose_on_history(add_brazil(), no_honest_blocked)
     results = team.replay(id)
     team.buy_many(10, "BR", :honest)
-    expect team.pass(id, results.text_at("backtest.replay_id")) == "trial"
+    expect team.approve_both(id, results.text_at("backtest.replay_id")) == "trial"
   })
 }

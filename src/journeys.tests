@@ -85,7 +85,7 @@ fn Journey.try_to_declare(edit self, author: Person, rule: Rule) -> Text? {
   if error_in(reply) is not none { return none }
 
   id = reply.text_at("id")
-  @model.declare(id, author, rule, time_in(@team.ann.get("/proposals/{id}"), "proposed.at", sent))
+  @model.declare(id, author, rule, time_in(@team.show(id), "proposed.at", sent))
   id
 }
 
@@ -181,7 +181,7 @@ data Wording is Json { stage: Stage, change: Change, reason: Text, corrected: Si
 fn Journey.compare_proposals(self) {
   ids = Person.all.map(person => scenes.id_of(person.name))
   for request in @model.requests {
-    shown = json.decode<Wording>(@team.ann.get("/proposals/{request.id}").body)
+    shown = json.decode<Wording>(@team.show(request.id).body)
     expect shown.stage == request.stage
     expect shown.change == request.change and shown.reason == request.reason
     expect shown.corrected?.by == request.last_corrector.map(person => copy ids[Int(person)])

@@ -2,7 +2,7 @@
 import server/scenarios { kill, move_clock, start }
 import ./rule_list { Removal }
 import ./samples { add_brazil, declining, purchase_in }
-import ./scenes { approve, declare, report, Team, with_team }
+import ./scenes { approve, declare, refusal, report, Team, with_team }
 
 with scenarios
 
@@ -35,13 +35,12 @@ test "approvers can list the purchases to chase, and reading them discards no ap
     replay = team.replay(id).text_at("trial.replay_id")
     approved = approve(team.pat, id, replay)
     expect team.mia.get("/proposals/{id}/changes").status() == 200
-    expect team.ann.get("/proposals/{id}").body == approved.body
+    expect team.show(id).body == approved.body
     expect approve(team.mia, id, replay).text_at("stage") == "live"
 
     kill()
     start([])
-    refused = team.ann.get("/proposals/{id}/changes")
-    expect refused.status() == 409 and refused.text_at("error") == "wrong_stage"
+    expect refusal(team.ann.get("/proposals/{id}/changes")) == "409 wrong_stage"
   })
 }
 
@@ -66,8 +65,7 @@ test "the changes are refused where a replay is, to the feed, and for a bad quer
     expect team.ann.get("/proposals/missing/changes").status() == 404
 
     move_clock(24h)
-    refused = team.ann.get("/proposals/{id}/changes")
-    expect refused.status() == 409 and refused.text_at("error") == "no_such_rule"
+    expect refusal(team.ann.get("/proposals/{id}/changes")) == "409 no_such_rule"
     expect team.ann.get("/proposals/{emergency}/changes").status() == 409
   })
 }

@@ -33,7 +33,7 @@ fn set_up(name: Str) -> Customer {
   rule = Rule { name, when, action: :review }
   _ = scenes.buy(team.feed, name, Purchase { ..samples.purchase(), channel: :online })
   live = team.promote(adding(:decline))
-  _ = team.max.post("/proposals/{declare(team.mia, rule)}/ratify", "")
+  _ = team.make_live(rule)
   waiting = scenes.hire("{name}-zoe", :manager)  // so that Mia and Max can both still declare
   _ = team.max.post("/proposals/{declare(waiting, rule)}/reject", "")
   _ = declare(team.mia, rule)

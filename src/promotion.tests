@@ -9,7 +9,7 @@ with scenarios
 test "a rule goes live on two approvals of its trial's results, and not before" {
   with_team(team => {
     id = team.start_trial(adding(:decline))
-    expect team.large_purchase("t1") == "allow"
+    expect team.spend("t1") == "allow"
     _ = report(team.feed, "t1", :fraud)
 
     results = team.replay(id)
@@ -17,23 +17,23 @@ test "a rule goes live on two approvals of its trial's results, and not before" 
     replay = results.text_at("trial.replay_id")
     expect approve(team.ann, id, replay).text_at("error") == "own_proposal"
     expect approve(team.max, id, replay).text_at("stage") == "trial"
-    expect team.large_purchase("t2") == "allow"
+    expect team.spend("t2") == "allow"
     expect approve(team.pat, id, replay).text_at("stage") == "live"
-    expect team.large_purchase("t3") == "decline"
+    expect team.spend("t3") == "decline"
     expect approve(team.mia, id, replay).text_at("error") == "wrong_stage"
   })
 }
 
 test "only purchases made during the trial can support promotion" {
   with_team(team => {
-    _ = team.large_purchase("before")
+    _ = team.spend("before")
     id = team.start_trial(adding(:decline))
-    backtest = team.ann.get("/proposals/{id}").text_at("backtest.replay_id")
+    backtest = team.show(id).text_at("backtest.replay_id")
     expect approve(team.pat, id, backtest).text_at("error") == "not_replayed"
 
     _ = report(team.feed, "before", :fraud)
     _ = load(team.feed, [past("loaded", 1h, :fraud, bought: purchase(cents: 9000))])
-    _ = team.large_purchase("during")
+    _ = team.spend("during")
     results = team.replay(id)
     expect results.int_at("trial.impact.fraud") == 0 and results.int_at("trial.impact.unknown") == 1
     expect approve(team.pat, id, backtest).text_at("error") == "not_latest_replay"
@@ -59,15 +59,15 @@ test "promotion adds, replaces and removes rules in place" {
   with_team(team => {
     last = team.promote(adding(:decline))
     first = team.promote(:add(Addition { rule: samples.rule(:review), before: last }))
-    expect team.rule_ids() == [first, last] and team.large_purchase("t1") == "review"
+    expect team.rule_ids() == [first, last] and team.spend("t1") == "review"
 
     second = team.promote(:replace(Replacement { rule_id: first, rule: samples.rule(:allow) }))
-    expect team.rule_ids() == [second, last] and team.large_purchase("t2") == "allow"
+    expect team.rule_ids() == [second, last] and team.spend("t2") == "allow"
     expect team.stage_of(first) == "retired"
-    expect team.ann.get("/proposals/{first}").text_at("retired_by") == second
+    expect team.show(first).text_at("retired_by") == second
 
     _ = team.promote(:remove(Removal { rule_id: second }))
-    expect team.rule_ids() == [last] and team.large_purchase("t3") == "decline"
+    expect team.rule_ids() == [last] and team.spend("t3") == "decline"
   })
 }
 
@@ -99,11 +99,11 @@ test "when two rules are promoted at once, the second has to be replayed" {
 test "results go stale when a purchase that the change affects gets a new outcome" {
   with_team(team => {
     id = team.start_trial(adding(:decline))
-    _ = team.large_purchase("pending")
+    _ = team.spend("pending")
     replay = team.try_on_fraud(id)
     _ = approve(team.pat, id, replay)
 
-    _ = team.large_purchase("newer")
+    _ = team.spend("newer")
     _ = report(team.feed, each("pending", "newer", "fraud-{id}"), :honest)
     expect approve(team.mia, id, replay).text_at("error") == "outcomes_changed"
     expect team.replay(id).int_at("trial.impact.honest_blocked.count") == 1
@@ -112,7 +112,7 @@ test "results go stale when a purchase that the change affects gets a new outcom
 
 test "outcomes that have no bearing on a trial leave its results fresh" {
   with_team(team => {
-    _ = team.large_purchase("before")
+    _ = team.spend("before")
     id = team.start_trial(adding(:decline))
     _ = scenes.buy(team.feed, "small", purchase())
     replay = team.try_on_fraud(id)

@@ -6,7 +6,7 @@ import server/scenarios { Reply, TestClient, anonymous, as_user }
 import ./history_routes { PastTransaction }
 import ./main
 import ./paging { Page }
-import ./purchase { Code, Country, Purchase }
+import ./purchase { Cents, Code, Country, Purchase }
 import ./replay { Example }
 import ./role { Role }
 import ./rule { Rule }
@@ -19,9 +19,14 @@ pub fn with_server(scene: fn()) {
   scenarios.run(main.main, settings: ["ADMIN_NAME=root", "ADMIN_PASSWORD=root password"], scene)
 }
 
-pub fn admin() -> TestClient {
-  as_user("root").with_login(anonymous().post("/login", "name=root&password=root+password", :form))
+fn log_in(name: Str) -> Reply {
+  anonymous().post("/login", "name={name}&password={name}+password", :form)
 }
+
+// A client with a new token.
+pub fn logged_in(name: Str) -> TestClient { as_user(name).with_login(log_in(name)) }
+
+pub fn admin() -> TestClient { logged_in("root") }
 
 pub data Person { id: Text, client: TestClient }
 
@@ -30,9 +35,7 @@ pub fn join(name: Str) -> Person {
   Person { id: reply.text_at("id"), client: as_user(name).with_login(reply) }
 }
 
-pub fn id_of(name: Str) -> Text {
-  anonymous().post("/login", "name={name}&password={name}+password", :form).text_at("id")
-}
+pub fn id_of(name: Str) -> Text { log_in(name).text_at("id") }
 
 pub fn set_role(by: TestClient, id: Str, role: Role) -> Reply {
   by.put("/members/{id}/role", json.object().put("role", role.name).finish())
@@ -77,6 +80,9 @@ pub fn declare(manager: TestClient, rule: Rule) -> Text {
   try_to_declare(manager, rule).text_at("id")
 }
 
+// A reply's status and error code, as in "409 wrong_stage".
+pub fn refusal(reply: Reply) -> Text { "{reply.status()} {reply.text_at("error")}" }
+
 // Lets either of two requests come first, or land partway through the other.
 pub fn after_a_moment(send: fn() -> Reply) -> Reply {
   _ = tasks.sleep(100us * Sim.below(20))
@@ -104,18 +110,25 @@ pub fn hire_team(prefix: Str = "") -> Team {
 
 pub fn with_team(scene: fn(Team)) { with_server(() => scene(hire_team())) }
 
-// Makes a live purchase of $90, which `samples.rule` matches, and returns the action taken.
-pub fn Team.large_purchase(self, id: Str) -> Text {
-  buy(@feed, id, samples.purchase(cents: 9000)).text_at("decision.action")
+// Makes a live purchase on a card of its own, and returns the action taken. The usual $90 is enough
+// to match `samples.rule`.
+pub fn Team.spend(self, id: Code, cents: Cents = 9000) -> Text {
+  buy(@feed, id, samples.purchase(cents: cents, card: id)).text_at("decision.action")
 }
 
-// Makes a live purchase on a card of its own.
+// Makes a live purchase of $9 on a card of its own, and reports its outcome.
 pub fn Team.buy_in(self, country: Country, id: Code, outcome: Outcome) {
   expect buy(@feed, id, samples.purchase_in(country, id)).status() == 201
   expect report(@feed, id, outcome).status() == 204
 }
 
-pub fn Team.stage_of(self, id: Str) -> Text { @ann.get("/proposals/{id}").text_at("stage") }
+pub fn Team.buy_many(self, count: Int, country: Country, outcome: Outcome) {
+  for i in 0..count { @buy_in(country, "{country}-{i}", outcome) }
+}
+
+pub fn Team.show(self, id: Str) -> Reply { @ann.get("/proposals/{id}") }
+
+pub fn Team.stage_of(self, id: Str) -> Text { @show(id).text_at("stage") }
 
 pub fn Team.replay(self, id: Str) -> Reply { @ann.post("/proposals/{id}/replay", "") }
 
@@ -131,32 +144,58 @@ pub fn Team.rule_ids(self) -> List<Text> {
   json.decode<List<Entry>>(@ann.get("/rules").json_at("rules")).map(entry => entry.id)
 }
 
-pub fn Team.approve_both(self, id: Str, replay_id: Str) {
+// Has Mia declare an emergency rule, and Max ratify it. Returns its id.
+pub fn Team.make_live(self, rule: Rule) -> Text {
+  id = declare(@mia, rule)
+  expect @max.post("/proposals/{id}/ratify", "").status() == 200
+  id
+}
+
+// Has Pat and Mia approve the results, and returns the stage that the proposal is then at.
+pub fn Team.approve_both(self, id: Str, replay_id: Str) -> Text {
   for approver in [@pat, @mia] { expect approve(approver, id, replay_id).status() == 200 }
+  @stage_of(id)
 }
 
 // Neither a peer nor a manager can approve these results of a trial.
 pub fn Team.expect_refusal(self, id: Str, results: Reply, code: Str) {
   for approver in [@pat, @max] {
-    refused = approve(approver, id, results.text_at("trial.replay_id"))
-    expect refused.status() == 409 and refused.text_at("error") == code
+    expect refusal(approve(approver, id, results.text_at("trial.replay_id"))) == "409 {code}"
   }
 
   expect @stage_of(id) == "trial"
-  expect not @ann.get("/proposals/{id}").json_at("trial").contains("_approval")
+  expect not @show(id).json_at("trial").contains("_approval")
 }
 
-// Has Ann propose a change, and takes it as far as its trial. Returns its id.
-pub fn Team.start_trial(self, change: Change, terms: Terms? = none) -> Text {
+// Has Ann propose a change, and loads one honest purchase in `country` for its backtest. Returns
+// its id.
+pub fn Team.propose_on_history(
+  self,
+  change: Change,
+  terms: Terms? = none,
+  country: Country = "US",
+) -> Text {
   id = propose(@ann, change, terms)
-  _ = load(@feed, [samples.past("past-{id}", 0s, :honest)])
-  @approve_both(id, @replay(id).text_at("backtest.replay_id"))
+  bought = samples.purchase_in(country, "past-{id}")
+  _ = load(@feed, [samples.past("past-{id}", 0s, :honest, bought: bought)])
+  id
+}
+
+// The same, and then takes it as far as its trial.
+pub fn Team.start_trial(
+  self,
+  change: Change,
+  terms: Terms? = none,
+  country: Country = "US",
+) -> Text {
+  id = @propose_on_history(change, terms, country)
+  expect @approve_both(id, @replay(id).text_at("backtest.replay_id")) == "trial"
   id
 }
 
 // Gives a trial one large purchase that turns out to be fraud, and returns the id of its replay.
 pub fn Team.try_on_fraud(self, id: Str) -> Text {
-  _ = @large_purchase("fraud-{id}")
+  _ = @spend("fraud-{id}")
   _ = report(@feed, "fraud-{id}", :fraud)
   @replay(id).text_at("trial.replay_id")
 }
@@ -164,7 +203,7 @@ pub fn Team.try_on_fraud(self, id: Str) -> Text {
 // Takes a change all the way to live use. Returns its id.
 pub fn Team.promote(self, change: Change) -> Text {
   id = @start_trial(change)
-  @approve_both(id, @try_on_fraud(id))
+  expect @approve_both(id, @try_on_fraud(id)) == "live"
   id
 }
 

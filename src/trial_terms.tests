@@ -17,11 +17,6 @@ fn rows(results: Reply, stage: Str = "trial") -> List<Text> {
   scores.map(score => "{score.known}/{score.could_reach} {score.status}")
 }
 
-fn Team.expect_promotion(self, id: Str, results: Reply) {
-  @approve_both(id, results.text_at("trial.replay_id"))
-  expect @stage_of(id) == "live"
-}
-
 test "a trial starts whatever its backtest scores, but can't be promoted with a term unsettled" {
   with_team(team => {
     id = team.young_trial()
@@ -46,11 +41,11 @@ test "an outcome that settles a term takes a new replay, whose scorecard outlast
 
     again = team.replay(id)
     expect rows(again) == ["100/100 met", "3/6 met", "0/3 met"]
-    team.expect_promotion(id, again)
+    expect team.approve_both(id, again.text_at("trial.replay_id")) == "live"
 
     kill()
     start([])
-    shown = team.ann.get("/proposals/{id}")
+    shown = team.show(id)
     for part in ["terms", "backtest.scorecard", "trial.scorecard"] {
       expect shown.json_at(part) == again.json_at(part)
     }
@@ -70,14 +65,13 @@ test "a missed rate is met once the trial has covered just enough purchases" {
     team.buy_in("US", "last", :unknown)
     enough = team.replay(id)
     expect rows(enough) == ["134/134 met", "2/2 met", "4/4 met"]
-    team.expect_promotion(id, enough)
+    expect team.approve_both(id, enough.text_at("trial.replay_id")) == "live"
   })
 }
 
 test "hours run from the second approval to the replay, and a scorecard doesn't age" {
   with_team(team => {
-    _ = scenes.load(team.feed, [samples.past("past", 0s, :honest)])
-    id = scenes.propose(team.ann, add_brazil(), Terms { min_hours: 48 })
+    id = team.propose_on_history(add_brazil(), Terms { min_hours: 48 })
     backtest = team.replay(id)
     expect backtest.json_at("backtest.scorecard") == "[]"
     _ = approve(team.pat, id, backtest.text_at("backtest.replay_id"))
@@ -94,11 +88,11 @@ test "hours run from the second approval to the replay, and a scorecard doesn't 
     expect rows(early) == ["47/47 missed"]
     move_clock(1m)
     team.expect_refusal(id, early, "terms_not_met")
-    expect rows(team.ann.get("/proposals/{id}")) == ["47/47 missed"]
+    expect rows(team.show(id)) == ["47/47 missed"]
 
     in_time = team.replay(id)
     expect rows(in_time) == ["48/48 met"]
-    team.expect_promotion(id, in_time)
+    expect team.approve_both(id, in_time.text_at("trial.replay_id")) == "live"
   })
 }
 
@@ -173,7 +167,7 @@ test "a change without terms has no scorecard, and is promoted with its cost unk
     team.buy_in("BR", "pending", :unknown)
     results = team.replay(id)
     expect not results.contains("scorecard") and not results.contains("terms")
-    team.expect_promotion(id, results)
+    expect team.approve_both(id, results.text_at("trial.replay_id")) == "live"
   })
 }
 
@@ -193,7 +187,7 @@ test "if a promotion races with a replay that falls short, it's on the results t
       ),
     )
 
-    shown = team.ann.get("/proposals/{id}")
+    shown = team.show(id)
     expect (approved, replayed, shown.text_at("stage"), rows(shown)[0]) is (
       200,
       409,
