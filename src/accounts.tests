@@ -178,3 +178,17 @@ test "an idle token ends after 20 more logins, and the purchase can be resent" {
     expect buy(logged_in("feed"), "t1", purchase()).status() == if logins < 20 { 200 } else { 201 }
   })
 }
+
+test "logging out ends just that token, for good" {
+  with_team(team => {
+    second = logged_in("feed")
+    expect team.feed.post("/logout", "").status() == 204
+    for _ in 0..2 {
+      expect buy(team.feed, "t1", purchase()).status() == 401
+      expect team.ann.get("/transactions/t1").status() == 404
+      start([])
+    }
+
+    expect buy(second, "t1", purchase()).status() == 201
+  })
+}

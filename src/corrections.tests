@@ -2,7 +2,8 @@
 import json
 import tasks
 import server/scenarios { kill, move_clock, set_disk_fault, start }
-import ./purchase { Cents }
+import ./purchase { Cents, Country }
+import ./rule { Countries, Rule }
 import ./rule_list { Addition, Change, Entry, Removal, Replacement }
 import ./samples { adding, past }
 import ./scenes { after_a_moment, approve, correct, declare, id_of, propose, refusal, Team }
@@ -202,6 +203,27 @@ test "a retry, or a correction of just the reason, leaves the backtest and its a
     corrected = correct(team.mia, id, over(15_000), each("a test", "clearer"))
     expect corrected.json_at("backtest") == backtest
     expect approve(team.mia, id, replay).text_at("stage") == "trial"
+  })
+}
+
+fn declining_all(countries: [Country]) -> Change {
+  when = Countries { countries: Set.of(countries) }
+  :add(Addition { rule: Rule { name: "abroad", when: [:country_in(when)], action: :decline } })
+}
+
+test "a correction that only reorders a condition's countries changes nothing" {
+  scenes.with_team(team => {
+    id = team.propose_on_history(declining_all(["BR", "FR"]))
+    replay = team.replay(id).text_at("backtest.replay_id")
+    approved = approve(team.max, id, replay)
+    expect approved.contains("manager_approval") and not approved.contains("corrected")
+
+    reordered = declining_all(["FR", "BR"])
+    expect json.encode(reordered).contains(`["FR","BR"]`)
+    corrected = correct(team.pat, id, reordered)
+    expect corrected.status() == 200 and corrected.body == approved.body
+    expect team.show(id).body == approved.body
+    expect approve(team.pat, id, replay).text_at("stage") == "trial"
   })
 }
 

@@ -2,8 +2,8 @@ import json
 import tasks
 import server/scenarios { kill, move_clock, start, wait }
 import ./role { Role }
-import ./samples { rule }
-import ./scenes { declare, refusal, Team, try_to_declare, with_team }
+import ./samples { declining, past, purchase_in, rule }
+import ./scenes { approve, declare, refusal, Team, try_to_declare, with_team }
 
 with scenarios
 
@@ -36,6 +36,28 @@ test "only a second manager can make an emergency rule last" {
     expect team.mia.post("/proposals/{id}/withdraw", "").text_at("error") == "wrong_stage"
     wait(48h)
     expect team.spend("t1") == "decline"
+  })
+}
+
+test "an emergency rule's replay shows as its backtest, which nobody can approve" {
+  with_team(team => {
+    _ = scenes.load(team.feed, [past("past", 0s, :honest, bought: purchase_in("US", "past"))])
+    id = declare(team.mia, declining("BR"))
+    team.buy_many(25, "BR", :fraud)
+
+    results = team.replay(id)
+    expect results.json_at("backtest.impact.extra_fraud_caught") == `{"count":25,"cents":22500}`
+    expect results.int_at("backtest.impact.hidden_by_emergency") == 0
+    expect results.int_at("backtest.examples.size") == 20
+    changes = team.changes(id)
+    expect changes.items.size == 25 and changes.next is none
+
+    replay = results.text_at("backtest.replay_id")
+    for approver in [team.pat, team.max] {
+      expect refusal(approve(approver, id, replay)) == "409 wrong_stage"
+    }
+
+    expect team.max.post("/proposals/{id}/ratify", "").text_at("stage") == "live"
   })
 }
 

@@ -1,8 +1,8 @@
 import tasks
 import server/scenarios { move_clock }
 import ./rule_list { Addition, Removal, Replacement }
-import ./samples { adding, past, purchase }
-import ./scenes { approve, declare, load, report, with_team }
+import ./samples { adding, declining, past, purchase }
+import ./scenes { approve, declare, load, refusal, report, with_team }
 
 with scenarios
 
@@ -78,6 +78,22 @@ test "an emergency rule that a promotion replaced can't be ratified back" {
     expect team.max.post("/proposals/{emergency}/ratify", "").text_at("error") == "wrong_stage"
     move_clock(48h)
     expect team.rule_ids() == [id]
+  })
+}
+
+test "a trial whose change names a rule that has gone can only be ended" {
+  with_team(team => {
+    emergency = declare(team.mia, declining("FR"))
+    id = team.start_trial(:add(Addition { rule: declining("BR"), before: emergency }))
+    team.buy_in("BR", "stolen", :fraud)
+    results = team.replay(id)
+    expect team.mia.post("/proposals/{emergency}/withdraw", "").status() == 200
+
+    expect refusal(team.replay(id)) == "409 no_such_rule"
+    expect refusal(team.ann.get("/proposals/{id}/changes")) == "409 no_such_rule"
+    team.expect_refusal(id, results, "no_such_rule")
+    expect refusal(scenes.correct(team.ann, id, samples.add_brazil())) == "409 wrong_stage"
+    expect team.ann.post("/proposals/{id}/withdraw", "").text_at("stage") == "withdrawn"
   })
 }
 
