@@ -99,6 +99,8 @@ pub fn Summary.can_load(self, at: Moment) -> Bool {
   is_in_order(@last_loaded, at)
 }
 
+// The facts of a past purchase that is being loaded. The history may have later live purchases, and
+// outcomes that came out later.
 pub fn Summary.facts(self, at: Moment, purchase: Purchase) -> Facts {
   require @can_load(at)
   claim result.follow_from(at, purchase, @history)
@@ -116,4 +118,107 @@ fn is_familiar(first_visits: Map<Code, Moment>, shop: Code, at: Moment) -> Bool 
 
 fn knows_fraud(known_after: Moment?, others: [Transaction], at: Moment) -> Bool {
   (known_after else at) < at or others.any(other => shows_fraud(other, at))
+}
+
+fn shows_fraud(transaction: Transaction, at: Moment) -> Bool {
+  transaction.at <= at and transaction.outcome_before(at) is :fraud
+}
+
+// ## No hindsight
+
+// A purchase that is made later changes nothing, wherever it comes in the history. If it was
+// loaded, the earlier one is refused, but the facts that follow from the history are still the
+// same.
+pub proof fn later_purchase_is_unseen(
+  with_later: Summary,
+  without_later: Summary,
+  at: Moment,
+  purchase: Purchase,
+  front: [Transaction],
+  later: Transaction,
+  back: [Transaction],
+) {
+  require identical(with_later.history, front + [later] + back)
+  require identical(without_later.history, front + back)
+  require later.at > at
+  claim if with_later.can_load(at) {
+    without_later.can_load(at)
+      and with_later.facts(at, purchase) == without_later.facts(at, purchase)
+  }
+
+  claim every facts: Facts {
+    facts.follow_from(at, purchase, with_later.history)
+      == facts.follow_from(at, purchase, without_later.history)
+  }
+
+  prove every length: Duration {
+    recent(with_later.history, at, length) == recent(without_later.history, at, length)
+  } by {
+    later_is_not_recent(at, length, front, later, back)
+  }
+
+  prove with_later.history.any(other => shows_fraud(other, at))
+    == without_later.history.any(other => shows_fraud(other, at))
+}
+
+// Nor does an outcome that comes out later, even if it corrects one that was known.
+pub proof fn later_outcome_is_unseen(
+  with_report: Summary,
+  without_report: Summary,
+  at: Moment,
+  purchase: Purchase,
+  front: [Transaction],
+  earlier: Transaction,
+  reported: Transaction,
+  report: Report,
+  back: [Transaction],
+) {
+  require identical(with_report.history, front + [reported] + back)
+  require identical(without_report.history, front + [earlier] + back)
+  require report.known_at >= at and reported.reports == earlier.reports + [report]
+  require reported.at == earlier.at
+    and reported.purchase == earlier.purchase
+    and reported.facts == earlier.facts
+  claim if with_report.can_load(at) and without_report.can_load(at) {
+    with_report.facts(at, purchase) == without_report.facts(at, purchase)
+  }
+
+  claim every facts: Facts {
+    facts.follow_from(at, purchase, with_report.history)
+      == facts.follow_from(at, purchase, without_report.history)
+  }
+
+  prove every length: Duration {
+    recent(with_report.history, at, length) == recent(without_report.history, at, length)
+  } by {
+    report_is_not_recent(at, length, front, earlier, reported, back)
+  }
+
+  prove reported.outcome_before(at) == earlier.outcome_before(at)
+  prove with_report.history.any(other => shows_fraud(other, at))
+    == without_report.history.any(other => shows_fraud(other, at))
+}
+
+proof fn later_is_not_recent(
+  at: Moment,
+  length: Duration,
+  front: [Transaction],
+  later: Transaction,
+  back: [Transaction],
+) {
+  require later.at > at
+  claim recent(front + [later] + back, at, length) == recent(front + back, at, length)
+}
+
+proof fn report_is_not_recent(
+  at: Moment,
+  length: Duration,
+  front: [Transaction],
+  earlier: Transaction,
+  reported: Transaction,
+  back: [Transaction],
+) {
+  require spend_of(reported) == spend_of(earlier)
+  claim recent(front + [reported] + back, at, length)
+    == recent(front + [earlier] + back, at, length)
 }

@@ -1,5 +1,6 @@
 // What was known about a card at the moment of a purchase. Facts are worked out once, as the
 // purchase is recorded, and are all that a rule ever sees of the card, whether live or in a replay.
+// A live purchase gets them from `known_now`, and a loaded one from `Summary.facts`.
 part card_summary
 
 import json { Json }
@@ -40,41 +41,28 @@ pub fn Facts.activity(self, window: Window) -> Activity {
 // If one visit made a shop familiar at once, a burst at a single new shop would count only once.
 const familiar_after = 24h
 
-// `history` is the card's other transactions, in any order. It may go on past `at`.
-pub fn known_at(at: Moment, purchase: Purchase, history: [Transaction]) -> Facts {
-  claim result.follow_from(at, purchase, history)
-
-  is_unfamiliar_shop = not history.any(
-    other => at - other.at >= familiar_after and other.purchase.shop == purchase.shop
-  )
-  has_known_fraud = history.any(other => shows_fraud(other, at))
-  prove every length: Duration {
-    totals_of(history.map(spend_of), at, length) == recent(history, at, length)
-  } by {
-    spends_add_up(history, at, length)
-  }
-
-  Facts(
-    Spend { at, cents: purchase.cents, is_unfamiliar_shop },
-    history.map(spend_of),
-    has_known_fraud,
-  )
-}
-
-fn shows_fraud(transaction: Transaction, at: Moment) -> Bool {
-  transaction.at <= at and transaction.outcome_before(at) is :fraud
-}
-
-// The same for a purchase that is happening now. It comes after every report in `history`, though
-// their dates may not show it: two changes can share a millisecond, and the clock can be set back.
+// The facts of a purchase that is happening now. `history` is the card's other transactions, in any
+// order. The purchase comes after every report there, though their dates may not show it: two
+// changes can share a millisecond, and the clock can be set back.
 pub fn known_now(now: Moment, purchase: Purchase, history: [Transaction]) -> Facts {
   claim result.describe_spending(now, purchase, history)
   claim result.has_known_fraud == history.any(other => other.outcome() is :fraud)
 
-  Facts {
-    ..known_at(now, purchase, history),
-    has_known_fraud: history.any(other => other.outcome() is :fraud),
+  is_unfamiliar_shop = not history.any(
+    other => now - other.at >= familiar_after and other.purchase.shop == purchase.shop
+  )
+  has_known_fraud = history.any(other => other.outcome() is :fraud)
+  prove every length: Duration {
+    totals_of(history.map(spend_of), now, length) == recent(history, now, length)
+  } by {
+    spends_add_up(history, now, length)
   }
+
+  Facts(
+    Spend { at: now, cents: purchase.cents, is_unfamiliar_shop },
+    history.map(spend_of),
+    has_known_fraud,
+  )
 }
 
 // What a window needs to know of a purchase.
@@ -224,36 +212,4 @@ proof fn adds_alike(
 ) {
   require totals_of(spends, at, length) == recent(history, at, length)
   claim totals_of(spends + [spend_of(new)], at, length) == recent(history + [new], at, length)
-}
-
-// A purchase that is made later changes nothing, wherever it comes in the history.
-pub proof fn later_purchase_is_unseen(
-  at: Moment,
-  purchase: Purchase,
-  front: [Transaction],
-  later: Transaction,
-  back: [Transaction],
-) {
-  require front.size + back.size < Size.max_items()
-  require later.at > at
-  claim known_at(at, purchase, front + [later] + back) == known_at(at, purchase, front + back)
-}
-
-// Nor does an outcome that comes out later, even if it corrects one that was known.
-pub proof fn later_outcome_is_unseen(
-  at: Moment,
-  purchase: Purchase,
-  front: [Transaction],
-  earlier: Transaction,
-  reported: Transaction,
-  report: Report,
-  back: [Transaction],
-) {
-  require front.size + back.size < Size.max_items()
-  require report.known_at >= at and reported.reports == earlier.reports + [report]
-  require reported.at == earlier.at
-    and reported.purchase == earlier.purchase
-    and reported.facts == earlier.facts
-  claim known_at(at, purchase, front + [reported] + back)
-    == known_at(at, purchase, front + [earlier] + back)
 }

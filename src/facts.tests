@@ -1,7 +1,11 @@
 import ./samples { start }
 
-// The facts of a purchase at the grocer, made at `start`.
-fn facts_after(history: [Transaction]) -> Facts { known_at(start, samples.purchase(), history) }
+// The facts of a purchase at the grocer, made at `start`. It has the same ones loaded as live.
+fn facts_after(history: [Transaction]) -> Facts {
+  loaded = Summary(history).facts(start, samples.purchase())
+  expect known_now(start, samples.purchase(), history) == loaded
+  loaded
+}
 
 fn bought(ago: Duration, shop: purchase.Code = "grocer") -> Transaction {
   samples.transaction(samples.purchase(shop), start - ago)
@@ -40,5 +44,5 @@ test "fraud is known only between its report and its correction" {
   stolen.reports.push(Report { outcome: :fraud, known_at: start })
   stolen.reports.push(Report { outcome: :honest, known_at: start + 1h })
   (after, is_known) = each((-1h, false), (0s, false), (1ms, true), (1h, true), (61m, false))
-  expect known_at(start + after, samples.purchase(), [stolen]).has_known_fraud == is_known
+  expect Summary([stolen]).facts(start + after, samples.purchase()).has_known_fraud == is_known
 }

@@ -8,7 +8,7 @@ fn holds(condition: Str) -> Bool {
     samples.transaction(samples.purchase("casino"), start - 1m),
   ]
 
-  known = facts.known_at(start, samples.purchase(), history)
+  known = facts.known_now(start, samples.purchase(), history)
   json.decode_strict<Condition>(condition).holds(samples.purchase(), known)
 }
 

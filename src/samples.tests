@@ -23,7 +23,7 @@ pub fn purchase(shop: Code = "grocer", cents: Cents = 1000, card: Code = "card-1
 pub fn transaction(take bought: Purchase = purchase(), at: Moment = start) -> Transaction {
   Transaction {
     at,
-    facts: facts.known_at(at, bought, []),
+    facts: facts.known_now(at, bought, []),
     purchase: bought,
     arrived: 0,
     source: :live(Decision { action: :allow, rule_id: none }),
