@@ -208,8 +208,8 @@ backtest's scorecard never holds up starting a trial.
 ## What's proved, and what's tested
 The proofs take the store's and the HTTP library's word for what they do, and believe the machine's
 clock. They cover calls that return, and say nothing of rows saved before a rule was written. Those
-about a purchase's facts and decision rely on `State.record` being the only code that adds one, and
-on each start beginning with no summaries.
+about a purchase's facts and decision rely on `State.record_live` and `State.record_loaded` being the
+only code that adds one, and on each start beginning with no summaries.
 
 **Proved,** for every input and through every route:
 - A purchase is saved with the facts that follow from all of its own card's stored transactions, at

@@ -4,10 +4,9 @@ import json { Json }
 import server/http { Created, Reply, Request, Response }
 import server/verbs { Verbs }
 import ./access { Feed }
-import ./facts
 import ./purchase { Code, Purchase }
 import ./state { database, State }
-import ./transaction { Report, Transaction }
+import ./transaction { Report }
 
 pub fn add_routes(edit router: http.Router<Text>) {
   // A batch reads the history of each card that has no summary, at about a second a million rows.
@@ -58,56 +57,27 @@ fn PastTransaction.check_times(self, now: Moment) {
   }
 }
 
-// A summary takes memory, so it's kept only for a card that had this many transactions before its
-// batch. Fewer are quick to read again.
-pub const long_history = 100
-
 // `batch` is one card's transactions, oldest first.
 fn load_card(edit state: State, card: Str, batch: [PastTransaction]) {
   require batch.all(past => past.purchase.card == card)
   claim if (old state).has_true_summaries() { state.has_true_summaries() }
 
-  var summary = state.card_summary(card)
-  is_worth_keeping = summary.count >= long_history
+  var loading = state.start_loading(card)
 
   // Facts are never rewritten, so the later transaction's would silently lack this batch. That's
   // right for a live one, since the service didn't know of the batch when it decided.
-  if not summary.can_load(batch[0].at) {
+  if not loading.summary.can_load(batch[0].at) {
     fail batch[0].blame(
       error.conflict("Load each card's history oldest first.", code: "out_of_order")
     )
   }
 
   for past in batch {
-    invariant if (old state).has_true_summaries() {
-      state.has_true_summaries() and is_permutation(summary.history, state.on_card(card))
-    }
+    invariant loading.is_in_step_with(state)
 
     state.check_id_is_free(past.id) catch e { fail past.blame(e) }
-    var transaction = Transaction {
-      purchase: past.purchase,
-      at: past.at,
-      facts: summary.facts(past.at, past.purchase),
-      source: :loaded,
-      arrived: state.new_event(),
-    }
-
-    if past.report is some(report) { transaction.add_report(report, state.new_event()) }
-    prove if (old state).has_true_summaries() {
-      transaction.facts.follow_from(past.at, past.purchase, state.on_card(card))
-    } by {
-      facts.order_is_unseen(
-        transaction.facts,
-        past.at,
-        past.purchase,
-        summary.history,
-        state.on_card(card),
-      )
-    }
-
-    state.record(past.id, transaction, summarized_in: proof_only(old state))
-    summary.add(transaction)
+    state.record_loaded(edit loading, past.id, past.at, past.purchase, past.report)
   }
 
-  if is_worth_keeping { state.keep_summary(card, summary) }
+  state.finish_loading(loading)
 }

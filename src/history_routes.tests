@@ -2,6 +2,7 @@ import tasks
 import server/scenarios { TestClient, wait }
 import ./samples { past, purchase }
 import ./scenes { buy, hire, with_server }
+import ./state { long_history }
 
 with scenarios
 

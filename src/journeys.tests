@@ -4,7 +4,7 @@ import random { Rng }
 import server/scenarios { kill, move_clock, Reply, start, TestClient, wait }
 import ./draws { one_of }
 import ./facts { Facts }
-import ./history_routes { long_history, PastTransaction }
+import ./history_routes { PastTransaction }
 import ./impact { Impact }
 import ./model { Model, Person, Request }
 import ./proposal { Signature, Stage }
@@ -15,6 +15,7 @@ import ./rule_list { Addition, Change, Decision, Entry, Removal, Replacement }
 import ./samples
 import ./scenes { Team, with_team }
 import ./scorecard { Score }
+import ./state { long_history }
 import ./terms { Terms }
 import ./transaction { Outcome, Report }
 

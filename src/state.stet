@@ -6,6 +6,7 @@ import server/saved_state { Tx }
 import server/store
 import ./facts { Summary }
 import ./proposal { Actor, Proposal, Reason, Signature, Stage }
+import ./purchase { Purchase }
 import ./replay
 import ./review { Review }
 import ./role { Role }
@@ -53,7 +54,7 @@ pub type State {
   // The rule list, as the ids of the proposals that brought its rules.
   pub order: List<Text> = [],
   pub proposals: store.Table<Text, Proposal, store.InMemory, ProposalIndexes> = store.Table(),
-  // `record` is the only way to add one.
+  // `record_live` and `record_loaded` are the only ways to add one.
   pub readonly transactions: store.Table<Text, Transaction, store.InMemory, TransactionIndexes> =
     store.Table(),
   // By card. They spare a batch from reading its cards' histories, and each start begins with none.
@@ -249,21 +250,92 @@ pub spec fn State.on_card(self, card: Str) -> [Transaction] {
   @transactions.entries().filter(entry => entry.1.purchase.card == card).map(entry => entry.1)
 }
 
-pub fn State.card_summary(self, card: Str) -> Summary {
-  claim if @has_true_summaries() { is_permutation(result.history, @on_card(card)) }
+// A summary takes memory, so it's kept only for a card that had this many transactions before its
+// batch. Fewer are quick to read again.
+pub const long_history = 100
 
-  if @summaries.get(card) is some(kept) { kept.value } else { Summary(@card_history(card)) }
+// One card, while a batch adds to its history: `start_loading`, then `record_loaded` for each
+// transaction, then `finish_loading`.
+pub type Loading {
+  pub readonly card: Text,
+  pub readonly summary: Summary,
+  is_worth_keeping: Bool,
+
+  // Whether the state's summaries were true at the start. They always are, but a route's proof
+  // begins from any state at all, so it can only suppose that.
+  pub readonly is_trusted: ProofOnly<Bool>,
 }
 
-// It lasts until the card has another transaction or report.
-pub fn State.keep_summary(edit self, card: Str, take summary: Summary) {
-  claim if (old self).has_true_summaries()
-      and is_permutation((old summary).history, (old self).on_card(card)) {
-    @has_true_summaries()
+// Whether its summary stands for all of the card's stored transactions, and the state's are true.
+pub spec fn Loading.is_in_step_with(self, state: State) -> Bool {
+  if @is_trusted {
+    is_permutation(@summary.history, state.on_card(@card)) and state.has_true_summaries()
+  }
+}
+
+pub fn State.start_loading(self, card: Str) -> Loading {
+  claim result.card == card and result.is_trusted == @has_true_summaries()
+  claim result.is_in_step_with(self)
+
+  summary = if @summaries.get(card) is some(kept) {
+    kept.value
+  } else {
+    Summary(@card_history(card))
   }
 
-  summary.shrink()
-  @summaries.put(card, Frozen.of(summary))
+  Loading {
+    card,
+    is_worth_keeping: summary.count >= long_history,
+    summary,
+    is_trusted: proof_only(@has_true_summaries()),
+  }
+}
+
+// Saves a past transaction, with the facts that its card's stored ones gave it at its own time.
+pub fn State.record_loaded(
+  edit self,
+  edit loading: Loading,
+  id: Str,
+  at: Moment,
+  purchase: Purchase,
+  report: Report?,
+) {
+  proved require loading.is_in_step_with(self) and loading.card == purchase.card
+  claim loading.is_in_step_with(self)
+  claim loading.card == old loading.card and loading.is_trusted == old loading.is_trusted
+  claim if loading.is_trusted {
+    @transactions.row(id) is some(saved)
+      and saved.at == at
+      and saved.purchase == purchase
+      and saved.facts.follow_from(at, purchase, (old self).on_card(purchase.card))
+  }
+
+  known = loading.summary.facts(at, purchase)
+  prove if loading.is_trusted { known.follow_from(at, purchase, @on_card(purchase.card)) } by {
+    facts.order_is_unseen(known, at, purchase, loading.summary.history, @on_card(purchase.card))
+  }
+
+  var transaction = Transaction {
+    purchase,
+    at,
+    facts: known,
+    source: :loaded,
+    arrived: @new_event(),
+  }
+
+  if report is some(first) { transaction.add_report(first, @new_event()) }
+  @insert_transaction(id, transaction)
+  loading.summary.add(transaction)
+}
+
+// A summary that is kept lasts until the card has another transaction or report.
+pub fn State.finish_loading(edit self, take loading: Loading) {
+  proved require loading.is_in_step_with(self)
+  claim if (old loading).is_trusted { @has_true_summaries() }
+
+  if not loading.is_worth_keeping { return }
+  loading.summary.shrink()
+  @summaries.put(loading.card, Frozen.of(take loading.summary))
 }
 
 // This holds at each start, when there are none, and `State.rules` shows that it stays true.
@@ -279,37 +351,30 @@ pub proof fn no_summary_is_false_at_start(state: State) {
   claim state.has_true_summaries()
 }
 
-// Saves a new transaction. Every caller has to prove that its facts come from its own card's stored
-// transactions, as they stood at its own time, and that a live one was decided by just the rules
-// that applied then. If its facts come from a summary, the caller names the state that it read that
-// from, and may take that state's summaries to be true.
-pub fn State.record(
-  edit self,
-  id: Str,
-  transaction: Transaction,
-  summarized_in: ProofOnly<State>? = none,
-) {
-  spec card = transaction.purchase.card
-
-  proved require if transaction.source is :loaded
-      and (if summarized_in is some(earlier) { earlier.has_true_summaries() }) {
-    transaction.facts.follow_from(transaction.at, transaction.purchase, @on_card(card))
-  }
+// Saves a purchase that is happening now. Every caller has to prove that its facts come from its
+// own card's stored transactions, and that it was decided by just the rules that applied at its
+// time.
+pub fn State.record_live(edit self, id: Str, transaction: Transaction) {
+  spec history = (old @on_card(transaction.purchase.card))
 
   // Whatever the dates say, all that has been reported so far came before a live purchase.
-  proved require if transaction.source is :live(_) {
-    transaction.facts.describe_spending(transaction.at, transaction.purchase, @on_card(card))
-      and transaction.facts.has_known_fraud
-        == @on_card(card).any(other => other.outcome() is :fraud)
-  }
+  proved require transaction.facts.describe_spending(transaction.at, transaction.purchase, history)
+    and transaction.facts.has_known_fraud == history.any(other => other.outcome() is :fraud)
 
-  proved require if transaction.source is :live(decision) {
-    decision.follows_from(
+  proved require transaction.source is :live(decision)
+    and decision.follows_from(
       @rules_that_apply(transaction.at),
       transaction.purchase,
       transaction.facts,
     )
-  }
+
+  claim if (old self).has_true_summaries() { @has_true_summaries() }
+
+  @insert_transaction(id, transaction)
+}
+
+fn State.insert_transaction(edit self, id: Str, transaction: Transaction) {
+  spec card = transaction.purchase.card
 
   claim is_permutation(@on_card(card), (old self).on_card(card) + [transaction])
   claim if (old self).has_true_summaries() { @has_true_summaries() }

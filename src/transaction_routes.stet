@@ -35,7 +35,7 @@ fn submit(feed: Feed, request: Request, new: NewTransaction) -> Response {
     known = facts.known_now(tx.now, new.purchase, state.card_history(new.purchase.card))
     decision = rule_list.decide(state.live_rules(tx.now), new.purchase, known)
     arrived = state.new_event()
-    state.record(new.id, Transaction {
+    state.record_live(new.id, Transaction {
       purchase: new.purchase,
       at: tx.now,
       facts: known,
