@@ -45,8 +45,7 @@ fn as_change(
   transaction: Transaction,
 ) -> Example? {
   claim (result is not none)
-    == (disagree(comparison.without_change, comparison.with_change, transaction)
-      and (outcome is none or outcome == transaction.outcome()))
+    == (comparison.alters(transaction) and (outcome is none or outcome == transaction.outcome()))
   claim if result is some(item) {
     item.transaction_id == transaction_id and item.shows_change(comparison, transaction)
   }

@@ -1,4 +1,4 @@
-// Whether a replay's results can still be trusted, given what has been stored since.
+// Whether a replay's results are still fresh, given what has been stored since.
 part of replay
 
 // Finds what an approval needs to know to tell whether the proposal's results are still fresh.
@@ -27,7 +27,7 @@ pub fn present_for(state: State, id: Str, proposal: Proposal, now: Moment) -> Pr
   }
 }
 
-// Whether an approval may rest on these results, with the stored data as it is now.
+// What `Review.is_fresh` asks of a Present, asked of the stored data itself.
 pub spec fn Replay.is_fresh_in(
   self,
   state: State,
@@ -89,8 +89,8 @@ fn Replay.has_missed_outcomes(self, state: State, comparison: Comparison) -> Boo
 
 // A promotion outlasts the unratified emergency rules, so a trial looks past them too.
 fn Replay.is_altered(self, comparison: Comparison, transaction: Transaction) -> Bool {
-  (actions, lasting) = comparison.both_pairs(transaction)
-  actions.differ() or (@trial_start is not none and lasting.differ())
+  pairs = comparison.both_pairs(transaction)
+  pairs.as_listed.differ() or (@trial_start is not none and pairs.lasting.differ())
 }
 
 fn count_reported_since(state: State, event: Int) -> Size {
@@ -108,14 +108,7 @@ pub spec fn Replay.is_up_to_date(
     if rows.get(id) is some(row)
         and is_evidence(row, @trial_start)
         and @came_before(row.last_reported) {
-      decide(comparison.without_change, row.purchase, row.facts).action
-          == decide(comparison.with_change, row.purchase, row.facts).action
-        and (@trial_start is none
-          or not disagree(
-            comparison.lasting(comparison.without_change),
-            comparison.lasting(comparison.with_change),
-            row,
-          ))
+      not comparison.alters(row) and (@trial_start is none or not comparison.lasting().alters(row))
     }
   }
 }

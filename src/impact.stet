@@ -26,46 +26,60 @@ pub fn Comparison.actions(self, transaction: Transaction) -> Actions {
 
 pub fn Actions.differ(self) -> Bool { @without_change != @with_change }
 
-// The same, and then what they would do with the unratified rules all left out.
-pub fn Comparison.both_pairs(self, transaction: Transaction) -> (Actions, Actions) {
-  claim result.0 == @actions(transaction)
-  claim result.1 == @lasting_actions(transaction)
+// A purchase's two pairs of actions: from the lists as they are, and with the unratified rules all
+// left out.
+pub data Pairs { as_listed: Actions, lasting: Actions }
 
-  (was, lasting_was) = @actions_of(@without_change, transaction)
-  (now, lasting_now) = @actions_of(@with_change, transaction)
-  (
-    Actions { without_change: was, with_change: now },
-    Actions { without_change: lasting_was, with_change: lasting_now },
-  )
+pub fn Comparison.both_pairs(self, transaction: Transaction) -> Pairs {
+  claim result.as_listed == @actions(transaction)
+  claim result.lasting == @lasting().actions(transaction)
+
+  (was, now) = (@verdict_of(@without_change, transaction), @verdict_of(@with_change, transaction))
+  Pairs {
+    as_listed: Actions { without_change: was.as_listed, with_change: now.as_listed },
+    lasting: Actions { without_change: was.lasting, with_change: now.lasting },
+  }
 }
 
 // What one of the lists does with a purchase, and what it would do without the unratified rules.
-fn Comparison.actions_of(self, list: [Entry], transaction: Transaction) -> (Action, Action) {
-  claim result.0 == decide(list, transaction.purchase, transaction.facts).action
-  claim result.1 == decide(@lasting(list), transaction.purchase, transaction.facts).action
+data Verdict { as_listed: Action, lasting: Action }
+
+fn Comparison.verdict_of(self, list: [Entry], transaction: Transaction) -> Verdict {
+  claim result.as_listed == action_of(list, transaction)
+  claim result.lasting == action_of(@without_unratified(list), transaction)
 
   (purchase, facts) = (transaction.purchase, transaction.facts)
-  at = list.find_where(entry => entry.rule.matches(purchase, facts)) else return (:allow, :allow)
+  at = list.find_where(entry => entry.rule.matches(purchase, facts))
+    else return Verdict { as_listed: :allow, lasting: :allow }
   action = list[at].rule.action
-  if not @unratified.has(list[at].id) { return (action, action) }
+  if not @unratified.has(list[at].id) { return Verdict { as_listed: action, lasting: action } }
 
   // Other writers wait while an approval runs this, so it tries no rule twice.
   next = list[at + 1..].first_where(
     entry => entry.rule.matches(purchase, facts) and not @unratified.has(entry.id)
   )
-  (action, next?.rule.action else :allow)
+  Verdict { as_listed: action, lasting: next?.rule.action else :allow }
 }
 
-pub spec fn Comparison.lasting(self, list: [Entry]) -> [Entry] {
+// The same comparison, with the unratified rules all left out of both lists.
+pub spec fn Comparison.lasting(self) -> Comparison {
+  Comparison {
+    without_change: @without_unratified(@without_change),
+    with_change: @without_unratified(@with_change),
+  }
+}
+
+spec fn Comparison.without_unratified(self, list: [Entry]) -> [Entry] {
   list.filter(entry => not @unratified.has(entry.id))
 }
 
-pub spec fn Comparison.lasting_actions(self, transaction: Transaction) -> Actions {
-  (purchase, facts) = (transaction.purchase, transaction.facts)
-  Actions {
-    without_change: decide(@lasting(@without_change), purchase, facts).action,
-    with_change: decide(@lasting(@with_change), purchase, facts).action,
-  }
+// Whether the two lists decide the purchase differently.
+pub spec fn Comparison.alters(self, transaction: Transaction) -> Bool {
+  action_of(@without_change, transaction) != action_of(@with_change, transaction)
+}
+
+spec fn action_of(list: [Entry], transaction: Transaction) -> Action {
+  decide(list, transaction.purchase, transaction.facts).action
 }
 
 // Hindsight never changes a replayed decision.
@@ -121,48 +135,15 @@ pub Impact is store.Row
 // Counts one purchase, and returns what each list did with it. A decline or a review stops fraud,
 // but only a decline blocks an honest purchase.
 pub fn Impact.add(edit self, comparison: Comparison, transaction: Transaction) -> Actions {
-  spec was = decide(comparison.without_change, transaction.purchase, transaction.facts).action
-  spec now = decide(comparison.with_change, transaction.purchase, transaction.facts).action
-  spec is_fraud = transaction.outcome() is :fraud
-  spec is_honest = transaction.outcome() is :honest
-  spec cents = transaction.purchase.cents
-
   claim result == comparison.actions(transaction)
-  claim grew(
-    old @extra_fraud_caught,
-    @extra_fraud_caught,
-    cents,
-    is_fraud and was is :allow and now is not :allow,
-  )
-  claim grew(
-    old @fraud_let_through,
-    @fraud_let_through,
-    cents,
-    is_fraud and was is not :allow and now is :allow,
-  )
-  claim grew(
-    old @honest_blocked,
-    @honest_blocked,
-    cents,
-    is_honest and was is not :decline and now is :decline,
-  )
-  claim grew(
-    old @honest_unblocked,
-    @honest_unblocked,
-    cents,
-    is_honest and was is :decline and now is not :decline,
-  )
-  claim @reviews_added == old @reviews_added + one_if(was is not :review and now is :review)
-  claim @reviews_saved == old @reviews_saved + one_if(was is :review and now is not :review)
-  claim @fraud == old @fraud + one_if(is_fraud) and @honest == old @honest + one_if(is_honest)
-  claim @fraud + @honest + @unknown == old @fraud + old @honest + old @unknown + 1
-
   claim every figure: Figure {
     @value_of(figure) == (old self).value_of(figure) + figure.share_of(comparison, transaction)
   }
 
   // There's no credit for fraud that the existing list already stops.
-  claim if was is :decline | :review { @extra_fraud_caught == old @extra_fraud_caught }
+  claim if action_of(comparison.without_change, transaction) is :decline | :review {
+    @extra_fraud_caught == old @extra_fraud_caught
+  }
 
   // An unknown outcome moves no count of fraud or of honest purchases.
   claim if transaction.outcome() is :unknown {
@@ -177,7 +158,7 @@ pub fn Impact.add(edit self, comparison: Comparison, transaction: Transaction) -
     }
   }
 
-  (actions, lasting) = comparison.both_pairs(transaction)
+  Pairs { as_listed: actions, lasting } = comparison.both_pairs(transaction)
   Actions { without_change, with_change } = actions
   amount = transaction.purchase.cents
   match transaction.outcome() {
@@ -208,11 +189,6 @@ pub fn Impact.add(edit self, comparison: Comparison, transaction: Transaction) -
 
 pub spec fn one_if(counts: Bool) -> Int {
   if counts { 1 } else { 0 }
-}
-
-spec fn grew(before: Tally, after: Tally, cents: Int, counts: Bool) -> Bool {
-  after.count == before.count + one_if(counts)
-    and after.cents == before.cents + one_if(counts) * cents
 }
 
 // The numbers in an Impact, so that one claim can cover them all.
@@ -260,8 +236,8 @@ spec fn Tally.value_in(self, unit: Unit) -> Int {
 // What one purchase adds to the figure.
 pub spec fn Figure.share_of(self, comparison: Comparison, transaction: Transaction) -> Int {
   opaque
-  was = decide(comparison.without_change, transaction.purchase, transaction.facts).action
-  now = decide(comparison.with_change, transaction.purchase, transaction.facts).action
+  was = action_of(comparison.without_change, transaction)
+  now = action_of(comparison.with_change, transaction)
   match (self, transaction.outcome(), was, now) {
     (:extra_fraud_caught(unit), :fraud, :allow, :review | :decline)
       | (:fraud_let_through(unit), :fraud, :review | :decline, :allow)
@@ -281,16 +257,11 @@ pub spec fn Figure.share_of(self, comparison: Comparison, transaction: Transacti
       | (:reviews_saved, _, :review, :allow | :decline) => 1
     (:unknown_changed, :unknown, _, _) => one_if(was != now)
     (:hidden_by_emergency, _, _, _) => {
-      lasting = comparison.lasting_actions(transaction)
-      is_same_pair = was == lasting.without_change and now == lasting.with_change
-      is_unchanged_in_both = was == now and lasting.without_change == lasting.with_change
-      one_if(not is_same_pair and not is_unchanged_in_both)
+      lasting = comparison.lasting()
+      is_same_pair = was == action_of(lasting.without_change, transaction)
+        and now == action_of(lasting.with_change, transaction)
+      one_if(not is_same_pair and (was != now or lasting.alters(transaction)))
     }
     else => 0
   }
-}
-
-pub spec fn disagree(one: [Entry], other: [Entry], transaction: Transaction) -> Bool {
-  decide(one, transaction.purchase, transaction.facts).action
-    != decide(other, transaction.purchase, transaction.facts).action
 }

@@ -247,13 +247,13 @@ pub fn Proposal.approve(edit self, actor: Actor, replay_id: Str, present: Presen
   claim if succeeds and old @stage is :proposed {
     @stage is :proposed | :trial
       and old @backtest is some(review)
-      and review.is_fresh(replay_id, actor.now, present)
+      and review.can_be_trusted(replay_id, actor.now, present)
   }
 
   claim if succeeds and old @stage is not :proposed {
     old @stage is :trial
       and old @trial is some(review)
-      and review.is_fresh(replay_id, actor.now, present)
+      and review.can_be_trusted(replay_id, actor.now, present)
   }
 
   claim if succeeds and old @stage is :trial and @terms is not none {

@@ -2,7 +2,7 @@
 part changed_purchases, freshness, replay_proofs
 
 import json { Json }
-import ./impact { Actions, Comparison, disagree, Figure, Impact, one_if }
+import ./impact { Actions, Comparison, Figure, Impact, one_if }
 import ./paging
 import ./proposal { Proposal }
 import ./refusal { Refusal }

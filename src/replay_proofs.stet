@@ -57,38 +57,9 @@ pub proof fn unknown_never_counts(
   }
 }
 
-// If the count is 0, then each decision that the change will alter once the unratified emergency
-// rules have gone is one that these results already show as changed.
-pub proof fn nothing_is_hidden_uncounted(
-  state: State,
-  id: Str,
-  proposal: Proposal,
-  now: Moment,
-  replay: Replay,
-) {
-  require run(state, id, proposal, now) returns found and found == replay
-  require replay.impact.hidden_by_emergency <= 0
-
-  spec comparison = comparison_for(state, id, proposal, now)
-  spec rows = evidence(state, proposal.trial_start).entry_list()
-  spec lasting_without = lasting(comparison.without_change, state, id)
-  spec lasting_with = lasting(comparison.with_change, state, id)
-  claim every row in rows {
-    if disagree(lasting_without, lasting_with, row.value) {
-      disagree(comparison.without_change, comparison.with_change, row.value)
-    }
-  }
-
-  figure = Figure.hidden_by_emergency
-  prove identical(lasting_without, comparison.lasting(comparison.without_change))
-  prove identical(lasting_with, comparison.lasting(comparison.with_change))
-  prove replay.impact.value_of(figure) == rows.sum(row => figure.share_of(comparison, row.value))
-  prove every row in rows { figure.share_of(comparison, row.value) >= 0 }
-  prove every row in rows { figure.share_of(comparison, row.value) == 0 }
-}
-
-// Nor does any other figure owe anything to those rules. It would be the same with them left out.
-pub proof fn no_figure_is_flattered(
+// If `hidden_by_emergency` is 0, the results owe nothing to the unratified emergency rules. The
+// claims on `comparison_for` say which rules those are.
+pub proof fn nothing_is_hidden_or_flattered(
   state: State,
   id: Str,
   proposal: Proposal,
@@ -97,31 +68,31 @@ pub proof fn no_figure_is_flattered(
   figure: Figure,
 ) {
   require run(state, id, proposal, now) returns found and found == replay
-  require replay.impact.hidden_by_emergency <= 0 and figure is not :hidden_by_emergency
+  require replay.impact.hidden_by_emergency <= 0
 
   spec comparison = comparison_for(state, id, proposal, now)
   spec rows = evidence(state, proposal.trial_start).entry_list()
-  spec left_out = Comparison {
-    without_change: lasting(comparison.without_change, state, id),
-    with_change: lasting(comparison.with_change, state, id),
+
+  // Each decision that the change will alter once they have gone already shows as changed.
+  claim every row in rows {
+    if comparison.lasting().alters(row.value) { comparison.alters(row.value) }
   }
 
-  claim replay.impact.value_of(figure) == rows.sum(row => figure.share_of(left_out, row.value))
+  // Every other figure would be the same with them left out.
+  claim if figure is not :hidden_by_emergency {
+    replay.impact.value_of(figure)
+      == rows.sum(row => figure.share_of(comparison.lasting(), row.value))
+  }
 
   hidden = Figure.hidden_by_emergency
-  prove identical(left_out.without_change, comparison.lasting(comparison.without_change))
-  prove identical(left_out.with_change, comparison.lasting(comparison.with_change))
   prove replay.impact.value_of(hidden) == rows.sum(row => hidden.share_of(comparison, row.value))
   prove every row in rows { hidden.share_of(comparison, row.value) >= 0 }
   prove every row in rows { hidden.share_of(comparison, row.value) == 0 }
-  prove every row in rows {
-    figure.share_of(comparison, row.value) == figure.share_of(left_out, row.value)
+  if figure is not :hidden_by_emergency {
+    prove every row in rows {
+      figure.share_of(comparison, row.value) == figure.share_of(comparison.lasting(), row.value)
+    }
   }
-}
-
-// The list without its unratified emergency rules, other than the proposal `id`.
-spec fn lasting(list: [Entry], state: State, id: Str) -> [Entry] {
-  list.filter(entry => entry.id == id or not state.is_unratified(entry.id))
 }
 
 // Results that meet the terms would still keep to them if any of their unknown purchases were given

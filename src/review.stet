@@ -34,7 +34,7 @@ pub fn Review.approve(edit self, actor: Actor, replay_id: Str, present: Present)
 
   claim succeeds
     == (is_free
-      and (old self).is_fresh(replay_id, actor.now, present)
+      and (old self).can_be_trusted(replay_id, actor.now, present)
       and not (old self).falls_short())
   claim if fails {
     self == old self
@@ -78,13 +78,20 @@ fn Review.falls_short(self) -> Bool {
     and scores.any(score => score.status is not :met)
 }
 
-pub spec fn Review.is_fresh(self, replay_id: Str, now: Moment, present: Present) -> Bool {
+// Results can be trusted if they're the ones that the approver named, are fresh, cover a known
+// outcome and, on trial, hide nothing.
+pub spec fn Review.can_be_trusted(self, replay_id: Str, now: Moment, present: Present) -> Bool {
   replay_id == @replay_id
-    and now - @replay.at < 24h
-    and present.live_rule_ids == @replay.live_rule_ids
-    and not present.has_new_outcomes
+    and @is_fresh(now, present)
     and (@replay.impact.fraud > 0 or @replay.impact.honest > 0)
     and (@replay.trial_start is none or @replay.impact.hidden_by_emergency <= 0)
+}
+
+// Whether nothing that they rest on has changed, and they aren't too old.
+spec fn Review.is_fresh(self, now: Moment, present: Present) -> Bool {
+  now - @replay.at < 24h
+    and present.live_rule_ids == @replay.live_rule_ids
+    and not present.has_new_outcomes
 }
 
 pub spec fn Review.is_independent_of(self, author: Str) -> Bool {
