@@ -40,7 +40,7 @@ pub type Proposal {
   pub readonly corrected: Signature? = none,   // its latest correction
   pub readonly rewritten_by: List<Text> = [],  // everyone who has corrected the change itself
   pub readonly stage: Stage = :proposed,
-  pub readonly backtest: Review? = none,
+  pub readonly backtest: Review? = none,          // also an emergency rule's replay
   pub readonly trial_start: Int? = none,          // the number of the first event in its trial
   pub readonly trial_started_at: Moment? = none,  // none if an earlier release started it
   pub readonly trial: Review? = none,
@@ -210,6 +210,17 @@ pub fn Proposal.expire(edit self) {
 
 pub fn Proposal.is_open(self) -> Bool { @stage is :proposed | :trial | :emergency }
 
+// The alias lets `current_review` hand out the field itself, even while it's empty.
+type ReviewSlot = Review?
+
+// Where this stage's replay and its approvals are kept. An emergency rule's replay covers every
+// transaction, so it's kept as the `backtest`, though nobody approves it.
+fn Proposal.current_review(self) -> edit ReviewSlot {
+  if @stage is :trial { @trial } else { @backtest }
+}
+
+fn Proposal.needs_approvals(self) -> Bool { @stage is :proposed | :trial }
+
 // This is refused if, while the replay was running, the trial began or a newer replay was saved.
 pub fn Proposal.record_replay(edit self, replay_id: Str, take replay: Replay) {
   spec previous = if old @stage is :trial { old @trial } else { old @backtest }
@@ -225,7 +236,7 @@ pub fn Proposal.record_replay(edit self, replay_id: Str, take replay: Replay) {
 
   if not @is_open() or replay.trial_start != @trial_start { fail Refusal.wrong_stage }
   scores = @scorecard_for(replay)
-  edit latest = if @stage is :trial { @trial } else { @backtest }
+  edit latest = @current_review()
   if latest is some(review) and review.replay.next_event > replay.next_event {
     fail Refusal.not_latest_replay
   }
@@ -238,7 +249,12 @@ fn Proposal.scorecard_for(self, replay: Replay) -> List<Score>? {
 }
 
 pub fn Proposal.review_to_approve(self) -> Review? {
-  if @stage is :proposed { @backtest } else if @stage is :trial { @trial } else { none }
+  claim identical(
+    result,
+    if @stage is :proposed { @backtest } else if @stage is :trial { @trial } else { none },
+  )
+
+  if @needs_approvals() { @current_review() } else { none }
 }
 
 // The second approval of the backtest starts the trial, and the second of the trial promotes it.
@@ -267,22 +283,18 @@ pub fn Proposal.approve(edit self, actor: Actor, replay_id: Str, present: Presen
   }
 
   if actor.id == @proposed.by or @rewritten_by.has(actor.id) { fail Refusal.own_proposal }
+  if not @needs_approvals() { fail Refusal.wrong_stage }
+  var review = @current_review() else fail Refusal.not_replayed
+  review.approve(actor, replay_id, present)
+  @current_review() = review
+  if not review.is_complete() { return }
+
   if @stage is :proposed {
-    var review = @backtest else fail Refusal.not_replayed
-    review.approve(actor, replay_id, present)
-    @backtest = review
-    if review.is_complete() {
-      @stage = :trial
-      @trial_start = present.next_event
-      @trial_started_at = actor.now
-    }
-  } else if @stage is :trial {
-    var review = @trial else fail Refusal.not_replayed
-    review.approve(actor, replay_id, present)
-    @trial = review
-    if review.is_complete() { @stage = :live }
+    @stage = :trial
+    @trial_start = present.next_event
+    @trial_started_at = actor.now
   } else {
-    fail Refusal.wrong_stage
+    @stage = :live
   }
 }
 
@@ -294,8 +306,9 @@ pub fn Proposal.waiting_approver(self) -> Text? {
 
 // Steps that were already taken stand.
 pub fn Proposal.remove_waiting_approval(edit self, member_id: Str) {
-  if @stage is :proposed and edit @backtest is some(review) { review.remove_approval(member_id) }
-  if @stage is :trial and edit @trial is some(review) { review.remove_approval(member_id) }
+  if @needs_approvals() and edit @current_review() is some(review) {
+    review.remove_approval(member_id)
+  }
 }
 
 pub fn Proposal.retire(edit self, by_proposal: Str) {
