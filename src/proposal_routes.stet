@@ -1,4 +1,5 @@
 // The routes that take a proposal through its life.
+import error
 import json { Json }
 import server/http { Created, Reply, Request, Response, SignedIn }
 import server/jobs
@@ -64,9 +65,9 @@ data NewProposal { change: Change, reason: Reason, terms: AgreedTerms? = none }
 NewProposal is Json { null_is_none = false }
 
 fn propose(reviewer: Reviewer, request: Request, new: NewProposal) -> Response {
-  database.write(request, reviewer.caller, (state, tx) => {
+  write_or_refuse(request, reviewer.caller, (state, tx) => {
     id = tx.new_id()
-    if not new.change.fits(state.live_rules(tx.now)) { fail Refusal.no_such_rule.to_error() }
+    if not new.change.fits(state.live_rules(tx.now)) { fail Refusal.no_such_rule }
     proposal = Proposal(access.actor(tx), new.change, new.reason, new.terms)
     state.add_proposal(id, proposal)
     Created(view(id, proposal)).respond()
@@ -75,12 +76,10 @@ fn propose(reviewer: Reviewer, request: Request, new: NewProposal) -> Response {
 
 data Correction is Json { change: Change, reason: Reason }
 
+// `take_step` always saves, and a repeated correction mustn't.
 fn correct(reviewer: Reviewer, request: Request, id: Str, new: Correction) -> Response {
-  database.write(request, reviewer.caller, (state, tx) => {
-    state.correct(id, access.actor(tx), new.change, new.reason) catch Refusal(refused) {
-      fail refused.to_error()
-    }
-
+  write_or_refuse(request, reviewer.caller, (state, tx) => {
+    state.correct(id, access.actor(tx), new.change, new.reason)
     http.json_of(200, view(id, state.proposal(id)))
   })
 }
@@ -91,7 +90,7 @@ fn correct(reviewer: Reviewer, request: Request, id: Str, new: Correction) -> Re
 fn run_replay(reviewer: Reviewer, request: Request, id: Str) -> Response {
   claim before Proposal.record_replay(present, _, saved) {
     any replay.run(stored, replayed_id, replayed, at) returned results {
-      saved == results
+      identical(saved, results)
         and Clock.now returned at
         and replayed_id == id
         and identical(stored.proposals.row(id), some(replayed))
@@ -102,15 +101,13 @@ fn run_replay(reviewer: Reviewer, request: Request, id: Str) -> Response {
   claim before State.save_proposal(_, saved_id, _) { saved_id == id }
 
   now = Clock.now()
-  (results, judged) = database.read(request, state => {
+  (results, judged) = read_or_refuse(request, state => {
     proposal = state.proposal(id)
     (replay.run(state, id, proposal, now), copy proposal.change)
-  }) catch Refusal(refused) {
-    fail refused.to_error()
-  }
+  })
 
   take_step(request, reviewer.caller, id, (tx, proposal) => {
-    if proposal.change != judged { fail Refusal.change_corrected }
+    if judged != proposal.change { fail Refusal.change_corrected }
     proposal.record_replay(tx.new_id(), results)
   })
 }
@@ -123,22 +120,18 @@ data ChangeSearch is http.Query {
 
 fn list_changes(_: Reviewer, request: Request, id: Str, search: ChangeSearch) -> Page<Example> {
   (now, wanted) = (Clock.now(), paging.Wanted { cursor: search.cursor, limit: search.limit })
-  database.read(
+  read_or_refuse(
     request,
     state => replay.changes(state, id, state.proposal(id), now, search.outcome, wanted),
-  ) catch Refusal(refused) {
-    fail refused.to_error()
-  }
+  )
 }
 
 data Approval is Json { replay_id: Code }
 
+// `take_step` shows a step just the proposal, and an approval also looks at what else is stored.
 fn approve(reviewer: Reviewer, request: Request, id: Str, approval: Approval) -> Response {
-  database.write(request, reviewer.caller, (state, tx) => {
-    state.approve(id, access.actor(tx), approval.replay_id) catch Refusal(refused) {
-      fail refused.to_error()
-    }
-
+  write_or_refuse(request, reviewer.caller, (state, tx) => {
+    state.approve(id, access.actor(tx), approval.replay_id)
     http.json_of(200, view(id, state.proposal(id)))
   })
 }
@@ -160,13 +153,10 @@ fn list_rules(_: Reviewer) -> RuleList {
 data NewEmergency is Json { rule: Rule, reason: Reason }
 
 fn declare_emergency(manager: Manager, request: Request, new: NewEmergency) -> Response {
-  database.write(request, manager.caller, (state, tx) => {
-    if state.was_recently_rejected(tx.user_id, tx.now) { fail Refusal.recently_rejected.to_error() }
+  write_or_refuse(request, manager.caller, (state, tx) => {
+    if state.was_recently_rejected(tx.user_id, tx.now) { fail Refusal.recently_rejected }
     id = tx.new_id()
-    declared = proposal.declare_emergency(access.actor(tx), new.rule, new.reason) catch refused {
-      fail refused.to_error()
-    }
-
+    declared = proposal.declare_emergency(access.actor(tx), new.rule, new.reason)
     state.add_proposal(id, declared)
     Created(view(id, declared)).respond()
   })
@@ -183,17 +173,36 @@ fn expire(edit state: State, edit _tx: Tx, id: Str) {
   state.save_proposal(id, proposal)
 }
 
-// Checks, takes and saves a step in one change, and responds with the proposal.
+// Takes a step that needs only the proposal, saves it in the same change, and responds with it.
 inline fn take_step(
   request: Request,
   caller: SignedIn<Text>,
   id: Str,
   step: pure fn(edit Tx, edit Proposal) fails Refusal,
 ) -> Response {
-  database.write(request, caller, (state, tx) => {
+  write_or_refuse(request, caller, (state, tx) => {
     var proposal = state.proposal(id)
-    step(edit tx, edit proposal) catch refused { fail refused.to_error() }
+    step(edit tx, edit proposal)
     state.save_proposal(id, proposal)
     http.json_of(200, view(id, proposal))
   })
+}
+
+// `database.write`, for a change that may fail with a Refusal, which the client gets as an error.
+inline fn write_or_refuse(
+  request: Request,
+  caller: SignedIn<Text>,
+  change: saved_state.Edit<State, Response, Refusal>,
+) -> Response {
+  database.write(request, caller, (state, tx) => {
+    change(edit state, edit tx) catch Refusal(refused) { fail refused.to_error() }
+  })
+}
+
+// The same for `database.read`.
+inline fn read_or_refuse<T: Copy + Owned>(
+  request: Request,
+  look: pure fn(State) -> T fails Refusal | error.Error,
+) -> T {
+  database.read(request, look) catch Refusal(refused) { fail refused.to_error() }
 }
