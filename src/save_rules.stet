@@ -11,55 +11,6 @@ fn is_in_present_role(before: State, after: State, tx: Tx) -> Bool {
       and after.proposals.all_changes(before.proposals, (_, _, _) => false))
 }
 
-// ## Transactions
-
-fn keeps_past(before: State, after: State) -> Bool {
-  after.transactions.all_changes(before.transactions, (_, was, now) => {
-    was is none or (was is some(earlier) and now is some(later) and later.only_adds_to(earlier))
-  })
-}
-
-fn is_from_feed(before: State, after: State, tx: Tx) -> Bool {
-  after.transactions.all_changes(before.transactions, (_, _, _) => tx.role == Role.feed.number)
-}
-
-// These numbers are how a trial tells its own purchases, and an approval the reports that its
-// replay didn't see.
-inline fn numbers_events(before: State, after: State) -> Bool {
-  (first, end) = (before.next_event, after.next_event)
-  first <= end and after.transactions.all_changes(before.transactions, (_, was, now) => {
-    row = now else return true
-    is_arrival_right = was is not none or first <= row.arrived < end
-    is_report_right = if row.reports.size == (was?.reports.size else 0) {
-      row.last_reported == was?.last_reported
-    } else {
-      row.last_reported is some(event) and first <= event < end
-    }
-
-    is_arrival_right and is_report_right
-  })
-}
-
-// A backdated report would let a replayed decision see an outcome before it was known.
-inline fn dates_news_now(before: State, after: State, tx: Tx) -> Bool {
-  after.transactions.all_changes(before.transactions, (_, was, now) => {
-    row = now else return true
-    seen = was?.reports.size
-      else return row.source is :loaded or (row.at == tx.now and row.reports.is_empty())
-    every i in seen..row.reports.size { row.reports[i].known_at == tx.now }
-  })
-}
-
-fn dates_history_rightly(before: State, after: State, tx: Tx) -> Bool {
-  after.transactions.all_changes(before.transactions, (_, was, now) => {
-    if was is none and now is some(row) {
-      row.at <= tx.now and row.reports.all(report => row.at <= report.known_at <= tx.now)
-    } else {
-      true
-    }
-  })
-}
-
 // ## Proposals
 
 fn keeps_author(before: State, after: State) -> Bool {
@@ -383,63 +334,4 @@ fn keeps_order(before: State, after: State) -> Bool {
   after.order == before.order
     or after.order.filter(id => before.order.has(id))
       == before.order.filter(id => after.order.has(id))
-}
-
-// ## Limits
-// No route tests these. The client gets the rule's message.
-
-fn guard_limits(before: State, after: State, edit tx: Tx) {
-  transactions = after.transactions
-
-  // Recording a purchase reads all of its card's history, so this bounds how long that takes.
-  few_per_card = transactions.all_new_values(
-    before.transactions,
-    row => row.purchase.card,
-    card => transactions.count_by(it => it.card, card) <= 10_000,
-  )
-  tx.guard_rule(
-    "a card has at most 10,000 transactions",
-    few_per_card,
-    message: "That card has too many transactions.",
-  )
-
-  few_reports =
-    transactions.all_new_values(before.transactions, row => row.reports.size, size => size <= 100)
-  tx.guard_rule(
-    "a transaction has at most 100 reports",
-    few_reports,
-    message: "That outcome has been changed too many times.",
-  )
-
-  // Proposals are kept for good, and once memory is full no purchase is decided. An emergency rule
-  // is never held back by this.
-  few_proposals = after.proposals.all_changes(before.proposals, (_, was, now) => {
-    if was is none and now is some(new) and new.emergency is none {
-      after.count_proposals_in_day(new.proposed.by, new.proposed.at) <= 1000
-    } else {
-      true
-    }
-  })
-
-  tx.guard_rule(
-    "a person makes at most 1,000 proposals in a day",
-    few_proposals,
-    message: "You've made too many proposals in the last 24 hours.",
-  )
-
-  // Taking out a live rule needs a trial, so live rules may not use up the room for emergencies.
-  waiting = after.proposals.count_by(it => it.stage, Stage.emergency.name)
-  tx.guard_rule(
-    "the list has at most 200 live rules, and 220 in all",
-    after.order.size - waiting <= 200 and after.order.size <= 220,
-    message: "The rule list is full.",
-  )
-}
-
-fn State.count_proposals_in_day(self, author: Str, end: Moment) -> Size {
-  @proposals
-    .all_by(it => it.author_and_time)
-    .after((author, end - 24h))
-    .through((author, end))
-    .count()
 }

@@ -1,5 +1,5 @@
 // The stored data, and the rules that every change to it has to follow.
-part save_rules
+part save_rules, state/limits, state/loading, state/transactions
 
 import error
 import server/saved_state { Tx }
@@ -210,199 +210,6 @@ pub fn State.remove_waiting_approvals(edit self, member_id: Str) {
   }
 }
 
-pub fn State.new_event(edit self) -> Int {
-  @next_event += 1
-  @next_event - 1
-}
-
-pub fn State.card_history(self, card: Str) -> List<Transaction> {
-  claim identical(result, @on_card(card))
-
-  // The walk and the table both go in order of id, so it's enough that they have the same rows.
-  spec stored = @transactions.entries().filter(entry => entry.1.purchase.card == card)
-  spec var found: List<(Text, Transaction)> = []
-  var history = List<Transaction>()
-  for row in @transactions.all_with_key(it => it.card, card) {
-    invariant identical(history, found.map(entry => entry.1))
-    invariant every (id, value) in found {
-      identical(@transactions.row(id), some(value)) and value.purchase.card == card
-    }
-
-    invariant every entry in stored { found.has(entry) or _rest.rows_left().has(entry.0) }
-    invariant every entry in found {
-      every id: Text {
-        if _rest.rows_left().has(id) { entry.0 < id }
-      }
-    }
-
-    invariant found.strictly_sorted((a, b) => a.0 < b.0)
-
-    value = row.value()
-    spec found = found + [(row.key(), value)]
-    history.push(value)
-  }
-
-  prove identical(found, stored) by { same_members_sorted(found, stored, (a, b) => a.0 < b.0) }
-  history
-}
-
-pub spec fn State.on_card(self, card: Str) -> [Transaction] {
-  @transactions.entries().filter(entry => entry.1.purchase.card == card).map(entry => entry.1)
-}
-
-// A summary takes memory, so it's kept only for a card that had this many transactions before its
-// batch. Fewer are quick to read again.
-pub const long_history = 100
-
-// One card, while a batch adds to its history: `start_loading`, then `record_loaded` for each
-// transaction, then `finish_loading`.
-pub type Loading {
-  pub readonly card: Text,
-  pub readonly summary: Summary,
-  is_worth_keeping: Bool,
-
-  // Whether the state's summaries were true at the start. They always are, but a route's proof
-  // begins from any state at all, so it can only suppose that.
-  pub readonly is_trusted: ProofOnly<Bool>,
-}
-
-// Whether its summary stands for all of the card's stored transactions, and the state's are true.
-pub spec fn Loading.is_in_step_with(self, state: State) -> Bool {
-  if @is_trusted {
-    is_permutation(@summary.history, state.on_card(@card)) and state.has_true_summaries()
-  }
-}
-
-pub fn State.start_loading(self, card: Str) -> Loading {
-  claim result.card == card and result.is_trusted == @has_true_summaries()
-  claim result.is_in_step_with(self)
-
-  summary = if @summaries.get(card) is some(kept) {
-    kept.value
-  } else {
-    Summary(@card_history(card))
-  }
-
-  Loading {
-    card,
-    is_worth_keeping: summary.count >= long_history,
-    summary,
-    is_trusted: proof_only(@has_true_summaries()),
-  }
-}
-
-// Saves a past transaction, with the facts that its card's stored ones gave it at its own time.
-pub fn State.record_loaded(
-  edit self,
-  edit loading: Loading,
-  id: Str,
-  at: Moment,
-  purchase: Purchase,
-  report: Report?,
-) {
-  proved require loading.is_in_step_with(self) and loading.card == purchase.card
-  claim loading.is_in_step_with(self)
-  claim loading.card == old loading.card and loading.is_trusted == old loading.is_trusted
-  claim if loading.is_trusted {
-    @transactions.row(id) is some(saved)
-      and saved.at == at
-      and saved.purchase == purchase
-      and saved.facts.follow_from(at, purchase, (old self).on_card(purchase.card))
-  }
-
-  known = loading.summary.facts(at, purchase)
-  prove if loading.is_trusted { known.follow_from(at, purchase, @on_card(purchase.card)) } by {
-    facts.order_is_unseen(known, at, purchase, loading.summary.history, @on_card(purchase.card))
-  }
-
-  var transaction = Transaction {
-    purchase,
-    at,
-    facts: known,
-    source: :loaded,
-    arrived: @new_event(),
-  }
-
-  if report is some(first) { transaction.add_report(first, @new_event()) }
-  @insert_transaction(id, transaction)
-  loading.summary.add(transaction)
-}
-
-// A summary that is kept lasts until the card has another transaction or report.
-pub fn State.finish_loading(edit self, take loading: Loading) {
-  proved require loading.is_in_step_with(self)
-  claim if (old loading).is_trusted { @has_true_summaries() }
-
-  if not loading.is_worth_keeping { return }
-  loading.summary.shrink()
-  @summaries.put(loading.card, Frozen.of(take loading.summary))
-}
-
-// This holds at each start, when there are none, and `State.rules` shows that it stays true.
-pub spec fn State.has_true_summaries(self) -> Bool {
-  opaque
-  every card: Text {
-    if @summaries.row(card) is some(summary) { is_permutation(summary.history, @on_card(card)) }
-  }
-}
-
-pub proof fn no_summary_is_false_at_start(state: State) {
-  require every card: Text { state.summaries.row(card) is none }
-  claim state.has_true_summaries()
-}
-
-// Saves a purchase that is happening now. Every caller has to prove that its facts come from its
-// own card's stored transactions, and that it was decided by just the rules that applied at its
-// time.
-pub fn State.record_live(edit self, id: Str, transaction: Transaction) {
-  spec history = (old @on_card(transaction.purchase.card))
-
-  // Whatever the dates say, all that has been reported so far came before a live purchase.
-  proved require transaction.facts.describe_spending(transaction.at, transaction.purchase, history)
-    and transaction.facts.has_known_fraud == history.any(other => other.outcome() is :fraud)
-
-  proved require transaction.source is :live(decision)
-    and decision.follows_from(
-      @rules_that_apply(transaction.at),
-      transaction.purchase,
-      transaction.facts,
-    )
-
-  claim if (old self).has_true_summaries() { @has_true_summaries() }
-
-  @insert_transaction(id, transaction)
-}
-
-fn State.insert_transaction(edit self, id: Str, transaction: Transaction) {
-  spec card = transaction.purchase.card
-
-  claim is_permutation(@on_card(card), (old self).on_card(card) + [transaction])
-  claim if (old self).has_true_summaries() { @has_true_summaries() }
-
-  @summaries.remove(transaction.purchase.card)
-  @transactions.insert(id, transaction)
-}
-
-// Saves what is now known of how a purchase turned out, if that's news.
-pub fn State.report(edit self, id: Str, report: Report) {
-  claim succeeds == ((old @transactions).row(id) is not none)
-  claim if succeeds { @transactions.row(id)?.outcome() == report.outcome }
-  claim if (old self).has_true_summaries() { @has_true_summaries() }
-
-  var transaction = error.found(@transactions.get(id))
-  if transaction.outcome() != report.outcome {
-    transaction.add_report(report, @new_event())
-    @summaries.remove(transaction.purchase.card)
-    @transactions.put(id, transaction)
-  }
-}
-
-pub fn State.check_id_is_free(self, transaction_id: Str) {
-  if @transactions.has(transaction_id) {
-    fail error.conflict("Another transaction has that id.", code: "id_taken")
-  }
-}
-
 pub State is saved_state.Stored {
   keeps_members = true
 
@@ -419,27 +226,8 @@ pub State is saved_state.Stored {
       message: "Your role has just changed.",
     )
 
-    kept_past = tx.keeps_rule("a transaction is never rewritten", keeps_past(before, after))
-    proved require kept_past
-
-    tx.guard_rule("only the feed changes transactions", is_from_feed(before, after, tx))
-
-    kept_numbers = tx.keeps_rule(
-      "each purchase and report gets a new event number",
-      numbers_events(before, after),
-    )
-    proved require kept_numbers
-
-    kept_dates = tx.keeps_rule(
-      "a live purchase or a new report is dated now",
-      dates_news_now(before, after, tx),
-    )
-    proved require kept_dates
-
-    tx.guard_rule(
-      "history is in the past, and no outcome is known before its purchase",
-      dates_history_rightly(before, after, tx),
-    )
+    guard_transactions(before, after, edit tx)
+    guard_summaries(before, after, edit tx)
 
     kept_author = tx.keeps_rule("a proposal keeps its author", keeps_author(before, after))
     proved require kept_author
@@ -557,7 +345,6 @@ pub State is saved_state.Stored {
     // These speak of every row, so they're proved and never run.
     if not tx.skips_proof {
       proved require if before.has_whole_list() { after.has_whole_list() }
-      proved require if before.has_true_summaries() { after.has_true_summaries() }
       proved require places_rightly(before, after)
       proved require approves_only_fresh(before, after, tx.now)
       proved require promotes_only_what_met_terms(before, after)

@@ -35,6 +35,19 @@ fn with_transaction() -> State {
   state
 }
 
+fn with_emergencies(count: Int) -> State {
+  var state = State {}
+  for id in 0..count { state.add_proposal("{id}", samples.emergency("zoe")) }
+  state
+}
+
+// Whether saving `now` in place of `was`, as Pat, breaks a rule.
+fn broken_by_saving(was: Proposal, now: Proposal) -> Text? {
+  var before = State {}
+  before.add_proposal("p", was)
+  broken_rule(before, :analyst, state => state.proposals.put("p", now))
+}
+
 fn broken_by_feed(make_edit: fn(edit Transaction)) -> Text? {
   broken_rule(with_transaction(), :feed, state => {
     event = state.new_event()
@@ -43,83 +56,6 @@ fn broken_by_feed(make_edit: fn(edit Transaction)) -> Text? {
       make_edit(edit row)
     })
   })
-}
-
-test "a transaction is never rewritten" {
-  rule = "a transaction is never rewritten"
-  expect broken_rule(with_transaction(), :feed, state => state.transactions.remove("t1")) == rule
-  expect broken_by_feed(row => { row.at += 1s }) == rule
-  expect broken_by_feed(row => { row.reports[0].outcome = :honest }) == rule
-  expect broken_by_feed(row => { row.facts.has_known_fraud = true }) == rule
-  expect broken_by_feed(row => row.reports.clear()) == rule
-  expect broken_by_feed(row => row.reports.push(report)) is none
-}
-
-test "a transaction has at most 100 reports" {
-  expect broken_by_feed(row => row.reports.grow_to(100, report)) is none
-  expect broken_by_feed(row => row.reports.grow_to(101, report)) is not none
-}
-
-test "each purchase and report gets a new event number" {
-  rule = "each purchase and report gets a new event number"
-  arrived = each(1, 2, 3)
-  broken = broken_rule(with_transaction(), :feed, state => {
-    expect state.new_event() == 2
-    state.transactions.insert("t2", Transaction { ..samples.transaction(), arrived })
-  })
-
-  expect broken == if arrived == 2 { none } else { some(rule) }
-  expect broken_by_feed(row => row.add_report(report, 1)) == rule
-  expect broken_by_feed(row => { row.last_reported = none }) == rule
-  expect broken_rule(with_transaction(), :feed, state => { state.next_event = 0 }) == rule
-}
-
-test "a live purchase or a new report is dated now" {
-  rule = "a live purchase or a new report is dated now"
-  at = samples.start + each(-1ms, 1ms)
-  expect broken_by_feed(row => row.reports.push(Report { ..report, known_at: at })) == rule
-  expect broken_by_adding(samples.transaction(at: at)) == rule
-  expect broken_by_adding(samples.transaction()) is none
-}
-
-fn broken_by_adding(transaction: Transaction) -> Text? {
-  broken_rule(State {}, :feed, state => {
-    _ = state.new_event()
-    state.transactions.insert("t1", transaction)
-  })
-}
-
-test "history is in the past, and no outcome is known before its purchase" {
-  rule = "history is in the past, and no outcome is known before its purchase"
-  (known_after, is_right) = each((-61m, false), (-1h, true), (0s, true), (1ms, false))
-  var loaded = Transaction { ..samples.transaction(at: samples.start + 1ms), source: :loaded }
-  expect broken_by_adding(loaded) == rule
-
-  loaded.at = samples.start - 1h
-  loaded.add_report(Report { ..report, known_at: samples.start + known_after }, 0)
-  expect broken_by_adding(loaded) == if is_right { none } else { some(rule) }
-}
-
-test "only the feed changes transactions" {
-  role = each(Role.all)
-  broken = broken_rule(State {}, role, state => state.add_sample("t1"))
-  expect broken == if role is :feed { none } else { some("only the feed changes transactions") }
-}
-
-test "a card has at most 10,000 transactions" {
-  count = each(10_000, 10_001)
-  broken = broken_rule(State {}, :feed, state => {
-    for id in 0..count { state.add_sample("{id}") }
-  })
-
-  expect (broken is none) == (count == 10_000)
-}
-
-// Whether saving `now` in place of `was`, as Pat, breaks a rule.
-fn broken_by_saving(was: Proposal, now: Proposal) -> Text? {
-  var before = State {}
-  before.add_proposal("p", was)
-  broken_rule(before, :analyst, state => state.proposals.put("p", now))
 }
 
 test "a proposal keeps its author" {
@@ -423,24 +359,6 @@ test "a change with terms is promoted only on a scorecard that meets them all" {
   expect (broken == rule) == (blocked + at_stake > 0)
 }
 
-fn with_emergencies(count: Int) -> State {
-  var state = State {}
-  for id in 0..count { state.add_proposal("{id}", samples.emergency("zoe")) }
-  state
-}
-
-// The first `live` of its emergency rules have been ratified.
-fn with_rules(live: Int, waiting: Int) -> State {
-  var state = with_emergencies(live + waiting)
-  for id in 0..live {
-    _ = state.proposals.update("{id}", proposal => {
-      proposal.ratify(samples.actor(:manager)) catch _ { panic("it's in time") }
-    })
-  }
-
-  state
-}
-
 test "the list has each live and emergency rule once, and no other" {
   rule = "the list has each live and emergency rule once, and no other"
   var before = with_emergencies(2)
@@ -455,45 +373,6 @@ test "the list has each live and emergency rule once, and no other" {
 test "rules that stay in the list keep their order" {
   expect broken_rule(with_emergencies(2), :manager, state => state.order.reverse())
     == "rules that stay in the list keep their order"
-}
-
-test "the list has at most 200 live rules" {
-  live = each(199, 200)
-  var ratified = samples.emergency("zoe")
-  ratified.ratify(samples.actor(:manager))
-  broken =
-    broken_rule(with_rules(live, 1), :manager, state => state.save_proposal("{live}", ratified))
-  expect (broken is none) == (live == 199)
-}
-
-test "the list has at most 220 rules in all" {
-  (live, count) = (each(0, 200), each(219, 220))
-  broken = broken_rule(
-    with_rules(live, count - live),
-    :manager,
-    state => state.add_proposal("e", samples.emergency()),
-  )
-  expect (broken is none) == (count == 219)
-}
-
-// A withdrawn proposal takes as much room as an open one.
-test "whatever route adds them, a person makes at most 1,000 ordinary proposals in a day" {
-  (count, age, is_withdrawn) = (each(999, 1000), each(0s, 24h - 1ms, 24h), each(false, true))
-  pat = samples.actor(:analyst)
-  var before = State {}, earlier = Proposal(pat, samples.adding(:decline), "a test")
-  if is_withdrawn { earlier.withdraw(pat) }
-  for id in 0..count { before.add_proposal("{id}", earlier) }
-
-  another = Proposal(Actor { ..pat, now: pat.now + age }, samples.adding(:decline), "a test")
-  broken = broken_rule(before, :analyst, state => state.add_proposal("p", another), age)
-  expect (broken is none) == (count < 1000 or age == 24h)
-}
-
-// So if one is ever refused, a manager can make room for it at once, by ending another.
-test "no save rule refuses an emergency rule while fewer than 20 others wait" {
-  before = with_rules(live: each(0, 180, 181, 199, 200), waiting: each(0..20))
-  expect broken_rule(before, :manager, state => state.add_proposal("e", samples.emergency()))
-    is none
 }
 
 test "an emergency rule stops at its deadline, even before it's marked as expired" {
