@@ -11,95 +11,6 @@ fn is_in_present_role(before: State, after: State, tx: Tx) -> Bool {
       and after.proposals.all_changes(before.proposals, (_, _, _) => false))
 }
 
-// ## Proposals
-
-fn keeps_author(before: State, after: State) -> Bool {
-  after.proposals.all_changes(before.proposals, (_, was, now) => {
-    was is none or was?.proposed == now?.proposed
-  })
-}
-
-inline fn keeps_text(before: State, after: State) -> Bool {
-  after.proposals.all_changes(before.proposals, (_, was, now) => {
-    not is_correction(was, now) or (was?.stage == Stage.proposed and now?.stage == Stage.proposed)
-  })
-}
-
-inline fn signs_corrections(before: State, after: State, tx: Tx) -> Bool {
-  after.proposals.all_changes(before.proposals, (_, was, now) => {
-    now?.corrected
-      == if is_correction(was, now) {
-        some(Signature { by: tx.user_id, at: tx.now })
-      } else {
-        was?.corrected
-      }
-  })
-}
-
-// A Proposal's own claims say that none of them has approved it.
-inline fn remembers_rewriters(before: State, after: State, tx: Tx) -> Bool {
-  after.proposals.all_changes(before.proposals, (_, was, now) => {
-    earlier = was else return true
-    later = now else return false
-    earlier.rewritten_by.all(id => later.rewritten_by.has(id))
-      and (not is_rewrite(was, now) or later.rewritten_by.has(tx.user_id))
-  })
-}
-
-inline fn drops_old_results(before: State, after: State) -> Bool {
-  after.proposals.all_changes(before.proposals, (_, was, now) => {
-    not is_rewrite(was, now) or (now?.backtest is none and now?.trial is none)
-  })
-}
-
-inline fn corrects_nothing_else(before: State, after: State) -> Bool {
-  after.proposals.all_changes(before.proposals, (id, was, now) => {
-    not is_correction(was, now)
-      or (after.order == before.order
-        and after.proposals.all_changes(before.proposals, (changed, _, _) => changed == id))
-  })
-}
-
-fn is_correction(was: Proposal?, now: Proposal?) -> Bool {
-  was is not none and (was?.change != now?.change or was?.reason != now?.reason)
-}
-
-// A correction of the change itself, and not just of its reason.
-fn is_rewrite(was: Proposal?, now: Proposal?) -> Bool {
-  was is not none and was?.change != now?.change
-}
-
-fn keeps_terms(before: State, after: State) -> Bool {
-  after.proposals.all_changes(before.proposals, (_, was, now) => {
-    was is none or was?.terms == now?.terms
-  })
-}
-
-inline fn keeps_stages_in_order(before: State, after: State) -> Bool {
-  after.proposals.all_changes(before.proposals, (_, was, now) => match (was?.stage, now?.stage) {
-    (none, some(:proposed | :emergency))
-      | (some(:proposed), some(:trial | :withdrawn | :rejected))
-      | (some(:trial), some(:live | :withdrawn | :rejected))
-      | (some(:emergency), some(:live | :withdrawn | :rejected | :expired | :retired))
-      | (some(:live), some(:retired)) => true
-    (old_stage, new_stage) => old_stage == new_stage
-  })
-}
-
-inline fn is_by_right_person(before: State, after: State, tx: Tx) -> Bool {
-  is_manager = tx.role == Role.manager.number
-  after.proposals.all_changes(before.proposals, (_, was, now) => {
-    is_author = now?.proposed.by == tx.user_id
-    if was is none {
-      is_author and (is_manager or now?.stage != Stage.emergency)
-    } else if enters(:rejected, was, now) {
-      not is_author and (is_manager or was?.stage != Stage.emergency)
-    } else {
-      is_author or not enters(:withdrawn, was, now)
-    }
-  })
-}
-
 inline fn keeps_deadlines(before: State, after: State, tx: Tx) -> Bool {
   after.proposals.all_changes(before.proposals, (_, was, now) => {
     expires_at = now?.emergency?.expires_at
@@ -156,13 +67,6 @@ inline fn keeps_trial_starts(before: State, after: State) -> Bool {
   })
 }
 
-inline fn dates_trials_now(before: State, after: State, tx: Tx) -> Bool {
-  after.proposals.all_changes(before.proposals, (_, was, now) => {
-    now?.trial_started_at
-      == if enters(:trial, was, now) { some(tx.now) } else { was?.trial_started_at }
-  })
-}
-
 inline fn keeps_newer_results(before: State, after: State) -> Bool {
   after.proposals.all_changes(before.proposals, (_, was, now) => {
     (is_rewrite(was, now) or has_seen_as_much(now?.backtest, was?.backtest))
@@ -196,31 +100,6 @@ inline fn promotes_nothing_hidden(before: State, after: State) -> Bool {
     not is_promotion(was, now)
       or (was?.trial is some(review) and review.replay.impact.hidden_by_emergency <= 0)
   })
-}
-
-inline fn promotes_only_on_terms(before: State, after: State) -> Bool {
-  after.proposals.all_changes(before.proposals, (_, was, now) => {
-    not is_promotion(was, now)
-      or was?.terms is none
-      or (was?.trial?.scorecard is some(scores) and scores.all(score => score.status is :met))
-  })
-}
-
-// The same, of the terms and the results themselves, whatever the scorecard says.
-spec fn promotes_only_what_met_terms(before: State, after: State) -> Bool {
-  every id: Text {
-    if before.proposals.row(id) is some(was) and is_promotion(was, after.proposals.row(id)) {
-      was.has_met_terms()
-    }
-  }
-}
-
-fn enters(stage: Stage, was: Proposal?, now: Proposal?) -> Bool {
-  was?.stage != stage and now?.stage == stage
-}
-
-fn is_promotion(was: Proposal?, now: Proposal?) -> Bool {
-  was?.stage == Stage.trial and now?.stage == Stage.live
 }
 
 inline fn is_signed_in_person(before: State, after: State, tx: Tx) -> Bool {

@@ -1,5 +1,6 @@
 // The stored data, and the rules that every change to it has to follow.
-part save_rules, state/limits, state/loading, state/transactions
+part save_rules, state/corrections, state/limits, state/loading, state/stages, state/terms
+part state/transactions
 
 import error
 import server/saved_state { Tx }
@@ -65,8 +66,6 @@ pub State is store.Tables
 
 pub const database = saved_state.Database<State>.new()
 
-pub fn State.proposal(self, id: Str) -> Proposal { error.found(@proposals.get(id)) }
-
 // The rules that decide real purchases, in order.
 pub fn State.live_rules(self, now: Moment) -> List<Entry> {
   claim identical(result, @rules_that_apply(now))
@@ -115,12 +114,6 @@ pub spec fn State.is_unratified(self, id: Text) -> Bool {
   @proposals.row(id) is some(proposal) and proposal.stage is :emergency
 }
 
-// Saves a new proposal. An emergency rule goes to the top, where no other rule can get in its way.
-pub fn State.add_proposal(edit self, id: Str, take proposal: Proposal) {
-  if proposal.is_listed() { @order.insert(0, id) }
-  @proposals.insert(id, proposal)
-}
-
 const wait_after_rejection = 24h
 
 // Whether a manager still has to wait, because an emergency rule of theirs was rejected. A
@@ -135,34 +128,6 @@ pub fn State.was_recently_rejected(self, author: Text, now: Moment) -> Bool {
   }
 
   ids.any(id => @proposals.read(id, proposal => proposal.proposed.by == author) == true)
-}
-
-// Saves a proposal that has taken a step, and brings the rule list into line with it.
-pub fn State.save_proposal(edit self, id: Str, take proposal: Proposal) {
-  claim identical(@proposals.row(id), some(old proposal))
-  claim every other: Text {
-    if other != id
-        and (old @proposals).row(other) is some(was)
-        and @proposals.row(other) is some(now) {
-      not is_approval(was, now)
-    }
-  }
-
-  if @proposals.get(id)?.stage == Stage.trial and proposal.stage is :live {
-    @promote(id, proposal.change)
-  } else if not proposal.is_listed() {
-    @order.retain(listed => listed != id)
-  }
-
-  @proposals.put(id, proposal)
-}
-
-// Saves a correction, unless the proposal already says that.
-pub fn State.correct(edit self, id: Str, actor: Actor, take change: Change, take reason: Reason) {
-  var proposal = @proposal(id)
-  if proposal.correct(actor, change, reason, @live_rules(actor.now)) {
-    @proposals.put(id, proposal)
-  }
 }
 
 // Saves an approval, and the step that it completes, if any.
@@ -228,52 +193,9 @@ pub State is saved_state.Stored {
 
     guard_transactions(before, after, edit tx)
     guard_summaries(before, after, edit tx)
-
-    kept_author = tx.keeps_rule("a proposal keeps its author", keeps_author(before, after))
-    proved require kept_author
-
-    kept_text = tx.keeps_rule(
-      "a change and its reason are fixed once they leave the stage `proposed`",
-      keeps_text(before, after),
-    )
-    proved require kept_text
-
-    kept_signed = tx.keeps_rule(
-      "a correction is signed by whoever made it",
-      signs_corrections(before, after, tx),
-    )
-    proved require kept_signed
-
-    kept_rewriters = tx.keeps_rule(
-      "whoever corrects a change is one of its authors for good",
-      remembers_rewriters(before, after, tx),
-    )
-    proved require kept_rewriters
-
-    kept_apart = tx.keeps_rule(
-      "results and approvals never pass to another change",
-      drops_old_results(before, after),
-    )
-    proved require kept_apart
-
-    kept_others = tx.keeps_rule(
-      "a correction alters nothing in the list or in any other proposal",
-      corrects_nothing_else(before, after),
-    )
-    proved require kept_others
-
-    kept_terms = tx.keeps_rule("a proposal's terms never change", keeps_terms(before, after))
-    proved require kept_terms
-
-    kept_stages =
-      tx.keeps_rule("a proposal takes its steps in order", keeps_stages_in_order(before, after))
-    proved require kept_stages
-
-    kept_person = tx.keeps_rule(
-      "a proposal is made and ended only by those who may",
-      is_by_right_person(before, after, tx),
-    )
-    proved require kept_person
+    guard_corrections(before, after, edit tx)
+    guard_stages(before, after, edit tx)
+    guard_terms(before, after, edit tx)
 
     kept_deadline = tx.keeps_rule(
       "an emergency rule's deadline is a day away, and never moves",
@@ -295,12 +217,6 @@ pub State is saved_state.Stored {
     )
     proved require kept_start
 
-    kept_start_time = tx.keeps_rule(
-      "a trial's hours run from the approval that started it",
-      dates_trials_now(before, after, tx),
-    )
-    proved require kept_start_time
-
     kept_results =
       tx.keeps_rule("results never give way to older ones", keeps_newer_results(before, after))
     proved require kept_results
@@ -316,12 +232,6 @@ pub State is saved_state.Stored {
       promotes_nothing_hidden(before, after),
     )
     proved require kept_in_view
-
-    kept_to_terms = tx.keeps_rule(
-      "a change with terms is promoted only on a scorecard that meets them all",
-      promotes_only_on_terms(before, after),
-    )
-    proved require kept_to_terms
 
     kept_in_person = tx.keeps_rule(
       "an approval is given in person, and in the right role",
@@ -347,7 +257,6 @@ pub State is saved_state.Stored {
       proved require if before.has_whole_list() { after.has_whole_list() }
       proved require places_rightly(before, after)
       proved require approves_only_fresh(before, after, tx.now)
-      proved require promotes_only_what_met_terms(before, after)
       proved require waits_after_rejections(before, after, tx.now)
     }
   }

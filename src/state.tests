@@ -1,10 +1,8 @@
 // These tests break each rule in `State.rules` on purpose. The routes never do, so nothing else
 // would notice if a rule were weakened or removed.
 import ./replay
-import ./rule { Action }
 import ./rule_list { Removal }
 import ./samples
-import ./terms { Terms }
 import ./transaction { Report }
 
 // Returns the name of the rule that this edit breaks, if any.
@@ -58,99 +56,6 @@ fn broken_by_feed(make_edit: fn(edit Transaction)) -> Text? {
   })
 }
 
-test "a proposal keeps its author" {
-  rule = "a proposal keeps its author"
-  var before = State {}
-  before.proposals.insert("p", samples.proposal())
-  expect broken_rule(before, :analyst, state => state.proposals.remove("p")) == rule
-
-  pats = Proposal(samples.actor(:analyst), samples.adding(:decline), "a test")
-  expect broken_by_saving(samples.proposal(), pats) == rule
-}
-
-test "a change and its reason are fixed once they leave the stage `proposed`" {
-  rule = "a change and its reason are fixed once they leave the stage `proposed`"
-  (action, reason) = each((Action.allow, "a test"), (Action.decline, "another"))
-  var was = samples.proposal(), now = samples.proposal()
-  _ = now.correct(samples.actor(:analyst), samples.adding(action), reason, [])
-  expect broken_by_saving(was, now) is none
-  expect broken_by_saving(samples.on_trial(was.change), now) == rule
-
-  now.reject(samples.actor(:analyst))
-  expect broken_by_saving(was, now) == rule
-  was.reject(samples.actor(:analyst))
-  expect broken_by_saving(was, now) == rule
-
-  mia = samples.actor(:manager)
-  expect broken_by_saving(
-    samples.emergency(),
-    proposal.declare_emergency(mia, samples.rule(action), reason),
-  ) == rule
-}
-
-test "a correction is signed by whoever made it" {
-  rule = "a correction is signed by whoever made it"
-  expect broken_by_saving(samples.proposal(), samples.proposal(:allow)) == rule
-
-  pat = samples.actor(:analyst)
-  var forged = samples.proposal()
-  signer = each(Actor { ..pat, id: "joe" }, Actor { ..pat, now: pat.now - 1ms })
-  _ = forged.correct(signer, forged.change, "another", [])
-  expect broken_by_saving(samples.proposal(), forged) == rule
-
-  var unsigned = Proposal(Actor { ..pat, id: "ann" }, forged.change, "another")
-  expect broken_by_saving(forged, unsigned) == rule
-}
-
-test "whoever corrects a change is one of its authors for good" {
-  rule = "whoever corrects a change is one of its authors for good"
-  pat = samples.actor(:analyst)
-  var reworded = samples.proposal(:allow), by_joe = samples.proposal()
-  _ = reworded.correct(pat, reworded.change, "another", [])
-  expect broken_by_saving(samples.proposal(), reworded) == rule
-
-  _ = by_joe.correct(Actor { ..pat, id: "joe" }, reworded.change, "a test", [])
-  expect broken_by_saving(by_joe, reworded) == rule
-  expect broken_by_saving(samples.proposal(:allow), reworded) is none
-}
-
-test "results and approvals never pass to another change" {
-  var was = samples.proposal(), now = samples.proposal()
-  was.record_replay("r", samples.replay(was))
-  _ = now.correct(samples.actor(:analyst), samples.adding(:allow), "a test", [])
-  expect broken_by_saving(was, now) is none
-
-  now.record_replay("r", samples.replay(was))
-  expect broken_by_saving(was, now) == "results and approvals never pass to another change"
-}
-
-test "a correction alters nothing in the list or in any other proposal" {
-  rule = "a correction alters nothing in the list or in any other proposal"
-  var before = with_emergencies(2)
-  for id in ["p", "q"] { before.add_proposal(id, samples.proposal()) }
-
-  (pat, also) = (samples.actor(:analyst), each("nothing", "the list", "another"))
-  broken = broken_rule(before, :analyst, state => {
-    state.correct("p", pat, samples.adding(:allow), "a test")
-    if also == "the list" { state.order.reverse() }
-    if also == "another" { state.correct("q", pat, samples.adding(:allow), "a test") }
-  })
-
-  expect broken == if also == "nothing" { none } else { some(rule) }
-}
-
-test "a proposal's terms never change" {
-  choices: List<Terms?> = [none, Terms { min_hours: 48 }, Terms { min_hours: 47 }]
-  (was, now) = (each(choices), each(choices))
-  var before = State {}
-  before.proposals.insert("p", samples.proposal(terms: was))
-  expect broken_rule(
-    before,
-    :analyst,
-    state => state.proposals.put("p", samples.proposal(terms: now)),
-  ) == if was == now { none } else { some("a proposal's terms never change") }
-}
-
 test "an approval is given in person, and in the right role" {
   (signer, role, is_allowed) =
     each(("mia", Role.manager, true), ("max", Role.manager, false), ("pat", Role.analyst, false))
@@ -171,25 +76,6 @@ test "an approval can't be backdated to before a deadline" {
   ) == "an approval is given in person, and in the right role"
 }
 
-test "a proposal is made in its author's own name, and only a manager's is an emergency" {
-  rule = "a proposal is made and ended only by those who may"
-  expect broken_rule(State {}, :analyst, state => state.add_proposal("p", samples.proposal()))
-    == rule
-  expect broken_rule(State {}, :analyst, state => state.add_proposal("e", samples.emergency("pat")))
-    == rule
-  expect broken_rule(State {}, :manager, state => state.add_proposal("e", samples.emergency()))
-    is none
-}
-
-test "an emergency rule is ended only by its author or another manager" {
-  var withdrawn = samples.emergency("zoe"), rejected = samples.emergency("zoe")
-  withdrawn.withdraw(proposal.Actor { id: "zoe", role: :manager, now: samples.start })
-  rejected.reject(samples.actor(:manager))
-  (ended, role) = each((withdrawn, Role.manager), (rejected, Role.analyst))
-  expect broken_rule(with_emergencies(1), role, state => state.save_proposal("0", ended))
-    == "a proposal is made and ended only by those who may"
-}
-
 test "only a manager, a promotion or a deadline changes the list" {
   var before = State {}, withdrawn = samples.emergency("pat")
   before.add_proposal("e", withdrawn)
@@ -197,18 +83,6 @@ test "only a manager, a promotion or a deadline changes the list" {
   role = each(Role.unassigned, :feed, :analyst, :admin)
   expect broken_rule(before, role, state => state.save_proposal("e", withdrawn))
     == "only a manager, a promotion or a deadline changes the list"
-}
-
-test "a proposal takes its steps in order" {
-  var before = with_emergencies(1)
-  _ = before.proposals.update("0", proposal => proposal.expire())
-  expect broken_rule(before, :manager, state => state.proposals.put("0", samples.emergency("zoe")))
-    == "a proposal takes its steps in order"
-  expect broken_rule(
-    State {},
-    :analyst,
-    state => state.add_proposal("p", samples.on_trial(samples.adding(:decline))),
-  ) == "a proposal takes its steps in order"
 }
 
 test "a trial can't take in purchases from before it began" {
@@ -225,27 +99,6 @@ test "a trial can't take in purchases from before it began" {
     } else {
       some("a trial starts with the next event, and its start never moves")
     }
-}
-
-test "a trial's hours run from the approval that started it" {
-  rule = "a trial's hours run from the approval that started it"
-  var before = State {}, approved = samples.proposal()
-  approved.record_replay("r", samples.replay(approved))
-  approved.approve(samples.actor(:analyst), "r", samples.present)
-  before.add_proposal("p", approved)
-
-  var backdated = copy approved
-  approved.approve(samples.actor(:manager), "r", samples.present)
-  backdated.approve(
-    Actor { ..samples.actor(:manager), now: samples.start - 1ms },
-    "r",
-    samples.present,
-  )
-  expect broken_rule(before, :manager, state => state.save_proposal("p", approved)) is none
-  expect broken_rule(before, :manager, state => state.save_proposal("p", backdated)) == rule
-
-  before.save_proposal("p", approved)
-  expect broken_rule(before, :manager, state => state.save_proposal("p", backdated)) == rule
 }
 
 test "results never give way to older ones" {
@@ -338,25 +191,6 @@ test "nothing is promoted on results that an emergency rule hid changes from" {
   before.add_proposal("p", on_trial)
   broken = broken_rule(before, :manager, state => state.save_proposal("p", promoted))
   expect (broken == rule) == (hidden > 0)
-}
-
-test "a change with terms is promoted only on a scorecard that meets them all" {
-  rule = "a change with terms is promoted only on a scorecard that meets them all"
-  terms = Terms { min_purchases: 1, max_honest_blocked_per_10k: 0 }
-  var before = State {}, on_trial = samples.on_trial(samples.adding(:decline), terms)
-  var promoted = copy on_trial, results = samples.replay(on_trial)
-  promoted.record_replay("r", results)
-  for role in [Role.analyst, :manager] {
-    promoted.approve(samples.actor(role), "r", samples.present)
-  }
-
-  (blocked, at_stake) = (each(0, 1), each(0, 1))
-  results.impact.honest_blocked.count = blocked
-  results.impact.at_stake.honest_blocked = at_stake
-  on_trial.record_replay("r", results)
-  before.add_proposal("p", on_trial)
-  broken = broken_rule(before, :manager, state => state.save_proposal("p", promoted))
-  expect (broken == rule) == (blocked + at_stake > 0)
 }
 
 test "the list has each live and emergency rule once, and no other" {
