@@ -5,9 +5,8 @@
 //
 //     PROGRAM=$PWD/tmp/main DATA=$(mktemp -d) PORT=8099 URL=http://127.0.0.1:8099 \
 //       stet run slow/history_order.stet
-import exec
 import /test/exports { Export, time_to_load }
-import /test/harness { hire, start }
+import /test/harness { hire, start, stop }
 
 fn main() {
   server = start()
@@ -22,5 +21,5 @@ fn main() {
   for export in [by_card, by_date] { export.check_loaded(feed, ann) }
   Console.print("That took {card_time} by card, and {date_time} by date.")
   if date_time > card_time * 3 { panic("loading by date is slow") }
-  if exec.stop(server, :term, 10s) is not :exited(0) { panic("the server didn't stop cleanly") }
+  stop(server)
 }

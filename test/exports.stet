@@ -2,9 +2,8 @@
 import json { Json }
 import web
 import /src/facts { Activity, Facts }
-import /src/purchase { Purchase }
 import /src/transaction { Outcome, Report }
-import ./harness { post }
+import ./harness { body_of, post, Row, sale }
 
 // Each card has 1,000 purchases, `gap` apart, which go round `shops` in turn. If they have an
 // `outcome`, it's known a year later.
@@ -16,22 +15,13 @@ pub data Export {
   outcome: Outcome? = none,
 }
 
-pub data Row is Json { id: Text, at: Moment, purchase: Purchase, report: Report? }
-
 // A card's purchase, counting from 0.
 fn Export.row(self, card: Int, nth: Int) -> Row {
   at = Moment.from_seconds(1_700_000_000) + @gap * nth
   Row {
     id: "{@name}-{card}-{nth}",
     at,
-    purchase: Purchase {
-      card: "{@name}-{card}",
-      shop: "shop-{nth % @shops}",
-      category: "5411",
-      country: "US",
-      channel: :online,
-      cents: 900,
-    },
+    purchase: sale("{@name}-{card}", "shop-{nth % @shops}"),
     report: @outcome.map(outcome => Report { outcome, known_at: at + 8760h }),
   }
 }
@@ -43,8 +33,6 @@ pub fn Export.whole_card(self, card: Int) -> List<Row> {
 pub fn Export.on_each_card(self, nth: Int) -> List<Row> {
   List.filled_by(@cards, card => @row(card, nth))
 }
-
-fn body_of(batch: List<Row>) -> Text { json.object().put("transactions", batch).finish() }
 
 pub fn time_to_load(feed: web.Client, batch: List<Row>) -> Duration {
   (body, began) = (body_of(batch), Clock.monotonic())

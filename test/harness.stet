@@ -4,6 +4,8 @@ import exec
 import json { Json }
 import settings
 import web
+import /src/purchase { Cents, Code, Purchase }
+import /src/transaction { Report }
 
 data Login is Json { name: Text, password: Text }
 data Joined is Json { id: Text, token: Text }
@@ -22,6 +24,11 @@ pub fn start() -> exec.Child {
   :started(server) = exec.start(program, options) else panic("the server didn't start")
   if Exec.stream(server, :output)?.next() is none { panic("the server didn't start") }
   server
+}
+
+// Stops the server, and checks that it exits cleanly.
+pub fn stop(take server: exec.Child) {
+  if exec.stop(server, :term, 10s) is not :exited(0) { panic("the server didn't stop cleanly") }
 }
 
 // Posts a name and password to `path`, and returns the member's id and a client for them.
@@ -48,3 +55,12 @@ pub fn hire(name: Str, role: Str) -> web.Client {
   put(admin, "/members/{id}/role", "role", role)
   client
 }
+
+pub fn sale(card: Code, shop: Code = "grocer", cents: Cents = 900) -> Purchase {
+  Purchase { card, shop, category: "5411", country: "US", channel: :online, cents }
+}
+
+// One past transaction in a batch of history.
+pub data Row is Json { id: Text, at: Moment, purchase: Purchase, report: Report? }
+
+pub fn body_of(batch: [Row]) -> Text { json.object().put("transactions", batch).finish() }

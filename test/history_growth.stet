@@ -1,9 +1,8 @@
 // Loads several kinds of export by date. With each, a batch in the last quarter may take at most
 // three times as long as one in the first.
-import exec
 import web
 import ./exports { Export, time_to_load }
-import ./harness { hire, start }
+import ./harness { hire, start, stop }
 
 fn times_by_date(feed: web.Client, export: Export, from: Int, count: Int) -> List<Duration> {
   List.filled_by(count, i => time_to_load(feed, export.on_each_card(from + i)))
@@ -41,5 +40,5 @@ fn main() {
     load_by_date(feed, export)
   }
 
-  if exec.stop(server, :term, 10s) is not :exited(0) { panic("the server didn't stop cleanly") }
+  stop(server)
 }

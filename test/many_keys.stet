@@ -1,10 +1,8 @@
 // Sends more purchases than a caller may have idempotency keys, each under a key of its own.
-import exec
 import json
 import tasks
 import web
-import /src/purchase { Purchase }
-import ./harness { hire, start }
+import ./harness { hire, sale, start, stop }
 
 fn send(feed: web.Client, method: Str, path: Url, key: Str, body: json.Whole) -> web.Response {
   call = web.Request { method, headers: [("idempotency-key", key)], body: :json(body) }
@@ -13,16 +11,7 @@ fn send(feed: web.Client, method: Str, path: Url, key: Str, body: json.Whole) ->
 }
 
 fn buy(feed: web.Client, id: Int, key: Str, cents: Int = 900) -> web.Response {
-  purchase = Purchase {
-    card: "c{id}",
-    shop: "grocer",
-    category: "5411",
-    country: "US",
-    channel: :online,
-    cents,
-  }
-
-  body = json.object().put("id", "t{id}").put("purchase", purchase).finish()
+  body = json.object().put("id", "t{id}").put("purchase", sale("c{id}", cents: cents)).finish()
   send(feed, "POST", "/transactions", key, body)
 }
 
@@ -50,5 +39,5 @@ fn main() {
 
   shown = ann.get_json<json.Tree>("/transactions/t0")
   if shown.at("outcome").text() != "honest" { panic("a repeated report is saved again") }
-  if exec.stop(server, :term, 10s) is not :exited(0) { panic("the server didn't stop cleanly") }
+  stop(server)
 }

@@ -9,40 +9,28 @@ import /src/rule { Condition, Rule, Shops, Threshold }
 import /src/rule_list { Addition, Change }
 import /src/terms { Terms }
 import /src/transaction { Report }
-import ./harness { hire, post, put, start }
+import ./harness { body_of, hire, post, put, Row, sale, start, stop }
 
-data PastTransaction is Json { id: Text, at: Moment, purchase: Purchase, report: Report }
 data Changed is Json { transaction_id: Text }
 
 fn longest(name: Str) -> Text { name.pad_start(64, '_') }
 
-fn sale(shop: Str) -> Purchase {
-  Purchase {
-    card: longest("card"),
-    shop: longest(shop),
-    category: "5411",
-    country: "US",
-    channel: :online,
-    cents: 100_000_000_000,
-  }
-}
+fn largest_sale(shop: Str) -> Purchase { sale(longest("card"), longest(shop), 100_000_000_000) }
 
 // Loads `count` frauds, a minute apart and each at a new shop.
 fn load_frauds(feed: web.Client, count: Int) {
   first_at = Clock.now() - 720h
   frauds = List.filled_by(count, i => {
     at = first_at + 1m * i
-    PastTransaction {
+    Row {
       id: longest("{i}"),
       at,
-      purchase: sale("{i}"),
+      purchase: largest_sale("{i}"),
       report: Report { outcome: :fraud, known_at: at + 1h },
     }
   })
 
-  for batch in frauds.chunks(1000) {
-    _ = post(feed, "/history", json.object().put("transactions", batch).finish())
-  }
+  for batch in frauds.chunks(1000) { _ = post(feed, "/history", body_of(batch)) }
 }
 
 fn largest_rule() -> Rule {
@@ -63,7 +51,7 @@ fn correct(author: web.Client, id: Str, rule: Rule) {
 
 // Returns the action taken.
 fn buy(feed: web.Client, id: Str) -> Text {
-  body = json.object().put("id", id).put("purchase", sale(id)).finish()
+  body = json.object().put("id", id).put("purchase", largest_sale(id)).finish()
   post(feed, "/transactions", body).at("decision").at("action").text()
 }
 
@@ -128,5 +116,5 @@ fn main() {
   _ = exec.stop(server, :kill, 0s)
   server = start()
   if buy(feed, "t3") != "decline" { panic("the promotion is lost") }
-  if exec.stop(server, :term, 10s) is not :exited(0) { panic("the server didn't stop cleanly") }
+  stop(server)
 }
