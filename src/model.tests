@@ -1,6 +1,6 @@
 // A slow, plain model of the service, written from SPEC.md, NOTES.md and README.md. It borrows the
-// server's records to hold its answers, but calls none of the server's code. journeys.tests takes
-// the same steps in both.
+// server's records to hold its answers, but calls none of the server's code. The tests in journeys/
+// take the same steps in both.
 import ./facts { Activity, Facts }
 import ./history_routes { PastTransaction }
 import ./impact { Actions, Impact, Tally }
@@ -397,7 +397,7 @@ pub fn Model.drop(edit self, id: Str, person: Person) -> List<Text> {
   refusals
 }
 
-// The ticket gives these refusals an order, so this returns only the first.
+// README.md gives these refusals an order, so this returns only the first.
 pub fn Model.correct(
   edit self,
   id: Str,
