@@ -87,7 +87,6 @@ pub State is saved_state.Stored {
     )
 
     guard_transactions(before, after, edit tx)
-    guard_summaries(before, after, edit tx)
     guard_corrections(before, after, edit tx)
     guard_stages(before, after, edit tx)
     guard_terms(before, after, edit tx)
@@ -95,6 +94,12 @@ pub State is saved_state.Stored {
     guard_approvals(before, after, edit tx)
     guard_live_list(before, after, edit tx)
     guard_limits(before, after, edit tx)
+
+    // Keep this here. A function passes the `proved require` lines of those that it calls on to the
+    // routes only if it has one of its own.
+    if not tx.skips_proof {
+      proved require if before.has_true_summaries() { after.has_true_summaries() }
+    }
   }
 }
 

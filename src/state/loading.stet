@@ -89,15 +89,7 @@ pub fn State.finish_loading(edit self, take loading: Loading) {
   @summaries.put(loading.card, Frozen.of(take loading.summary))
 }
 
-// ## Rules
-
-inline fn guard_summaries(before: State, after: State, edit tx: Tx) {
-  if not tx.skips_proof {
-    proved require if before.has_true_summaries() { after.has_true_summaries() }
-  }
-}
-
-// This holds at each start, when there are none, and `guard_summaries` shows that it stays true.
+// This holds at each start, when there are none, and `State.rules` shows that it stays true.
 pub spec fn State.has_true_summaries(self) -> Bool {
   opaque
   every card: Text {
