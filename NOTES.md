@@ -25,7 +25,8 @@ None.
 10. A rule that is only proposed or on trial never affects a real purchase.
 11. A live rule stays in the list, in its place, until a change that names it is promoted.
 12. Nobody but a manager changes the live list on their own word.
-13. An emergency rule applies at once, and stops at its deadline unless a second manager ratified it.
+13. An emergency rule applies at once, and stops at its deadline unless a second manager ratified
+    it.
 14. A manager starts no emergency rule within 24 hours of having one rejected.
 15. With nothing new in between, the list of changes holds exactly the purchases that a replay
     decides differently, each once.
@@ -41,12 +42,7 @@ None.
 - Purchases at the same instant see those that were recorded before them. A live purchase sees
   every outcome that was saved before it. A loaded one sees only those dated before it, and not one
   that became known at its very instant.
-- A purchase that is sent again with the same id and details gets its first answer.
-- A batch of history is saved whole or not at all. Within a batch, order matters only for purchases
-  at the same instant. Across batches, each card's history has to come oldest first.
 - History that is loaded after a live purchase doesn't change that purchase's facts.
-- A full card gets no decision even under an emergency rule. Declined attempts count toward its
-  limit, so an attack can bring that about.
 
 ### Replays
 - A review stops fraud, since the reviewer is assumed to get it right. Fraud sent to review counts
@@ -61,14 +57,10 @@ None.
   as one from before the trial began.
 
 ### Approvals
-- A peer is an analyst other than the author. A manager can't stand in for one.
 - The peer and the manager may approve in either order. A new replay discards an approval that was
   waiting for its partner, so both always approve the same results.
-- Results are fresh if they are the proposal's latest replay, under 24 hours old, against the list
-  that is live now, and no outcome has come in since for a purchase that the change decides
-  differently.
-- Results also go stale once more than 10,000 transactions of any kind, even loaded ones, have had
-  an outcome reported.
+- Results stop being fresh once more than 10,000 transactions of any kind, even loaded ones, have
+  had an outcome reported since the replay.
 - The approvers judge whether results are good enough. Beyond any terms, the service asks only that
   the replay covered one known outcome, which may be for a purchase that the change doesn't touch,
   and may have been taken back since. So without terms, a trial has no minimum length, and a rule
