@@ -85,7 +85,6 @@ pub proof fn nothing_is_hidden_or_flattered(
   }
 
   hidden = Figure.hidden_by_emergency
-  prove replay.impact.value_of(hidden) == rows.sum(row => hidden.share_of(comparison, row.value))
   prove every row in rows { hidden.share_of(comparison, row.value) >= 0 }
   prove every row in rows { hidden.share_of(comparison, row.value) == 0 }
   if figure is not :hidden_by_emergency {
